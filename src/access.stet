@@ -1,0 +1,56 @@
+// Who is calling, and which tables they may change. Everyone who's signed in works on the same
+// prototypes and sees all of them. A statement takes each table from one of these functions.
+
+import json { Json }
+import keys
+import sql { Row }
+import server/auth
+import server/http { MaybeStaff, SignedIn, Staff }
+import server/tables
+
+// ## Callers
+// A handler that takes a `Staff` is for leads, and one that takes a `SignedIn` is for everyone.
+
+// In order of rank, since the library knows a role by its number.
+pub type Role = engineer | lead
+pub Role is Json
+pub Role is Row
+
+// The first migration adds this account, which is a lead.
+const admin_id: Str = "1"
+
+data TokenOwner is Row { id: Int, role: Role }
+
+// The admin's token is a setting. Every other is stored, as its hash.
+pub fn sign_in(request: http.SignInRequest, admin_token: keys.Key) -> auth.SignIn<Text> {
+  proof = auth.verify_key("ADMIN_TOKEN", request.bearer(), admin_token) catch e {
+    return auth.key_unavailable(e)
+  }
+
+  if proof is not none {
+    return auth.by_proof_lookup(proof, _ => :found(copy admin_id, Int(Role.lead)))
+  }
+
+  auth.by_hash(request.bearer(), hash => {
+    owner = Accounts.whole().find_by_token<TokenOwner>("token_hash", hash) else return :unknown
+    :found("{owner.id}", Int(owner.role))
+  })
+}
+
+// ## Tables
+
+pub type Accounts {}
+
+Accounts is tables.OfMember {
+  name = "account"
+  member_column = "id"
+}
+
+pub fn accounts_for_lead(lead: Staff<Text>) -> sql.Writable<Accounts, sql.Everyone> {
+  Accounts.whole().for_staff(lead)
+}
+
+pub type Bins {}
+Bins is tables.Shared { name = "bin" }
+
+pub fn bins(_: SignedIn<Text>) -> sql.Writable<Bins, sql.Everyone> { Bins.rows() }
