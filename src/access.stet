@@ -54,3 +54,21 @@ pub type Bins {}
 Bins is tables.Shared { name = "bin" }
 
 pub fn bins(_: SignedIn<Text>) -> sql.Writable<Bins, sql.Everyone> { Bins.rows() }
+
+pub type Kinds {}
+Kinds is tables.Shared { name = "kind" }
+
+pub fn kinds(_: SignedIn<Text>) -> sql.Rows<Kinds> { Kinds.rows().read_only() }
+pub fn kinds_for_lead(_: Staff<Text>) -> sql.Writable<Kinds, sql.Everyone> { Kinds.rows() }
+
+pub type Designs {}
+Designs is tables.Shared { name = "design" }
+
+pub fn designs(_: SignedIn<Text>) -> sql.Rows<Designs> { Designs.rows().read_only() }
+pub fn designs_for_lead(_: Staff<Text>) -> sql.Writable<Designs, sql.Everyone> { Designs.rows() }
+
+pub type Slots {}
+Slots is tables.Shared { name = "slot" }
+
+pub fn slots(_: SignedIn<Text>) -> sql.Rows<Slots> { Slots.rows().read_only() }
+pub fn slots_for_lead(_: Staff<Text>) -> sql.Writable<Slots, sql.Everyone> { Slots.rows() }

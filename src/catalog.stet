@@ -3,15 +3,22 @@ import error
 import json { Json }
 import sql { Row }
 import server/db { Page, Tx }
-import server/http { SignedIn }
+import server/http { SignedIn, Staff }
 import server/owned
 import server/verbs { Verbs }
 import ./access
+import ./design { Revisions, Slot }
 import ./name { Name }
 
 pub fn add_routes(edit router: http.Router<Text>) {
   router.change("POST /bins", add_bin)
   router.read("GET /bins", list_bins)
+  router.change("POST /kinds", add_kind)
+  router.read("GET /kinds", list_kinds)
+  router.change("POST /designs", add_design)
+  router.read("GET /designs", list_designs)
+  router.query("GET /designs/:name", show_design)
+  router.change("PUT /designs/:name/slots/:slot/revisions", set_revisions)
 }
 
 // Reads a list's `after` and `limit` from the query string.
@@ -26,6 +33,11 @@ pub fn created(rows_added: Int) -> http.Response {
   http.empty(201)
 }
 
+// The refusal for a field that names something which hasn't been added.
+pub fn unknown(field: Str) -> error.Error {
+  error.with_field(error.new(422, "nothing has that name", code: "unknown_name"), field)
+}
+
 data Bin is Json, Row { name: Name }
 
 fn add_bin(caller: SignedIn<Text>, edit tx: Tx, bin: Bin) -> http.Response {
@@ -38,4 +50,75 @@ fn add_bin(caller: SignedIn<Text>, edit tx: Tx, bin: Bin) -> http.Response {
 
 fn list_bins(caller: SignedIn<Text>, paging: Paging) -> Page<Bin> {
   db.page<Bin>(access.bins(caller), "name", paging.page())
+}
+
+pub type UnplugCount = Int where 0 <= it <= 1_000_000
+
+// A kind of part. It has a limit if it has a delicate connector.
+data Kind is Json, Row { name: Name, unplug_limit: UnplugCount? = none }
+
+fn add_kind(lead: Staff<Text>, edit tx: Tx, kind: Kind) -> http.Response {
+  created(tx.execute_and_count("""
+    insert into {access.kinds_for_lead(lead)} (name, unplug_limit)
+    values ({kind.name}, {kind.unplug_limit}) on conflict do nothing
+    """))
+}
+
+fn list_kinds(caller: SignedIn<Text>, paging: Paging) -> Page<Kind> {
+  db.page<Kind>(access.kinds(caller), "name", paging.page())
+}
+
+type DesignSlots = List<Slot> where 1 <= it.size <= 100
+data Design is Json { name: Name, slots: DesignSlots }
+data DesignName is Json, Row { name: Name }
+data SlotRow is Row { design: Name, position: Int, slot: Slot }
+
+fn add_design(lead: Staff<Text>, edit tx: Tx, new: Design) -> http.Response {
+  slots = design.with_all_covers(new.slots) catch e {
+    fail match e {
+      :repeated_slot => error.bad_request("two slots have one name", code: "repeated_slot")
+      :unknown_cover => error.bad_request(
+        "a slot can only be behind those that are listed before it",
+        code: "unknown_cover",
+      )
+    }
+  }
+
+  named = slots.map(slot => copy slot.kind)
+  kinds = tx.all<Name>("select name from {access.kinds_for_lead(lead)} where name = any({named})")
+  if named.find_where(kind => not kinds.has(kind)) is some(at) { fail unknown("slots[{at}].kind") }
+
+  reply = created(
+    tx.execute_and_count(
+      "insert into {access.designs_for_lead(lead)} (name) values ({new.name}) on conflict do nothing"
+    )
+  )
+  rows = List.filled_by(slots.size, position => SlotRow {
+    design: new.name,
+    position,
+    slot: slots[position],
+  })
+
+  _ = tx.insert_all(access.slots_for_lead(lead), rows)
+  reply
+}
+
+fn list_designs(caller: SignedIn<Text>, paging: Paging) -> Page<DesignName> {
+  db.page<DesignName>(access.designs(caller), "name", paging.page())
+}
+
+fn show_design(caller: SignedIn<Text>, edit tx: Tx, name: Name) -> Design {
+  slots =
+    tx.all<Slot>("select * from {access.slots(caller)} where design = {name} order by position")
+  if slots.is_empty() { fail error.not_found() }
+  Design { name, slots }
+}
+
+data Accepted is Json { revisions: Revisions }
+
+fn set_revisions(lead: Staff<Text>, edit tx: Tx, name: Name, slot: Name, accepted: Accepted) {
+  tx.must_change("""
+    update {access.slots_for_lead(lead)} set revisions = {accepted.revisions}::text[]
+    where design = {name} and name = {slot}
+    """)
 }

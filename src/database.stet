@@ -22,5 +22,21 @@ pub Migrations is db.Schema {
         """,
     ),
     db.step("create_bin", "create table bin (name text primary key)"),
+    db.step(
+      "create_design",
+      """
+        create table kind (name text primary key, unplug_limit bigint check (unplug_limit >= 0));
+        create table design (name text primary key);
+        create table slot (
+          design text not null references design,
+          name text not null,
+          position bigint not null,
+          kind text not null references kind,
+          revisions text[] not null,
+          behind text[] not null,
+          primary key (design, name),
+          unique (design, position))
+        """,
+    ),
   ]
 }

@@ -1,7 +1,7 @@
 import server/db { Schema }
 import server/scenarios { anonymous }
 import server/test_db
-import ./scene { add_engineer, lead }
+import ./scene { add_catalog, add_engineer, lead }
 
 with scenarios
 with Keys, KeyChecks = scene.server_keys()
@@ -25,5 +25,45 @@ test "a bin has a name of its own" {
     expect ann.post("/bins", `{"name":"shelf"}`).text_at("code") == "name_taken"
     expect ann.post("/bins", `{"name":"top/shelf"}`).status() == 400
     expect ann.get("/bins").json_at("items") == `[{"name":"shelf"}]`
+  })
+}
+
+test "a design lists all that's in a slot's way, and a lead can change its revisions" {
+  with_server(() => {
+    add_catalog()
+    ann = add_engineer("ann")
+    expect ann.get("/kinds").int_at("items.0.unplug_limit") == 5
+    expect ann.get("/designs").json_at("items") == `[{"name":"evt"}]`
+    expect ann.get("/designs/evt").json_at("slots.2.behind") == `["lid","board"]`
+    expect ann.get("/designs/dvt").status() == 404
+
+    (path, body) = ("/designs/evt/slots/camera/revisions", `{"revisions":["B","C"]}`)
+    expect ann.put(path, body).status() == 403
+    expect lead().put(path, `{"revisions":[]}`).status() == 400
+    expect lead().put("/designs/evt/slots/fan/revisions", body).status() == 404
+    expect lead().put(path, body).status() == 204
+    expect ann.get("/designs/evt").json_at("slots.2.revisions") == `["B","C"]`
+    expect ann.get("/designs/evt").json_at("slots.1.revisions") == `["A","B"]`
+  })
+}
+
+test "a bad kind or design is refused, and leaves nothing behind" {
+  with_server(() => {
+    add_catalog()
+    expect lead().post("/kinds", `{"name":"fan","unplug_limit":-1}`).status() == 400
+    expect lead().post("/kinds", `{"name":"camera"}`).text_at("code") == "name_taken"
+
+    lid = `{"name":"a","kind":"lid","revisions":["A"]}`
+    for (name, slots, code) in [
+      ("evt", copy lid, "name_taken"),
+      ("dvt", "{lid},{lid}", "repeated_slot"),
+      ("dvt", lid.replace("lid", "fan"), "unknown_name"),
+      ("dvt", lid.replace("}", `,"behind":["a"]}`), "unknown_cover"),
+    ] {
+      expect lead().post("/designs", "\{\"name\":\"{name}\",\"slots\":[{slots}]}").text_at("code")
+        == code
+    }
+
+    expect lead().get("/designs").int_at("items.size") == 1
   })
 }

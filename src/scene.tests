@@ -22,3 +22,26 @@ pub fn add_engineer(name: Str) -> TestClient {
   id = lead().post("/accounts", body).int_at("id")
   with_token(name, lead().post("/accounts/{id}/token", "").text_at("token"))
 }
+
+// Adds the bins "shelf" and "bench", and the design "evt". Its camera is behind a board, which is
+// behind a lid. A board can be unplugged 5 times, and a camera 3.
+pub fn add_catalog() {
+  for body in [`{"name":"shelf"}`, `{"name":"bench"}`] {
+    expect lead().post("/bins", body).status() == 201
+  }
+
+  for body in [
+    `{"name":"lid"}`,
+    `{"name":"board","unplug_limit":5}`,
+    `{"name":"camera","unplug_limit":3}`,
+  ] {
+    expect lead().post("/kinds", body).status() == 201
+  }
+
+  slots = [
+    `{"name":"lid","kind":"lid","revisions":["A"]}`,
+    `{"name":"board","kind":"board","revisions":["A","B"],"behind":["lid"]}`,
+    `{"name":"camera","kind":"camera","revisions":["B"],"behind":["board"]}`,
+  ]
+  expect lead().post("/designs", `{"name":"evt","slots":[` + slots.join(",") + "]}").status() == 201
+}
