@@ -1,0 +1,50 @@
+// Small fleets for tests. A unit has a camera behind a board behind a lid, and a fan on the
+// outside.
+import ./design { Slot }
+import ./fleet { Fleet, InBin, Part, Place, Position, Unit }
+import ./name { Name }
+
+pub const slots: List<Slot> = [
+  Slot { name: "lid", kind: "lid", revisions: ["A"] },
+  Slot { name: "board", kind: "board", revisions: ["A"], behind: ["lid"] },
+  Slot { name: "camera", kind: "camera", revisions: ["A"], behind: ["lid", "board"] },
+  Slot { name: "fan", kind: "fan", revisions: ["A"] },
+]
+
+pub fn at(unit: Name, slot: Name) -> Place { :unit(Position { unit, slot }) }
+pub fn bin(name: Name) -> Place { :bin(InBin { bin: name }) }
+
+// A sound part, which can be unplugged 3 times.
+pub fn part(serial: Name, kind: Name, place: Place) -> Part {
+  Part { serial, kind, revision: "A", is_faulty: false, unplugs: 0, unplug_limit: 3, place }
+}
+
+pub data Sample { units: Map<Name, Unit> = Map(), parts: Map<Name, Part> = Map() }
+
+// Each unit starts complete, with parts such as "P1-camera".
+pub fn Sample.new(units: [Name]) -> Sample {
+  var sample = Sample {}
+  for unit in units {
+    sample.units[unit] = Unit { slots: Map.of(slots, slot => (copy slot.name, copy slot)) }
+    for slot in slots {
+      sample.put(part("{unit}-{slot.name}", slot.kind, at(unit, slot.name)))
+    }
+  }
+
+  sample
+}
+
+pub fn Sample.put(edit self, new: Part) { @parts[new.serial] = new }
+
+pub fn Sample.lose(edit self, serials: [Name]) {
+  @parts.retain((serial, _) => not serials.has(serial))
+}
+
+pub fn Sample.fleet(self) -> Fleet {
+  var built = Fleet(@units)
+  for _, each in @parts {
+    built.add(each) catch e { panic("the sample is impossible: {e}") }
+  }
+
+  built
+}
