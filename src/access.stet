@@ -72,3 +72,18 @@ Slots is tables.Shared { name = "slot" }
 
 pub fn slots(_: SignedIn<Text>) -> sql.Rows<Slots> { Slots.rows().read_only() }
 pub fn slots_for_lead(_: Staff<Text>) -> sql.Writable<Slots, sql.Everyone> { Slots.rows() }
+
+pub type Units {}
+Units is tables.Shared { name = "unit" }
+
+pub fn units(_: SignedIn<Text>) -> sql.Rows<Units> { Units.rows().read_only() }
+pub fn units_for_lead(_: Staff<Text>) -> sql.Writable<Units, sql.Everyone> { Units.rows() }
+
+pub type Parts {}
+
+Parts is tables.Shared {
+  name = "part"
+  fixed = ["serial", "kind"]
+}
+
+pub fn parts(_: SignedIn<Text>) -> sql.Writable<Parts, sql.Everyone> { Parts.rows() }

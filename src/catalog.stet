@@ -48,6 +48,13 @@ fn add_bin(caller: SignedIn<Text>, edit tx: Tx, bin: Bin) -> http.Response {
   )
 }
 
+// `field` is where the request names the bin.
+pub fn check_bin(edit tx: Tx, caller: SignedIn<Text>, name: Name, field: Str) {
+  if tx.one<Bin>("select * from {access.bins(caller)} where name = {name}") is none {
+    fail unknown(field)
+  }
+}
+
 fn list_bins(caller: SignedIn<Text>, paging: Paging) -> Page<Bin> {
   db.page<Bin>(access.bins(caller), "name", paging.page())
 }
@@ -55,13 +62,17 @@ fn list_bins(caller: SignedIn<Text>, paging: Paging) -> Page<Bin> {
 pub type UnplugCount = Int where 0 <= it <= 1_000_000
 
 // A kind of part. It has a limit if it has a delicate connector.
-data Kind is Json, Row { name: Name, unplug_limit: UnplugCount? = none }
+pub data Kind is Json, Row { name: Name, unplug_limit: UnplugCount? = none }
 
 fn add_kind(lead: Staff<Text>, edit tx: Tx, kind: Kind) -> http.Response {
   created(tx.execute_and_count("""
     insert into {access.kinds_for_lead(lead)} (name, unplug_limit)
     values ({kind.name}, {kind.unplug_limit}) on conflict do nothing
     """))
+}
+
+pub fn find_kind(edit tx: Tx, caller: SignedIn<Text>, name: Name) -> Kind? {
+  tx.one<Kind>("select * from {access.kinds(caller)} where name = {name}")
 }
 
 fn list_kinds(caller: SignedIn<Text>, paging: Paging) -> Page<Kind> {

@@ -1,5 +1,6 @@
 // The tables, and the rules that the database itself keeps.
 import server/db
+import server/db_rules
 import server/idempotency_sql
 
 pub type Migrations {}
@@ -38,5 +39,36 @@ pub Migrations is db.Schema {
           unique (design, position))
         """,
     ),
+    db.step(
+      "create_unit_and_part",
+      """
+        create table unit (name text primary key, design text not null references design);
+        create table part (
+          serial text primary key,
+          kind text not null references kind,
+          revision text not null,
+          is_faulty boolean not null,
+          unplugs bigint not null check (unplugs >= 0),
+          unit text references unit,
+          slot text,
+          bin text references bin,
+          is_scrapped boolean not null,
+          constraint in_one_place check (
+            num_nonnulls(unit, bin) + is_scrapped::int = 1 and (unit is null) = (slot is null)),
+          constraint one_part_in_a_slot unique (unit, slot));
+        create unique index serial_in_any_case on part (lower(serial));
+        create index part_by_bin on part (bin, serial)
+        """,
+    ),
+    db_rules.always(
+      "part_fits_its_slot",
+      "part",
+      """
+        part.unit is null or exists (
+          select 1 from unit join slot on slot.design = unit.design
+          where unit.name = part.unit and slot.name = part.slot and slot.kind = part.kind)
+        """,
+    ),
+    db_rules.on_delete("part_never_vanishes", "part", "false"),
   ]
 }

@@ -12,10 +12,14 @@ import ./access { Role }
 import ./accounts
 import ./catalog
 import ./database
+import ./parts
+import ./units
 
 fn add_routes(edit router: http.Router<Text>) {
   accounts.add_routes(edit router)
   catalog.add_routes(edit router)
+  units.add_routes(edit router)
+  parts.add_routes(edit router)
   router.health("/healthz", () => true)
 }
 

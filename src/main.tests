@@ -1,7 +1,9 @@
+import sql
 import server/db { Schema }
 import server/scenarios { anonymous }
 import server/test_db
-import ./scene { add_catalog, add_engineer, lead }
+import ./sample { at, bin }
+import ./scene { add_catalog, add_engineer, add_part, add_unit, lead }
 
 with scenarios
 with Keys, KeyChecks = scene.server_keys()
@@ -65,5 +67,87 @@ test "a bad kind or design is refused, and leaves nothing behind" {
     }
 
     expect lead().get("/designs").int_at("items.size") == 1
+  })
+}
+
+test "a unit shows what's in each slot, and whether it works" {
+  with_server(() => {
+    add_catalog()
+    add_unit("P1")
+    add_unit("P2", ["lid", "board"])
+    expect lead().post("/units", `{"name":"P1","design":"evt"}`).text_at("code") == "name_taken"
+    expect lead().post("/units", `{"name":"P3","design":"dvt"}`).text_at("field") == "design"
+    expect lead().get("/units/P3").status() == 404
+    expect lead().get("/units/P1").text_at("slots.2.part.serial") == "P1-camera"
+
+    listed = lead().get("/units")
+    expect listed.json_at("items.0") == `{"name":"P1","design":"evt","is_working":true,"slots":[]}`
+    expect listed.json_at("items.1.is_working") == "false"
+    expect listed.json_at("items.1.slots") == `[{"slot":"camera","state":"empty"}]`
+
+    _ = lead().put("/designs/evt/slots/board/revisions", `{"revisions":["C"]}`)
+    expect lead().get("/units/P1").text_at("slots.1.state") == "wrong_revision"
+  })
+}
+
+test "a part is added once, in a place that's there and free" {
+  with_server(() => {
+    add_catalog()
+    add_unit("P1", ["lid"])
+    expect add_part("C1", "camera", bin("shelf"), unplugs: 2).status() == 201
+    expect add_part("C2", "camera", :scrap).status() == 201
+    expect add_part(each("C1", "c1", "C2"), "camera", bin("bench")).text_at("code")
+      == "serial_taken"
+    expect add_part("X", "fan", bin("shelf")).text_at("field") == "kind"
+    expect add_part("X", "lid", bin("attic")).text_at("field") == "place.bin"
+    expect add_part("X", "lid", at("P9", "lid")).text_at("code") == "unknown_slot"
+    expect add_part("X", "lid", at("P1", "board")).text_at("code") == "wrong_kind"
+    expect add_part("X", "lid", at("P1", "lid")).text_at("code") == "slot_taken"
+    expect add_part("X", "lid", bin("shelf"), unplugs: -1).status() == 400
+    expect lead().get("/parts/X").status() == 404
+
+    part = lead().get("/parts/C1")
+    expect part.int_at("unplugs") == 2 and part.int_at("unplug_limit") == 3
+    expect part.json_at("place") == `{"type":"bin","bin":"shelf"}`
+    for (query, serial) in [
+      ("bin=shelf", "C1"),
+      ("is_scrapped=true", "C2"),
+      ("unit=P1", "P1-lid"),
+      ("kind=lid", "P1-lid"),
+    ] {
+      found = lead().get("/parts?{query}")
+      expect found.int_at("items.size") == 1 and found.text_at("items.0.serial") == serial
+    }
+
+    next = lead().get("/parts?limit=2").text_at("next")
+    expect lead().get("/parts?after={next}").text_at("items.0.serial") == "P1-lid"
+  })
+}
+
+// Sends a statement past the server, and returns the constraint or the rule that refused it.
+fn refused_by(statement: sql.Statement) -> Text? {
+  with db.Pool = db.new_pool(), Db = test_db.of_scene() {
+    _ = db.execute(statement) catch e {
+      if e.cause is :constraint(name) | :duplicate(name) { return name }
+      return "{e}".trim_prefix("it broke the rule ")
+    }
+  }
+
+  none
+}
+
+test "the database itself keeps each part in exactly one place" {
+  with_server(() => {
+    add_catalog()
+    add_unit("P1", ["lid"])
+    _ = add_part("L2", "lid", bin("shelf"))
+    expect refused_by("update part set bin = 'bench' where serial = 'L2'") is none
+    expect refused_by("update part set bin = null where serial = 'L2'") == "in_one_place"
+    expect refused_by("update part set is_scrapped = true where serial = 'L2'") == "in_one_place"
+    expect refused_by("update part set bin = 'shelf' where serial = 'P1-lid'") == "in_one_place"
+    expect refused_by("update part set bin = null, unit = 'P1', slot = 'lid'")
+      == "one_part_in_a_slot"
+    expect refused_by("update part set slot = 'board' where unit = 'P1'") == "part_fits_its_slot"
+    expect refused_by("delete from part where serial = 'L2'") == "part_never_vanishes"
   })
 }

@@ -2,7 +2,10 @@
 // simulated network, with a clock that starts on 2027-03-01.
 import json
 import keys { FakeKeys }
-import server/scenarios { TestClient, as_user }
+import server/scenarios { Reply, TestClient, as_user }
+import ./fleet { Place }
+import ./name { Name }
+import ./sample { at }
 
 const admin_token: Str = "the admin's token for tests"
 
@@ -44,4 +47,19 @@ pub fn add_catalog() {
     `{"name":"camera","kind":"camera","revisions":["B"],"behind":["board"]}`,
   ]
   expect lead().post("/designs", `{"name":"evt","slots":[` + slots.join(",") + "]}").status() == 201
+}
+
+pub fn add_part(serial: Str, kind: Str, place: Place, unplugs: Int = 0) -> Reply {
+  revision = if kind == "camera" { "B" } else { "A" }
+  body = json.object().put("serial", serial).put("kind", kind).put("revision", revision)
+  lead().post("/parts", body.put("unplugs", unplugs).put("place", place).finish())
+}
+
+// Adds an "evt" with these of its slots filled, by parts such as "P1-camera".
+pub fn add_unit(name: Name, filled: [Name] = ["lid", "board", "camera"]) {
+  body = json.object().put("name", name).put("design", "evt").finish()
+  expect lead().post("/units", body).status() == 201
+  for slot in filled {
+    expect add_part("{name}-{slot}", slot, at(name, slot)).status() == 201
+  }
 }

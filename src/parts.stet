@@ -1,0 +1,100 @@
+// The routes for parts.
+import error
+import json { Json }
+import server/db { Page, Tx }
+import server/http { SignedIn }
+import server/row
+import server/verbs { Verbs }
+import ./access
+import ./catalog { Paging, UnplugCount }
+import ./fleet { Part, Place, Refusal }
+import ./name { Name }
+import ./stored { PartRow, PlaceRow }
+
+pub fn add_routes(edit router: http.Router<Text>) {
+  router.change("POST /parts", add_part)
+  router.read("GET /parts", list_parts)
+  router.query("GET /parts/:serial", find_part)
+}
+
+// A plan reads every part that isn't scrapped.
+const max_parts = 20_000
+
+fn refused(refusal: Refusal) -> error.Error {
+  match refusal {
+    :serial_taken => error.conflict("another part has that serial", code: "serial_taken")
+    :unknown_slot => error.new(422, "there's no such unit or slot", code: "unknown_slot")
+    :wrong_kind => error.new(422, "that slot is for another kind of part", code: "wrong_kind")
+    :slot_taken => error.conflict("that slot has a part in it", code: "slot_taken")
+  }
+}
+
+fn units_among(places: [Place]) -> List<Name> {
+  places.filter_map(place => PlaceRow.of(place).unit)
+}
+
+data NewPart is Json {
+  serial: Name,
+  kind: Name,
+  revision: Name,
+  is_faulty: Bool = false,
+  unplugs: UnplugCount = 0,
+  place: Place,
+}
+
+fn add_part(caller: SignedIn<Text>, edit tx: Tx, new: NewPart) -> http.Response {
+  kind = catalog.find_kind(edit tx, caller, new.kind) else fail catalog.unknown("kind")
+  if new.place is :bin(to) { catalog.check_bin(edit tx, caller, to.bin, "place.bin") }
+
+  NewPart { serial, revision, is_faulty, unplugs, place, .. } = new
+  part = Part {
+    serial,
+    kind: kind.name,
+    revision,
+    is_faulty,
+    unplugs,
+    unplug_limit: kind.unplug_limit,
+    place,
+  }
+
+  var loaded = stored.load_units(edit tx, caller, units_among([place]))
+  loaded.add(part) catch e { fail refused(e) }
+
+  parts = access.parts(caller)
+  if row.required(tx.one<Int>("select count(*) from {parts} where not is_scrapped")) >= max_parts {
+    fail error.conflict("there can be at most {max_parts} parts in use", code: "over_quota")
+  }
+
+  at = PlaceRow.of(place)
+  added = tx.execute_and_count("""
+    insert into {parts} (serial, kind, revision, is_faulty, unplugs, unit, slot, bin, is_scrapped)
+    values ({serial}, {kind.name}, {revision}, {is_faulty}, {unplugs},
+      {at.unit}, {at.slot}, {at.bin}, {at.is_scrapped})
+    on conflict do nothing
+    """)
+  if added == 0 { fail refused(:serial_taken) }
+  http.empty(201)
+}
+
+data Filter is http.Query {
+  kind: Name? = none,
+  unit: Name? = none,
+  bin: Name? = none,
+  is_scrapped: Bool? = none,
+}
+
+fn list_parts(caller: SignedIn<Text>, filter: Filter, paging: Paging) -> Page<Part> {
+  var rows = stored.parts(caller)
+  if filter.kind is some(kind) { rows = rows.where("kind = {kind}") }
+  if filter.unit is some(unit) { rows = rows.where("unit = {unit}") }
+  if filter.bin is some(bin) { rows = rows.where("bin = {bin}") }
+  if filter.is_scrapped is some(wanted) { rows = rows.where("is_scrapped = {wanted}") }
+
+  page = db.page<PartRow>(rows, "serial", paging.page())
+  Page { items: page.items.map(each => each.part()), next: page.next }
+}
+
+fn find_part(caller: SignedIn<Text>, edit tx: Tx, serial: Name) -> Part {
+  error.found(tx.one<PartRow>("select * from {stored.parts(caller)} where serial = {serial}"))
+    .part()
+}
