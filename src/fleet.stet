@@ -26,7 +26,21 @@ pub fn Part.suits(self, slot: Slot) -> Bool {
 // The slots are in their design's order, from the outside in.
 pub data Unit { slots: Map<Name, Slot> }
 
-pub type Refusal = serial_taken | unknown_slot | wrong_kind | slot_taken
+// A removal, an installation, both at once, or a trip between bins or to scrap.
+pub data Move is Json { part: Name, from: Place, to: Place }
+
+pub fn Move.is_removal(self) -> Bool { @from is :unit(_) }
+
+pub type Refusal =
+  | serial_taken
+  | unknown_part
+  | unknown_slot
+  | wrong_kind
+  | slot_taken
+  | not_there
+  | same_place
+  | scrapped
+  | covered
 
 pub type Fleet {
   pub readonly units: Map<Name, Unit>,
@@ -78,4 +92,58 @@ pub fn Fleet.add(edit self, take part: Part) {
   }
 
   @parts[part.serial] = part
+}
+
+pub spec fn is_uncovered(fleet: Fleet, place: Place) -> Bool {
+  :unit(position) = place else return true
+  slot = fleet.slot_at(position) else return false
+  every cover in slot.behind {
+    not fleet.occupants.has(Position { unit: position.unit, slot: cover })
+  }
+}
+
+fn Fleet.is_in_reach(self, place: Place) -> Bool {
+  claim result == is_uncovered(self, place)
+
+  :unit(position) = place else return true
+  slot = @slot_at(position) else return false
+  slot.behind.all(cover => not @occupants.has(Position { unit: position.unit, slot: cover }))
+}
+
+// Refuses only what can't have happened. Limits and reservations are for plans to keep.
+pub fn Fleet.apply(edit self, move: Move) {
+  claim if fails { identical(self, old self) }
+  claim identical(@units, old @units)
+
+  // The part goes from where it was to where it's sent, and a removal unplugs it once.
+  claim if succeeds {
+    (old @parts).get(move.part) is some(before)
+      and @parts.get(move.part) is some(after)
+      and before.place == move.from
+      and after.place == move.to
+      and after.unplugs == before.unplugs + (if move.from is :unit(_) { 1 } else { 0 })
+      and after == Part { ..before, place: after.place, unplugs: after.unplugs }
+  }
+
+  // No other part moves, wears, appears or vanishes.
+  claim every other: Name {
+    other == move.part or @parts.get(other) == (old @parts).get(other)
+  }
+
+  // Nothing passes through a cover, or comes back from scrap.
+  claim if succeeds {
+    is_uncovered(old self, move.from) and is_uncovered(old self, move.to) and move.from != :scrap
+  }
+
+  part = @parts.get(move.part) else fail Refusal.unknown_part
+  if part.place == :scrap { fail Refusal.scrapped }
+  if part.place != move.from { fail Refusal.not_there }
+  if move.to == move.from { fail Refusal.same_place }
+  if move.to is :unit(position) { @check_room(part.kind, position) }
+  if not (@is_in_reach(move.from) and @is_in_reach(move.to)) { fail Refusal.covered }
+
+  unplugs = part.unplugs + if move.is_removal() { 1 } else { 0 }
+  @parts[move.part] = Part { ..copy part, place: move.to, unplugs }
+  if move.from is :unit(position) { _ = @occupants.swap_remove(position) }
+  if move.to is :unit(position) { @occupants[position] = move.part }
 }

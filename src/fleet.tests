@@ -25,3 +25,46 @@ test "a new part needs a serial of its own, and a free slot of its kind" {
   fleet.add(part("new", "camera", at("P1", "camera")))
   expect fleet.works("P1")
 }
+
+test "each removal unplugs a part once, and nothing else does" {
+  var units = Sample(["P1", "P2"])
+  units.lose(["P2-fan"])
+
+  var fleet = units.fleet(), from = at("P1", "fan")
+  for (to, unplugs) in [
+    (bin("a"), 1),
+    (bin("b"), 1),
+    (at("P2", "fan"), 1),
+    (at("P1", "fan"), 2),
+    (Place.scrap, 3),
+  ] {
+    fleet.apply(Move { part: "P1-fan", from, to })
+    expect fleet.parts["P1-fan"].place == to and fleet.parts["P1-fan"].unplugs == unplugs
+    from = to
+  }
+
+  expect fleet.apply(Move { part: "P1-fan", from: :scrap, to: bin("a") }) fails :scrapped
+}
+
+test "a move that can't have happened is refused" {
+  var fleet = Sample(["P1", "P2"]).fleet()
+  fan = at("P1", "fan")
+  expect fleet.apply(Move { part: "P9-fan", from: fan, to: bin("a") }) fails :unknown_part
+  expect fleet.apply(Move { part: "P2-fan", from: fan, to: bin("a") }) fails :not_there
+  expect fleet.apply(Move { part: "P1-fan", from: fan, to: fan }) fails :same_place
+  expect fleet.apply(Move { part: "P1-fan", from: fan, to: at("P2", "fan") }) fails :slot_taken
+  expect fleet.apply(Move { part: "P1-fan", from: fan, to: at("P2", "lid") }) fails :wrong_kind
+}
+
+test "a part can't go in or out until all of its covers are off" {
+  var units = Sample(["P1"])
+  units.lose(["P1-board"])
+
+  var fleet = units.fleet()
+  (lid, camera) = (at("P1", "lid"), at("P1", "camera"))
+  expect fleet.apply(Move { part: "P1-camera", from: camera, to: bin("a") }) fails :covered
+  fleet.apply(Move { part: "P1-lid", from: lid, to: bin("a") })
+  fleet.apply(Move { part: "P1-camera", from: camera, to: bin("a") })
+  fleet.apply(Move { part: "P1-lid", from: bin("a"), to: lid })
+  expect fleet.apply(Move { part: "P1-camera", from: bin("a"), to: camera }) fails :covered
+}

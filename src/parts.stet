@@ -23,9 +23,14 @@ const max_parts = 20_000
 fn refused(refusal: Refusal) -> error.Error {
   match refusal {
     :serial_taken => error.conflict("another part has that serial", code: "serial_taken")
+    :unknown_part => catalog.unknown("part")
     :unknown_slot => error.new(422, "there's no such unit or slot", code: "unknown_slot")
     :wrong_kind => error.new(422, "that slot is for another kind of part", code: "wrong_kind")
     :slot_taken => error.conflict("that slot has a part in it", code: "slot_taken")
+    :not_there => error.conflict("the part is somewhere else", code: "not_there")
+    :same_place => error.bad_request("the part has to go somewhere else", code: "same_place")
+    :scrapped => error.conflict("the part has been scrapped", code: "scrapped")
+    :covered => error.conflict("another part is in the way", code: "covered")
   }
 }
 
