@@ -46,6 +46,10 @@ Accounts is tables.OfMember {
   member_column = "id"
 }
 
+pub fn own_account(caller: SignedIn<Text>) -> sql.Rows<Accounts> {
+  Accounts.readable(caller.owner())
+}
+
 pub fn accounts_for_lead(lead: Staff<Text>) -> sql.Writable<Accounts, sql.Everyone> {
   Accounts.whole().for_staff(lead)
 }
@@ -87,3 +91,8 @@ Parts is tables.Shared {
 }
 
 pub fn parts(_: SignedIn<Text>) -> sql.Writable<Parts, sql.Everyone> { Parts.rows() }
+
+pub type History {}
+History is tables.Shared { name = "history" }
+
+pub fn history(_: SignedIn<Text>) -> sql.Writable<History, sql.Everyone> { History.rows() }

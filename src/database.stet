@@ -70,5 +70,41 @@ pub Migrations is db.Schema {
         """,
     ),
     db_rules.on_delete("part_never_vanishes", "part", "false"),
+    db.step(
+      "create_history",
+      """
+        create table history (
+          serial text not null references part,
+          number bigint not null,
+          event text not null,
+          revision text not null,
+          is_faulty boolean not null,
+          unplugs bigint not null,
+          unit text references unit,
+          slot text,
+          bin text references bin,
+          is_scrapped boolean not null,
+          note text not null,
+          account_id bigint not null references account,
+          recorded_by text not null,
+          recorded_at timestamptz not null default now(),
+          primary key (serial, number))
+        """,
+    ),
+    db_rules.always(
+      "part_is_on_record",
+      "part",
+      """
+        exists (
+          select 1 from history entry
+          where entry.serial = part.serial
+            and entry.number = (select max(other.number) from history other where other.serial = part.serial)
+            and (entry.revision, entry.is_faulty, entry.unplugs, entry.unit, entry.slot, entry.bin)
+              is not distinct from (part.revision, part.is_faulty, part.unplugs, part.unit, part.slot, part.bin))
+        """,
+    ),
+    db_rules.on_update("history_is_never_changed", "history", "false"),
+    db_rules.on_delete("history_is_never_deleted", "history", "false"),
+    db_rules.on_update("scrap_is_final", "part", "not old.is_scrapped"),
   ]
 }

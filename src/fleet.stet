@@ -23,6 +23,12 @@ pub fn Part.suits(self, slot: Slot) -> Bool {
   not @is_faulty and @kind == slot.kind and slot.revisions.has(@revision)
 }
 
+// Whether its connector would still be within its limit after this many more unpluggings.
+pub fn Part.can_unplug(self, times: Int) -> Bool {
+  limit = @unplug_limit else return true
+  @unplugs + times <= limit
+}
+
 // The slots are in their design's order, from the outside in.
 pub data Unit { slots: Map<Name, Slot> }
 

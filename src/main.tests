@@ -1,9 +1,13 @@
+import json
 import sql
+import tasks
 import server/db { Schema }
-import server/scenarios { anonymous }
+import server/scenarios { anonymous, kill, start }
 import server/test_db
+import ./fleet { Place }
+import ./name { Name }
 import ./sample { at, bin }
-import ./scene { add_catalog, add_engineer, add_part, add_unit, lead }
+import ./scene { add_catalog, add_engineer, add_part, add_unit, move, lead }
 
 with scenarios
 with Keys, KeyChecks = scene.server_keys()
@@ -128,7 +132,7 @@ test "a part is added once, in a place that's there and free" {
 fn refused_by(statement: sql.Statement) -> Text? {
   with db.Pool = db.new_pool(), Db = test_db.of_scene() {
     _ = db.execute(statement) catch e {
-      if e.cause is :constraint(name) | :duplicate(name) { return name }
+      if e.cause is :constraint(name) | :duplicate(name) | :foreign_key(name) { return name }
       return "{e}".trim_prefix("it broke the rule ")
     }
   }
@@ -141,13 +145,104 @@ test "the database itself keeps each part in exactly one place" {
     add_catalog()
     add_unit("P1", ["lid"])
     _ = add_part("L2", "lid", bin("shelf"))
-    expect refused_by("update part set bin = 'bench' where serial = 'L2'") is none
+    expect refused_by("update part set bin = 'shelf' where serial = 'L2'") is none
     expect refused_by("update part set bin = null where serial = 'L2'") == "in_one_place"
     expect refused_by("update part set is_scrapped = true where serial = 'L2'") == "in_one_place"
     expect refused_by("update part set bin = 'shelf' where serial = 'P1-lid'") == "in_one_place"
     expect refused_by("update part set bin = null, unit = 'P1', slot = 'lid'")
       == "one_part_in_a_slot"
     expect refused_by("update part set slot = 'board' where unit = 'P1'") == "part_fits_its_slot"
-    expect refused_by("delete from part where serial = 'L2'") == "part_never_vanishes"
+    expect refused_by("delete from part where serial = 'L2'") == "history_serial_fkey"
+  })
+}
+
+test "the database itself keeps a part's history whole, and scrap final" {
+  with_server(() => {
+    add_catalog()
+    _ = add_part("L1", "lid", bin("shelf"))
+    _ = add_part("L2", "lid", :scrap)
+    expect refused_by("update part set bin = 'bench' where serial = 'L1'") == "part_is_on_record"
+    expect refused_by("update part set unplugs = 1 where serial = 'L1'") == "part_is_on_record"
+    expect refused_by("update history set note = 'x'") == "history_is_never_changed"
+    expect refused_by("update part set revision = 'A' where serial = 'L2'") == "scrap_is_final"
+
+    _ = move(lead(), "L1", bin("shelf"), bin("bench"))
+    expect refused_by("delete from history where serial = 'L1' and number = 1")
+      == "history_is_never_deleted"
+  })
+}
+
+test "a part's history has each move, who made it and the wear, and outlasts a kill" {
+  with_server(() => {
+    add_catalog()
+    add_unit("P1")
+    add_unit("P2", [])
+    ann = add_engineer("ann")
+    expect move(ann, "P1-board", at("P1", "board"), bin("bench")).text_at("code") == "covered"
+    expect move(ann, "P1-lid", at("P1", "lid"), bin("attic")).text_at("field") == "to.bin"
+    expect move(ann, "P9-lid", at("P1", "lid"), bin("bench")).text_at("field") == "part"
+    expect move(ann, "P1-lid", at("P2", "lid"), bin("bench")).text_at("code") == "not_there"
+    expect move(ann, "P1-lid", at("P1", "lid"), bin("bench")).status() == 201
+    expect move(ann, "P1-board", at("P1", "board"), at("P2", "board")).body
+      == `{"unplugs":1,"warnings":[]}`
+
+    body =
+      json.object().put("part", "P1-board").put("from", at("P2", "board")).put("to", Place.scrap)
+    burnt = ann.post("/moves", body.put("extra_unplugs", 4).put("note", "burnt").finish())
+    expect burnt.body == `{"unplugs":6,"warnings":["over_limit"]}`
+    expect move(ann, "P1-board", :scrap, bin("shelf")).text_at("code") == "scrapped"
+
+    kill()
+    start([])
+    entries = ann.get("/parts/P1-board/history")
+    expect entries.int_at("items.size") == 3
+    for i, (event, by, unplugs) in [
+      ("added", "admin", 0),
+      ("moved", "ann", 1),
+      ("moved", "ann", 6),
+    ] {
+      expect entries.text_at("items.{i}.event") == event
+      expect entries.text_at("items.{i}.recorded_by") == by
+      expect entries.int_at("items.{i}.unplugs") == unplugs
+    }
+
+    expect entries.text_at("items.1.place.unit") == "P2"
+      and entries.text_at("items.1.revision") == "A"
+    expect entries.text_at("items.2.place.type") == "scrap"
+      and entries.text_at("items.2.note") == "burnt"
+    expect ann.get("/parts/P9-board/history").status() == 404
+  })
+}
+
+test "when engineers race for a part or a slot, only one gets it" {
+  with_server(() => {
+    add_catalog()
+    units: List<Name> = ["P1", "P2", "P3"]
+    for unit in units {
+      add_unit(unit, [])
+      _ = add_part("lid-{unit}", "lid", bin("shelf"))
+    }
+
+    _ = add_part("B1", "board", bin("shelf"))
+    boards =
+      tasks.map_index(3, i => move(lead(), "B1", bin("shelf"), at(units[i], "board")).status())
+    lids = tasks.map_index(
+      3,
+      i => move(lead(), "lid-{units[i]}", bin("shelf"), at("P1", "lid")).status(),
+    )
+    expect boards.sorted() == [201, 409, 409] and lids.sorted() == [201, 409, 409]
+    expect lead().get("/parts/B1/history").int_at("items.size") == 2
+    expect lead().get("/parts?bin=shelf").int_at("items.size") == 2
+  })
+}
+
+test "a removal that's sent again counts once, even if a reply is lost" {
+  with_server(() => {
+    add_catalog()
+    add_unit("P1", ["lid"])
+    client = lead().with_header("idempotency-key", "k")
+    _ = simulate(only: [:lost_reply], () => move(client, "P1-lid", at("P1", "lid"), bin("bench")))
+    expect move(client, "P1-lid", at("P1", "lid"), bin("bench")).int_at("unplugs") == 1
+    expect lead().get("/parts/P1-lid/history").int_at("items.size") == 2
   })
 }

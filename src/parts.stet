@@ -2,19 +2,21 @@
 import error
 import json { Json }
 import server/db { Page, Tx }
-import server/http { SignedIn }
+import server/http { Created, SignedIn }
 import server/row
 import server/verbs { Verbs }
 import ./access
 import ./catalog { Paging, UnplugCount }
-import ./fleet { Part, Place, Refusal }
+import ./fleet { Move, Part, Place, Refusal }
+import ./history { Event, Note }
 import ./name { Name }
 import ./stored { PartRow, PlaceRow }
 
 pub fn add_routes(edit router: http.Router<Text>) {
   router.change("POST /parts", add_part)
   router.read("GET /parts", list_parts)
-  router.query("GET /parts/:serial", find_part)
+  router.query("GET /parts/:serial", show_part)
+  router.change("POST /moves", record_move)
 }
 
 // A plan reads every part that isn't scrapped.
@@ -45,6 +47,7 @@ data NewPart is Json {
   is_faulty: Bool = false,
   unplugs: UnplugCount = 0,
   place: Place,
+  note: Note = "",
 }
 
 fn add_part(caller: SignedIn<Text>, edit tx: Tx, new: NewPart) -> http.Response {
@@ -78,6 +81,7 @@ fn add_part(caller: SignedIn<Text>, edit tx: Tx, new: NewPart) -> http.Response 
     on conflict do nothing
     """)
   if added == 0 { fail refused(:serial_taken) }
+  history.record(edit tx, caller, :added, part, new.note)
   http.empty(201)
 }
 
@@ -99,7 +103,47 @@ fn list_parts(caller: SignedIn<Text>, filter: Filter, paging: Paging) -> Page<Pa
   Page { items: page.items.map(each => each.part()), next: page.next }
 }
 
-fn find_part(caller: SignedIn<Text>, edit tx: Tx, serial: Name) -> Part {
-  error.found(tx.one<PartRow>("select * from {stored.parts(caller)} where serial = {serial}"))
-    .part()
+fn show_part(caller: SignedIn<Text>, edit tx: Tx, serial: Name) -> Part {
+  error.found(stored.find_part(edit tx, caller, serial))
+}
+
+fn save(edit tx: Tx, caller: SignedIn<Text>, event: Event, part: Part, note: Note) {
+  at = PlaceRow.of(part.place)
+  tx.must_change("""
+    update {access.parts(caller)}
+    set revision = {part.revision}, is_faulty = {part.is_faulty}, unplugs = {part.unplugs},
+      unit = {at.unit}, slot = {at.slot}, bin = {at.bin}, is_scrapped = {at.is_scrapped}
+    where serial = {part.serial}
+    """)
+  history.record(edit tx, caller, event, part, note)
+}
+
+// `from` has to be given, so that an engineer whose idea of the part is out of date is told so.
+// `extra_unplugs` are those beyond the one that a removal takes, as when a cable is reseated.
+data NewMove is Json {
+  part: Name,
+  from: Place,
+  to: Place,
+  extra_unplugs: UnplugCount = 0,
+  note: Note = "",
+}
+
+type Warning = over_limit
+data Recorded is Json { unplugs: Int, warnings: List<Warning> }
+
+fn record_move(caller: SignedIn<Text>, edit tx: Tx, new: NewMove) -> Created<Recorded> {
+  before = stored.find_part(edit tx, caller, new.part) else fail refused(:unknown_part)
+  if new.to is :bin(to) { catalog.check_bin(edit tx, caller, to.bin, "to.bin") }
+
+  var loaded = stored.load_units(edit tx, caller, units_among([before.place, new.to]))
+  if before.place is not :unit(_) { stored.add_parts(edit loaded, [before]) }
+  loaded.apply(Move { part: new.part, from: new.from, to: new.to }) catch e { fail refused(e) }
+
+  var after = copy loaded.parts[new.part]
+  after.unplugs += new.extra_unplugs
+  save(edit tx, caller, :moved, after, new.note)
+
+  var warnings = List<Warning>()
+  if not after.can_unplug(0) { warnings.push(:over_limit) }
+  Created(Recorded { unplugs: after.unplugs, warnings })
 }

@@ -3,7 +3,7 @@
 import json
 import keys { FakeKeys }
 import server/scenarios { Reply, TestClient, as_user }
-import ./fleet { Place }
+import ./fleet { Move, Place }
 import ./name { Name }
 import ./sample { at }
 
@@ -62,4 +62,8 @@ pub fn add_unit(name: Name, filled: [Name] = ["lid", "board", "camera"]) {
   for slot in filled {
     expect add_part("{name}-{slot}", slot, at(name, slot)).status() == 201
   }
+}
+
+pub fn move(client: TestClient, part: Name, from: Place, to: Place) -> Reply {
+  client.post("/moves", json.encode(Move { part, from, to }))
 }

@@ -59,6 +59,10 @@ pub fn parts(caller: SignedIn<Text>) -> sql.Rows<PartRow> {
     """
 }
 
+pub fn find_part(edit tx: Tx, caller: SignedIn<Text>, serial: Name) -> Part? {
+  tx.one<PartRow>("select * from {parts(caller)} where serial = {serial}").map(row => row.part())
+}
+
 data UnitSlot is Row { unit: Name, slot: Slot }
 
 // The units that have these names, with the parts that are in them.
@@ -74,16 +78,14 @@ pub fn load_units(edit tx: Tx, caller: SignedIn<Text>, names: [Name]) -> Fleet {
     units.get_or_insert(row.unit, Unit { slots: Map() }).slots[row.slot.name] = row.slot
   }
 
+  rows = tx.all<PartRow>("select * from {parts(caller)} where unit = any({names}) order by serial")
   var loaded = Fleet(units)
-  add_parts(
-    edit loaded,
-    tx.all<PartRow>("select * from {parts(caller)} where unit = any({names}) order by serial"),
-  )
+  add_parts(edit loaded, rows.map(row => row.part()))
   loaded
 }
 
-pub fn add_parts(edit loaded: Fleet, rows: [PartRow]) {
-  for row in rows {
-    loaded.add(row.part()) catch e { panic("the database's rules let in a part with {e}") }
+pub fn add_parts(edit loaded: Fleet, found: [Part]) {
+  for part in found {
+    loaded.add(part) catch e { panic("the database's rules let in a part with {e}") }
   }
 }

@@ -1,0 +1,61 @@
+// Each part's history. An entry has the part as it was after something happened to it.
+import error
+import format
+import json { Json }
+import sql { Row }
+import server/db { Page, Tx }
+import server/http { SignedIn }
+import server/verbs { Verbs }
+import ./access
+import ./catalog { Paging }
+import ./fleet { Part, Place }
+import ./name { Name }
+import ./stored { PlaceRow }
+
+pub fn add_routes(edit router: http.Router<Text>) {
+  router.query("GET /parts/:serial/history", list_entries)
+}
+
+pub type Event = added | moved | updated
+pub type Note = Text where it.char_count() <= 2_000
+
+// The database refuses to commit a part that differs from its last entry.
+pub fn record(edit tx: Tx, caller: SignedIn<Text>, event: Event, part: Part, note: Note) {
+  (entries, me, at) = (access.history(caller), access.own_account(caller), PlaceRow.of(part.place))
+  tx.execute("""
+    insert into {entries} (serial, number, event, revision, is_faulty, unplugs,
+      unit, slot, bin, is_scrapped, note, account_id, recorded_by)
+    values ({part.serial},
+      (select coalesce(max(history.number), 0) + 1 from {entries} where history.serial = {part.serial}),
+      {event}, {part.revision}, {part.is_faulty}, {part.unplugs},
+      {at.unit}, {at.slot}, {at.bin}, {at.is_scrapped}, {note},
+      (select account.id from {me}), (select account.name from {me}))
+    """)
+}
+
+pub Event is Row
+pub Event is Json
+
+data Facts is Json, Row {
+  number: Int,
+  event: Event,
+  recorded_at: Moment,
+  recorded_by: Text,
+  revision: Name,
+  is_faulty: Bool,
+  unplugs: Int,
+  note: Text,
+}
+
+data EntryRow is Row { facts: Facts, place: PlaceRow }
+data Entry is Json { facts: format.Flat<Facts>, place: Place }
+
+fn list_entries(caller: SignedIn<Text>, edit tx: Tx, serial: Name, paging: Paging) -> Page<Entry> {
+  _ = error.found(stored.find_part(edit tx, caller, serial))
+  page =
+    tx.page<EntryRow>(access.history(caller).where("serial = {serial}"), "number", paging.page())
+  Page {
+    items: page.items.map(row => Entry { facts: format.Flat(row.facts), place: row.place.place() }),
+    next: page.next,
+  }
+}
