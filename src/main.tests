@@ -246,3 +246,28 @@ test "a removal that's sent again counts once, even if a reply is lost" {
     expect lead().get("/parts/P1-lid/history").int_at("items.size") == 2
   })
 }
+
+test "a rework, a fault or a recount is recorded, and only a lead lowers a count" {
+  with_server(() => {
+    add_catalog()
+    add_unit("P1")
+    (ann, path) = (add_engineer("ann"), "/parts/P1-board")
+    expect ann.patch(path, `{"is_faulty":true,"unplugs":4}`).status() == 204
+    expect ann.patch(path, `{"revision":"B","note":"reworked"}`).status() == 204
+    expect ann.get("/units/P1").text_at("slots.1.state") == "faulty"
+    expect ann.get(path).text_at("revision") == "B" and ann.get(path).int_at("unplugs") == 4
+
+    expect ann.patch(path, `{"unplugs":3}`).status() == 403
+    expect lead().patch(path, `{"unplugs":0,"is_faulty":false}`).status() == 204
+    expect ann.get("/units/P1").json_at("is_working") == "true"
+
+    entries = ann.get("{path}/history")
+    expect entries.int_at("items.size") == 4 and entries.text_at("items.2.note") == "reworked"
+    expect entries.text_at("items.1.revision") == "A"
+      and entries.text_at("items.3.event") == "updated"
+
+    _ = add_part("dead", "lid", :scrap)
+    expect ann.patch("/parts/dead", `{"is_faulty":false}`).text_at("code") == "scrapped"
+    expect ann.patch("/parts/none", `{"is_faulty":false}`).status() == 404
+  })
+}

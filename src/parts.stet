@@ -2,7 +2,7 @@
 import error
 import json { Json }
 import server/db { Page, Tx }
-import server/http { Created, SignedIn }
+import server/http { Created, MaybeStaff, SignedIn }
 import server/row
 import server/verbs { Verbs }
 import ./access
@@ -16,6 +16,7 @@ pub fn add_routes(edit router: http.Router<Text>) {
   router.change("POST /parts", add_part)
   router.read("GET /parts", list_parts)
   router.query("GET /parts/:serial", show_part)
+  router.change("PATCH /parts/:serial", update_part)
   router.change("POST /moves", record_move)
 }
 
@@ -116,6 +117,35 @@ fn save(edit tx: Tx, caller: SignedIn<Text>, event: Event, part: Part, note: Not
     where serial = {part.serial}
     """)
   history.record(edit tx, caller, event, part, note)
+}
+
+// What can happen to a part where it is: a rework, a fault, a repair or a recount.
+data Update {
+  revision: Name? = none,
+  is_faulty: Bool? = none,
+  unplugs: UnplugCount? = none,
+  note: Note = "",
+}
+
+Update is Json { null_is_none = false }
+
+fn update_part(user: MaybeStaff<Text>, edit tx: Tx, serial: Name, update: Update) {
+  before = error.found(stored.find_part(edit tx, user.caller, serial))
+  if before.place == :scrap { fail refused(:scrapped) }
+
+  after = Part {
+    ..copy before,
+    revision: update.revision else before.revision,
+    is_faulty: update.is_faulty else before.is_faulty,
+    unplugs: update.unplugs else before.unplugs,
+  }
+
+  // A count that's too low would let a plan go past the real limit.
+  if after.unplugs < before.unplugs and user.staff is none {
+    fail error.forbidden("only a lead can lower a count")
+  }
+
+  save(edit tx, user.caller, :updated, after, update.note)
 }
 
 // `from` has to be given, so that an engineer whose idea of the part is out of date is told so.
