@@ -96,3 +96,16 @@ pub type History {}
 History is tables.Shared { name = "history" }
 
 pub fn history(_: SignedIn<Text>) -> sql.Writable<History, sql.Everyone> { History.rows() }
+
+pub type Reservations {}
+Reservations is tables.Shared { name = "reservation" }
+
+pub fn reservations(_: SignedIn<Text>) -> sql.Writable<Reservations, sql.Everyone> {
+  Reservations.rows()
+}
+
+// A lead may cancel anyone's, and an engineer only their own.
+pub fn reservations_to_cancel(user: MaybeStaff<Text>) -> sql.Writable<Reservations, sql.Everyone> {
+  if user.staff is not none { return Reservations.rows() }
+  Reservations.rows().where("account_id::text = {user.caller.id}")
+}

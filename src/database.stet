@@ -106,5 +106,19 @@ pub Migrations is db.Schema {
     db_rules.on_update("history_is_never_changed", "history", "false"),
     db_rules.on_delete("history_is_never_deleted", "history", "false"),
     db_rules.on_update("scrap_is_final", "part", "not old.is_scrapped"),
+    db.step(
+      "create_reservation",
+      """
+        create table reservation (
+          id bigserial primary key,
+          unit text not null references unit,
+          first_day date not null,
+          last_day date not null,
+          note text not null,
+          account_id bigint not null references account,
+          check (first_day <= last_day));
+        create index reservation_by_unit on reservation (unit, last_day)
+        """,
+    ),
   ]
 }

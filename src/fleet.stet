@@ -1,5 +1,6 @@
 // Units, parts, and where each part is. Recorded moves and planned ones both follow these rules.
 import json { Json }
+import time { Date }
 import ./design { Slot }
 import ./name { Name }
 
@@ -29,8 +30,18 @@ pub fn Part.can_unplug(self, times: Int) -> Bool {
   @unplugs + times <= limit
 }
 
+// A test has its unit on both of these days, and all between.
+pub data Reservation { first_day: Date, last_day: Date }
+
 // The slots are in their design's order, from the outside in.
-pub data Unit { slots: Map<Name, Slot> }
+pub data Unit { slots: Map<Name, Slot>, reservations: List<Reservation> = [] }
+
+// A unit is reserved until its last test is over, even if that test hasn't begun.
+pub fn Unit.is_reserved(self, day: Date) -> Bool { @reservations.any(held => day <= held.last_day) }
+
+pub fn Unit.is_under_test(self, day: Date) -> Bool {
+  @reservations.any(held => held.first_day <= day <= held.last_day)
+}
 
 // A removal, an installation, both at once, or a trip between bins or to scrap.
 pub data Move is Json { part: Name, from: Place, to: Place }

@@ -14,6 +14,7 @@ import ./catalog
 import ./database
 import ./history
 import ./parts
+import ./reservations
 import ./units
 
 fn add_routes(edit router: http.Router<Text>) {
@@ -22,6 +23,7 @@ fn add_routes(edit router: http.Router<Text>) {
   units.add_routes(edit router)
   parts.add_routes(edit router)
   history.add_routes(edit router)
+  reservations.add_routes(edit router)
   router.health("/healthz", () => true)
 }
 

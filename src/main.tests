@@ -2,12 +2,12 @@ import json
 import sql
 import tasks
 import server/db { Schema }
-import server/scenarios { anonymous, kill, start }
+import server/scenarios { anonymous, day, kill, start, wait }
 import server/test_db
 import ./fleet { Place }
 import ./name { Name }
 import ./sample { at, bin }
-import ./scene { add_catalog, add_engineer, add_part, add_unit, move, lead }
+import ./scene { add_catalog, add_engineer, add_part, add_unit, lead, move, reserve }
 
 with scenarios
 with Keys, KeyChecks = scene.server_keys()
@@ -85,7 +85,8 @@ test "a unit shows what's in each slot, and whether it works" {
     expect lead().get("/units/P1").text_at("slots.2.part.serial") == "P1-camera"
 
     listed = lead().get("/units")
-    expect listed.json_at("items.0") == `{"name":"P1","design":"evt","is_working":true,"slots":[]}`
+    expect listed.json_at("items.0")
+      == `{"name":"P1","design":"evt","is_working":true,"is_reserved":false,"slots":[]}`
     expect listed.json_at("items.1.is_working") == "false"
     expect listed.json_at("items.1.slots") == `[{"slot":"camera","state":"empty"}]`
 
@@ -269,5 +270,41 @@ test "a rework, a fault or a recount is recorded, and only a lead lowers a count
     _ = add_part("dead", "lid", :scrap)
     expect ann.patch("/parts/dead", `{"is_faulty":false}`).text_at("code") == "scrapped"
     expect ann.patch("/parts/none", `{"is_faulty":false}`).status() == 404
+  })
+}
+
+test "a unit is reserved from now through its test's last day, and a removal gets a warning" {
+  with_server(() => {
+    add_catalog()
+    add_unit("P1")
+    expect reserve(lead(), "P1", "2027-03-03", "2027-03-02").status() == 400
+    expect reserve(lead(), "P1", "2027-02-01", "2027-02-28").status() == 400
+    expect reserve(lead(), "P9", "2027-03-02", "2027-03-02").text_at("field") == "unit"
+    expect reserve(lead(), "P1", "2027-03-02", "2027-03-02").status() == 201
+    expect move(lead(), "P1-lid", at("P1", "lid"), bin("bench")).json_at("warnings")
+      == `["reserved_unit"]`
+    expect move(lead(), "P1-lid", bin("bench"), at("P1", "lid")).json_at("warnings") == "[]"
+
+    for listed in [1, 1, 0] {
+      expect lead().get("/reservations?unit=P1").int_at("items.size") == listed
+      expect lead().get("/units/P1").json_at("is_reserved") == "{listed == 1}"
+      kill()
+      wait(day)
+      start([])
+    }
+  })
+}
+
+test "a reservation is canceled only by its maker or a lead" {
+  with_server(() => {
+    add_catalog()
+    add_unit("P1", [])
+    (ann, bo) = (add_engineer("ann"), add_engineer("bo"))
+    for canceler in [copy ann, lead()] {
+      path = "/reservations/{reserve(ann, "P1", "2027-03-01", "9999-12-31").int_at("id")}"
+      expect bo.delete(path).status() == 404 and bo.get("/reservations").int_at("items.size") == 1
+      expect canceler.delete(path).status() == 204
+      expect bo.get("/units/P1").json_at("is_reserved") == "false"
+    }
   })
 }

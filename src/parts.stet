@@ -158,7 +158,7 @@ data NewMove is Json {
   note: Note = "",
 }
 
-type Warning = over_limit
+type Warning = over_limit | reserved_unit
 data Recorded is Json { unplugs: Int, warnings: List<Warning> }
 
 fn record_move(caller: SignedIn<Text>, edit tx: Tx, new: NewMove) -> Created<Recorded> {
@@ -175,5 +175,9 @@ fn record_move(caller: SignedIn<Text>, edit tx: Tx, new: NewMove) -> Created<Rec
 
   var warnings = List<Warning>()
   if not after.can_unplug(0) { warnings.push(:over_limit) }
+  if new.from is :unit(position) and loaded.units[position.unit].is_reserved(stored.today()) {
+    warnings.push(:reserved_unit)
+  }
+
   Created(Recorded { unplugs: after.unplugs, warnings })
 }

@@ -67,3 +67,8 @@ pub fn add_unit(name: Name, filled: [Name] = ["lid", "board", "camera"]) {
 pub fn move(client: TestClient, part: Name, from: Place, to: Place) -> Reply {
   client.post("/moves", json.encode(Move { part, from, to }))
 }
+
+pub fn reserve(client: TestClient, unit: Str, first_day: Str, last_day: Str) -> Reply {
+  body = json.object().put("unit", unit).put("first_day", first_day).put("last_day", last_day)
+  client.post("/reservations", body.finish())
+}

@@ -1,10 +1,11 @@
 // Reads a Fleet, or the piece of it that a request is about, from the database.
 import sql { Row }
+import time { Date }
 import server/db { Tx }
 import server/http { SignedIn }
 import ./access
 import ./design { Slot }
-import ./fleet { Fleet, InBin, Part, Place, Position, Unit }
+import ./fleet { Fleet, InBin, Part, Place, Position, Reservation, Unit }
 import ./name { Name }
 
 pub data PlaceRow is Row {
@@ -63,9 +64,17 @@ pub fn find_part(edit tx: Tx, caller: SignedIn<Text>, serial: Name) -> Part? {
   tx.one<PartRow>("select * from {parts(caller)} where serial = {serial}").map(row => row.part())
 }
 
+pub fn today() -> Date { time.date(Clock.now()) }
+
+// Those that haven't ended.
+pub fn open_reservations(caller: SignedIn<Text>) -> sql.Rows<access.Reservations> {
+  access.reservations(caller).where("last_day >= {today()}").read_only()
+}
+
+data UnitReservation is Row { unit: Name, first_day: Date, last_day: Date }
 data UnitSlot is Row { unit: Name, slot: Slot }
 
-// The units that have these names, with the parts that are in them.
+// The units that have these names, with their reservations and the parts that are in them.
 pub fn load_units(edit tx: Tx, caller: SignedIn<Text>, names: [Name]) -> Fleet {
   slots = tx.all<UnitSlot>("""
     select unit.name as unit, slot.*
@@ -76,6 +85,15 @@ pub fn load_units(edit tx: Tx, caller: SignedIn<Text>, names: [Name]) -> Fleet {
   var units = Map<Name, Unit>()
   for row in slots {
     units.get_or_insert(row.unit, Unit { slots: Map() }).slots[row.slot.name] = row.slot
+  }
+
+  for row in tx.all<UnitReservation>(
+    "select * from {open_reservations(caller)} where unit = any({names})"
+  ) {
+    units[row.unit].reservations.push(Reservation {
+      first_day: row.first_day,
+      last_day: row.last_day,
+    })
   }
 
   rows = tx.all<PartRow>("select * from {parts(caller)} where unit = any({names}) order by serial")

@@ -47,7 +47,14 @@ type SlotState = good | empty | faulty | wrong_revision
 data SlotView is Json { slot: Name, state: SlotState, part: Part? }
 
 // In the list of units, `slots` has only those that need work.
-data UnitView is Json { name: Name, design: Name, is_working: Bool, slots: List<SlotView> }
+data UnitView is Json {
+  name: Name,
+  design: Name,
+  is_working: Bool,
+  is_reserved: Bool,
+  slots: List<SlotView>,
+}
+
 data UnitList is Json { items: List<UnitView> }
 
 fn state_of(slot: Slot, occupant: read Part?) -> SlotState {
@@ -61,7 +68,13 @@ fn view(loaded: Fleet, unit: UnitRow) -> UnitView {
     SlotView { slot: name, state: state_of(slot, part), part }
   })
 
-  UnitView { name: unit.name, design: unit.design, is_working: loaded.works(unit.name), slots }
+  UnitView {
+    name: unit.name,
+    design: unit.design,
+    is_working: loaded.works(unit.name),
+    is_reserved: loaded.units[unit.name].is_reserved(stored.today()),
+    slots,
+  }
 }
 
 fn list_units(caller: SignedIn<Text>, edit tx: Tx) -> UnitList {
