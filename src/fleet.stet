@@ -84,6 +84,10 @@ pub fn Fleet.part_at(self, position: Position) -> read Part? {
   @parts.get(try @occupants.get(position))
 }
 
+pub fn Fleet.is_good_at(self, part: Part, position: Position) -> Bool {
+  @slot_at(position) is some(slot) and part.suits(slot)
+}
+
 // A unit works if each of its slots has a sound part, of a revision that the slot accepts.
 pub fn Fleet.works(self, unit: Name) -> Bool {
   found = @units.get(unit) else return false

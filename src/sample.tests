@@ -1,7 +1,8 @@
 // Small fleets for tests. A unit has a camera behind a board behind a lid, and a fan on the
 // outside.
+import time { Date }
 import ./design { Slot }
-import ./fleet { Fleet, InBin, Part, Place, Position, Unit }
+import ./fleet { Fleet, InBin, Part, Place, Position, Reservation, Unit }
 import ./name { Name }
 
 pub const slots: List<Slot> = [
@@ -13,6 +14,8 @@ pub const slots: List<Slot> = [
 
 pub fn at(unit: Name, slot: Name) -> Place { :unit(Position { unit, slot }) }
 pub fn bin(name: Name) -> Place { :bin(InBin { bin: name }) }
+
+pub fn march(day: Int) -> Date { Date.of(2027, 3, day) else panic("March has no such day") }
 
 // A sound part, which can be unplugged 3 times.
 pub fn part(serial: Name, kind: Name, place: Place) -> Part {
@@ -38,6 +41,10 @@ pub fn Sample.put(edit self, new: Part) { @parts[new.serial] = new }
 
 pub fn Sample.lose(edit self, serials: [Name]) {
   @parts.retain((serial, _) => not serials.has(serial))
+}
+
+pub fn Sample.reserve(edit self, unit: Name, first: Int, last: Int) {
+  @units[unit].reservations.push(Reservation { first_day: march(first), last_day: march(last) })
 }
 
 pub fn Sample.fleet(self) -> Fleet {

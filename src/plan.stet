@@ -1,0 +1,220 @@
+// What makes a plan acceptable. The planner only proposes steps, and `check` alone makes a Plan.
+import json { Json }
+import time { Date }
+import ./fleet { Fleet, InBin, Part, Place, Position }
+import ./name { Name }
+import ./rehearsal { Step, can_be_done, place_after, removals }
+
+// `units` are the chosen ones. Parts wait in `bin` between steps, and replaced ones stay there.
+pub data Request { units: List<Name>, today: Date, by: Date, bin: Name }
+
+// A slot that the plan empties. `was_working` is about its unit, before the plan.
+pub data Hole is Json { unit: Name, slot: Name, part: Name, was_working: Bool }
+
+pub type Plan {
+  pub readonly day: Date,
+  pub readonly steps: List<Step>,
+  pub readonly holes: List<Hole>,
+}
+
+pub Plan is Json
+
+pub type Flaw = wrong_day | impossible_step | reserved_unit | over_limit | stray_part | not_working
+
+// ## The terms of the claims
+
+spec fn end_of(start: Fleet, steps: [Step], serial: Name) -> Place? {
+  place_after(start, steps, steps.size, serial)
+}
+
+spec fn is_right_for(start: Fleet, part: Part, position: Position) -> Bool {
+  start.slot_at(position) is some(slot)
+    and part.kind == slot.kind
+    and slot.revisions.has(part.revision)
+    and not part.is_faulty
+}
+
+// Whether the work may be done at this place on this day, for all the tests that are booked.
+spec fn disturbs_no_test(start: Fleet, request: Request, day: Date, place: Place) -> Bool {
+  :unit(position) = place else return true
+  unit = start.units.get(position.unit) else return false
+  every held in unit.reservations {
+    held.last_day < day or (request.units.has(position.unit) and day < held.first_day)
+  }
+}
+
+spec fn ends_empty(start: Fleet, steps: [Step], position: Position) -> Bool {
+  every serial: Name { end_of(start, steps, serial) != some(:unit(position)) }
+}
+
+spec fn has_hole(holes: [Hole], position: Position) -> Bool {
+  any hole in holes { hole.unit == position.unit and hole.slot == position.slot }
+}
+
+// ## The check
+
+pub fn check(start: Fleet, request: Request, day: Date, take steps: List<Step>) -> Plan {
+  claim if succeeds {
+    result.day == day and request.today <= day <= request.by and result.steps == old steps
+  }
+
+  claim if succeeds {
+    every at in 0..result.steps.size { can_be_done(start, result.steps, at) }
+  }
+
+  // A reserved unit is only opened if it's a chosen one, and before its test.
+  claim if succeeds {
+    every step in result.steps {
+      disturbs_no_test(start, request, day, step.move.from)
+        and disturbs_no_test(start, request, day, step.move.to)
+    }
+  }
+
+  // Even then, it loses no good part.
+  claim if succeeds {
+    every serial, part in start.parts {
+      if part.place is :unit(position)
+          and is_right_for(start, part, position)
+          and start.units.get(position.unit) is some(unit)
+          and any held in unit.reservations { day <= held.last_day } {
+        end_of(start, result.steps, serial) == some(part.place)
+      }
+    }
+  }
+
+  // No part that's moved ends up past its limit.
+  claim if succeeds {
+    every step in result.steps {
+      if start.parts.get(step.move.part) is some(part) and part.unplug_limit is some(limit) {
+        part.unplugs + removals(result.steps, step.move.part) <= limit
+      }
+    }
+  }
+
+  // Each part ends where it began, or in a chosen unit, or in the bin if it was replaced in one.
+  claim if succeeds {
+    every serial, part in start.parts {
+      end_of(start, result.steps, serial) is some(end)
+        and (end == part.place
+          or (end is :unit(to) and request.units.has(to.unit))
+          or (end is :bin(to)
+            and to.bin == request.bin
+            and part.place is :unit(from)
+            and request.units.has(from.unit)
+            and not is_right_for(start, part, from)))
+    }
+  }
+
+  // What's said to be only in the way goes back.
+  claim if succeeds {
+    every step in result.steps {
+      if step.reason == :reach {
+        end_of(start, result.steps, step.move.part) == some(step.move.from)
+      }
+    }
+  }
+
+  // Each slot of each chosen unit ends with a good part.
+  claim if succeeds {
+    every name in request.units {
+      start.units.get(name) is some(unit) and every slot, _ in unit.slots {
+        any serial, part in start.parts {
+          end_of(start, result.steps, serial) == some(:unit(Position { unit: name, slot }))
+            and is_right_for(start, part, Position { unit: name, slot })
+        }
+      }
+    }
+  }
+
+  // The holes are the slots that had a part and end with none.
+  claim if succeeds {
+    every position: Position {
+      has_hole(result.holes, position)
+        == (start.occupants.has(position) and ends_empty(start, result.steps, position))
+    }
+  }
+
+  if not request.today <= day <= request.by { fail Flaw.wrong_day }
+  after = rehearsal.rehearse(start, steps) catch _ { fail Flaw.impossible_step }
+
+  for step in steps {
+    part = after.parts[step.move.part]
+    if not may_open(start, request, day, step.move.from) { fail Flaw.reserved_unit }
+    if not may_open(start, request, day, step.move.to) { fail Flaw.reserved_unit }
+    if not part.can_unplug(0) { fail Flaw.over_limit }
+    if step.reason == :reach and part.place != step.move.from { fail Flaw.stray_part }
+  }
+
+  for serial, part in start.parts {
+    end = after.parts[serial].place
+    if end == part.place { continue }
+    if is_needed_for_test(start, day, part) { fail Flaw.reserved_unit }
+    if not may_end_at(start, request, part, end) { fail Flaw.stray_part }
+  }
+
+  if not request.units.all(unit => after.works(unit)) { fail Flaw.not_working }
+  proof slots_left_empty(start, steps, after)
+  Plan { day, steps, holes: holes_between(start, after) }
+}
+
+fn may_open(start: Fleet, request: Request, day: Date, place: Place) -> Bool {
+  :unit(position) = place else return true
+  unit = start.units.get(position.unit) else return false
+  if request.units.has(position.unit) {
+    not unit.is_under_test(day)
+  } else {
+    not unit.is_reserved(day)
+  }
+}
+
+fn is_needed_for_test(start: Fleet, day: Date, part: Part) -> Bool {
+  :unit(position) = part.place else return false
+  start.is_good_at(part, position) and start.units[position.unit].is_reserved(day)
+}
+
+fn may_end_at(start: Fleet, request: Request, part: Part, end: Place) -> Bool {
+  match end {
+    :unit(to) => request.units.has(to.unit)
+    :bin(to) => to.bin == request.bin
+      and part.place is :unit(from)
+      and request.units.has(from.unit)
+      and not start.is_good_at(part, from)
+    :scrap => false
+  }
+}
+
+fn holes_between(start: Fleet, after: Fleet) -> List<Hole> {
+  claim every position: Position {
+    has_hole(result, position)
+      == (start.occupants.has(position) and not after.occupants.has(position))
+  }
+
+  var holes = List<Hole>()
+  for position, part in start.occupants {
+    invariant every other: Position {
+      has_hole(holes, other)
+        == (start.occupants.has(other) and not _rest.has(other) and not after.occupants.has(other))
+    }
+
+    if after.occupants.has(position) { continue }
+    holes.push(Hole {
+      unit: position.unit,
+      slot: position.slot,
+      part,
+      was_working: start.works(position.unit),
+    })
+  }
+
+  holes
+}
+
+proof fn slots_left_empty(start: Fleet, steps: [Step], after: Fleet) {
+  require rehearsal.is_outcome(start, steps, steps.size, after)
+  claim every position: Position {
+    ends_empty(start, steps, position) == not after.occupants.has(position)
+  }
+
+  prove every position, serial in after.occupants {
+    end_of(start, steps, serial) == some(:unit(position))
+  }
+}

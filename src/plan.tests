@@ -1,0 +1,65 @@
+import ./fleet { Move }
+import ./rehearsal { Reason }
+import ./sample { Sample, at, bin, march }
+
+fn lacking(serial: Name) -> Sample {
+  var units = Sample(["P1", "P2"])
+  units.lose([serial])
+  units
+}
+
+fn step(reason: Reason, part: Name, from: Place, to: Place) -> Step {
+  Step { reason, move: Move { part, from, to } }
+}
+
+fn fan_swap() -> List<Step> { [step(:borrow, "P2-fan", at("P2", "fan"), at("P1", "fan"))] }
+
+fn try_on(units: Sample, day: Int, steps: List<Step>) -> Plan {
+  check(
+    units.fleet(),
+    Request { units: ["P1"], today: march(2), by: march(9), bin: "bench" },
+    march(day),
+    steps,
+  )
+}
+
+test "a sound plan passes, with its holes, but only between today and the date" {
+  units = lacking("P1-fan")
+  expect try_on(units, each(2, 9), fan_swap()).holes
+    == [Hole { unit: "P2", slot: "fan", part: "P2-fan", was_working: true }]
+  expect try_on(units, each(1, 10), fan_swap()) fails :wrong_day
+  expect try_on(units, 2, []) fails :not_working
+  expect try_on(units, 2, fan_swap() + fan_swap()) fails :impossible_step
+}
+
+test "a donor is off limits until its test is over, and a chosen unit while it runs" {
+  var donor = lacking("P1-fan"), chosen = lacking("P1-fan")
+  donor.reserve("P2", 4, 5)
+  chosen.reserve("P1", 4, 5)
+  for day in 2..=6 {
+    if day <= 5 {
+      expect try_on(donor, day, fan_swap()) fails :reserved_unit
+    } else {
+      expect try_on(donor, day, fan_swap()) succeeds
+    }
+
+    if 4 <= day <= 5 {
+      expect try_on(chosen, day, fan_swap()) fails :reserved_unit
+    } else {
+      expect try_on(chosen, day, fan_swap()) succeeds
+    }
+  }
+}
+
+test "a connector may reach its limit, but not pass it" {
+  var units = lacking("P1-fan")
+  units.parts["P2-fan"].unplugs = 2
+  expect try_on(units, 2, fan_swap()) succeeds
+  units.parts["P2-fan"].unplugs = 3
+  expect try_on(units, 2, fan_swap()) fails :over_limit
+}
+
+test "a part can't be left on the bench, or scrapped" {
+  lid = step(each(Reason.reach, :replace), "P2-lid", at("P2", "lid"), each(bin("bench"), :scrap))
+  expect try_on(lacking("P1-fan"), 2, fan_swap() + [lid]) fails :stray_part
+}
