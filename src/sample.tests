@@ -4,6 +4,8 @@ import time { Date }
 import ./design { Slot }
 import ./fleet { Fleet, InBin, Part, Place, Position, Reservation, Unit }
 import ./name { Name }
+import ./plan { Request }
+import ./rehearsal { Step }
 
 pub const slots: List<Slot> = [
   Slot { name: "lid", kind: "lid", revisions: ["A"] },
@@ -54,4 +56,13 @@ pub fn Sample.fleet(self) -> Fleet {
   }
 
   built
+}
+
+pub fn request(units: List<Name>, by: Int = 9) -> Request {
+  Request { units, today: march(1), by: march(by), bin: "bench" }
+}
+
+// A line for each step, such as "reach P1-lid".
+pub fn outline(steps: [Step]) -> List<Text> {
+  steps.map(step => "{step.reason.name} {step.move.part}")
 }
