@@ -1,0 +1,122 @@
+// What a request needs, and which parts could be moved to meet it, leaving reservations aside.
+import json { Json }
+import ./design { Slot }
+import ./fleet { Fleet, Part, Position }
+import ./name { Name }
+
+// Where a part would come from, with the most welcome first.
+pub type Source =
+  | spare            // It's in a bin, or it has to come out of a chosen unit anyway.
+  | incomplete_unit  // Its unit already doesn't work.
+  | working_unit
+  | chosen_unit  // It's good where it is, so it only moves if another takes its place.
+
+// Parts of one kind and revision are a class, and suit the same slots. Classes are numbered.
+pub data Offer {
+  serial: Name,
+  class: Int,
+  source: Source,
+  donor: Name?,  // The unit that would lose a good part or get a hole.
+  steps: Int,    // To get it out, and put back what was in the way.
+  unplugs: Int,
+}
+
+pub fn Offer.rank(self) -> (Int, Int, Int) { (Int(@source), @steps, @unplugs) }
+
+// A chosen unit's slot whose part may change. `own` is the offer of its good part, if it has one.
+pub data Socket { position: Position, classes: List<Int>, own: Int? }
+
+// A slot that needs work, but `part` would have to come out, and its connector can't take that.
+pub data Stuck is Json { unit: Name, slot: Name, part: Name }
+
+pub data Survey {
+  offers: List<Offer> = [],
+  sockets: List<Socket> = [],
+  stuck: List<Stuck> = [],
+  classes: Map<(Name, Name), Int> = Map(),
+  ranked: List<List<Int>> = [],  // Each class's offers from the best on, apart from sockets' own.
+}
+
+pub fn Survey.new(start: Fleet, chosen: [Name]) -> Survey {
+  var survey = Survey {}
+  for unit in chosen { survey.add_chosen(start, unit) }
+  for unit, _ in start.units {
+    if not chosen.has(unit) { survey.add_donor(start, unit) }
+  }
+
+  for _, part in start.parts {
+    if part.place is :bin(_) and part.can_unplug(0) { _ = survey.offer(part, :spare, none, 0) }
+  }
+
+  for edit best in survey.ranked { best.sort_by(offer => survey.offers[offer].rank()) }
+  survey
+}
+
+fn Survey.class_of(edit self, kind: Name, revision: Name) -> Int {
+  class = copy @classes.get_or_insert((kind, revision), @ranked.size)
+  if class == @ranked.size { @ranked.push([]) }
+  class
+}
+
+// Returns the new offer's number. A faulty part isn't offered.
+fn Survey.offer(edit self, part: Part, source: Source, donor: Name?, steps: Int) -> Int? {
+  if part.is_faulty { return none }
+
+  class = @class_of(part.kind, part.revision)
+  if source != :chosen_unit { @ranked[class].push(@offers.size) }
+  @offers.push(Offer { serial: part.serial, class, source, donor, steps, unplugs: part.unplugs })
+  @offers.size - 1
+}
+
+// How many parts have to come out to empty a slot, counting its own, or the first that can't.
+type Access = removals(Int) | worn(Name)
+
+fn access_to(start: Fleet, unit: Name, slot: Slot) -> Access {
+  var count = 0
+  for name in slot.behind + [slot.name] {
+    position = Position { unit, slot: name }
+    part = start.part_at(position) else continue
+    if not part.can_unplug(1) { return :worn(part.serial) }
+    count += 1
+  }
+
+  :removals(count)
+}
+
+fn Survey.add_donor(edit self, start: Fleet, unit: Name) {
+  source: Source = if start.works(unit) { :working_unit } else { :incomplete_unit }
+  for name, slot in start.units[unit].slots {
+    part = start.part_at(Position { unit, slot: name }) else continue
+    if access_to(start, unit, slot) is :removals(count) {
+      _ = @offer(part, source, unit, 2 * count - 1)
+    }
+  }
+}
+
+fn Survey.add_chosen(edit self, start: Fleet, unit: Name) {
+  for name, slot in start.units[unit].slots {
+    position = Position { unit, slot: name }
+    occupant = start.part_at(position)
+    is_good = occupant is some(part) and part.suits(slot)
+    count = match access_to(start, unit, slot) {
+      :removals(needed) => needed
+      :worn(serial) => {
+        if not is_good { @stuck.push(Stuck { unit, slot: name, part: serial }) }
+        continue
+      }
+    }
+
+    var own: Int? = none
+    if occupant is some(part) {
+      if is_good {
+        own = @offer(part, :chosen_unit, unit, 2 * count)
+      } else {
+        _ = @offer(part, :spare, none, 0)
+      }
+    }
+
+    var classes = List<Int>()
+    for revision in slot.revisions { classes.push(@class_of(slot.kind, revision)) }
+    @sockets.push(Socket { position, classes, own })
+  }
+}
