@@ -1,0 +1,149 @@
+// Finds a part for each socket. It fills one at a time with the best offer that it can reach, if
+// need be by a chain in which sockets pass their parts along. An offer costs the same wherever it
+// goes, so that fills as many as can be filled, and takes as little as it can from working units.
+import ./fleet { Position }
+import ./name { Name }
+import ./survey { Survey }
+import ./swaps { Fits }
+
+// `donors` lose a good part or get a hole. `work` is a rough count of the time that this took.
+pub data Matching { fits: Fits, unfilled: List<Position>, donors: Set<Name>, work: Int }
+
+type Matcher {
+  survey: read Survey,
+  spared: read Set<Name>,
+  held: List<Int?>,          // Each socket's offer.
+  holders: List<List<Int>>,  // For each class, the sockets that hold one and may give it up.
+  used: List<Int>,           // For each class, how many of its ranked offers are gone.
+  work: Int = 0,
+}
+
+// The `spared` units give up nothing that's good.
+pub fn match_up(survey: Survey, spared: Set<Name>) -> Matching {
+  var matcher = Matcher {
+    survey,
+    spared,
+    held: survey.sockets.map(socket => socket.own),
+    holders: List.filled(survey.ranked.size, List<Int>()),
+    used: List.filled(survey.ranked.size, 0),
+  }
+
+  for at, socket in survey.sockets {
+    if socket.own is some(own) and matcher.may_take(own) { matcher.hold(at, own) }
+  }
+
+  for at, socket in survey.sockets {
+    if socket.own is none { matcher.fill(at) }
+  }
+
+  matcher.undo_idle_trades()
+  matcher.outcome()
+}
+
+fn Matcher.may_take(self, offer: Int) -> Bool {
+  donor = @survey.offers[offer].donor else return true
+  not @spared.has(donor)
+}
+
+fn Matcher.hold(edit self, socket: Int, offer: Int) {
+  @held[socket] = offer
+  @holders[@survey.offers[offer].class].push(socket)
+}
+
+fn Matcher.best_left(edit self, class: Int) -> Int? {
+  loop {
+    offer = try @survey.ranked[class].get(@used[class])
+    if @may_take(offer) { return offer }
+    @used[class] += 1
+    @work += 1
+  }
+}
+
+// A socket that would take a new offer, and the rank of the whole chain that this ends.
+data ChainEnd { socket: Int, offer: Int, rank: (Int, Int, Int) }
+
+// Leaves the socket empty if no chain reaches an offer.
+fn Matcher.fill(edit self, empty: Int) {
+  // For each class that's been reached, the socket that would get one.
+  var wanted_by = Map<Int, Int>()
+  var queue = Heap.of([(0, empty)], (a, b) => a < b)
+  var best: ChainEnd? = none
+
+  while queue.pop((a, b) => a < b) is some((chain_steps, socket)) {
+    classes = @survey.sockets[socket].classes.filter(class => not wanted_by.has(class))
+    @work += @survey.sockets[socket].classes.size
+    for class in classes {
+      wanted_by[class] = socket
+      offer = @best_left(class) else continue
+      (source, steps, unplugs) = @survey.offers[offer].rank()
+      rank = (source, chain_steps + steps, unplugs)
+      if best is not some(other) or rank < other.rank { best = ChainEnd { socket, offer, rank } }
+    }
+
+    // No longer chain can beat a spare.
+    if best is some(end) and @survey.offers[end.offer].source == :spare { break }
+
+    for class in classes {
+      for holder in @holders[class] {
+        @work += @survey.sockets[holder].classes.size
+        if @survey.sockets[holder].classes.all(other => wanted_by.has(other)) { continue }
+        queue.push((chain_steps + @steps_to_give_up(holder), holder), (a, b) => a < b)
+      }
+    }
+  }
+
+  if best is some(end) { @pass_along(end, wanted_by) }
+}
+
+// It costs nothing to change one's mind about a part that hasn't been fitted yet.
+fn Matcher.steps_to_give_up(self, socket: Int) -> Int {
+  own = @survey.sockets[socket].own else return 0
+  if @held[socket] == own { @survey.offers[own].steps } else { 0 }
+}
+
+fn Matcher.pass_along(edit self, end: ChainEnd, wanted_by: Map<Int, Int>) {
+  @used[@survey.offers[end.offer].class] += 1
+
+  var socket = end.socket, offer = end.offer
+  loop {
+    given_up = copy @held[socket]
+    @hold(socket, offer)
+    offer = given_up else return
+
+    class = @survey.offers[offer].class
+    @holders[class].retain(holder => holder != socket)
+    socket = wanted_by[class]
+  }
+}
+
+// Two chains can leave a socket with a part just like its own. It may as well keep its own.
+fn Matcher.undo_idle_trades(edit self) {
+  for at, socket in @survey.sockets {
+    own = socket.own else continue
+    now = @held[at] else panic("a socket only gives up a part for another")
+    if now != own and @survey.offers[now].class == @survey.offers[own].class {
+      @held.swap(at, @held.find(own) else panic("a part is only given up to another socket"))
+    }
+  }
+}
+
+fn Matcher.outcome(self) -> Matching {
+  var found = Matching {
+    fits: Map(),
+    unfilled: [],
+    donors: Set(),
+    work: @work + @held.size + @used.size,
+  }
+
+  for at, socket in @survey.sockets {
+    match @held[at] {
+      none => found.unfilled.push(socket.position)
+      some(offer) => if socket.own != offer {
+        found.fits[socket.position] = @survey.offers[offer].serial
+        if @survey.offers[offer].donor is some(donor) { found.donors.add(donor) }
+      }
+    }
+  }
+
+  found
+}
