@@ -1,0 +1,121 @@
+// Picks the day and the donors for a request.
+import json { Json }
+import time { Date }
+import ./fleet { Fleet, Position }
+import ./matching { Matching }
+import ./name { Name }
+import ./plan { Plan, Request }
+import ./rehearsal { Step }
+import ./survey { Stuck, Survey }
+import ./swaps
+
+pub data UnderTest is Json { unit: Name }
+
+pub type Obstacle =
+  | no_part(Position)  // There aren't enough parts that suit the slot and may be taken.
+  | worn_out(Stuck)
+  | under_test(UnderTest)  // It needs work, and tests leave no day for all of the work.
+
+pub Obstacle is Json { tag = :member("reason") }
+
+pub data Obstacles is Json { obstacles: List<Obstacle> }
+pub type Answer = possible(Plan) | impossible(Obstacles)
+pub Answer is Json { tag = :member("outcome") }
+
+// The chosen units have to be in the fleet, and listed once each.
+pub fn propose(start: Fleet, request: Request) -> Answer {
+  require request.today <= request.by
+  claim if result is :possible(proposed) {
+    proposed == plan.check(start, request, proposed.day, proposed.steps)
+  }
+
+  survey = Survey(start, request.units)
+  needy = request.units.filter(unit => not start.works(unit))
+  days = days_to_try(start, request, needy)
+
+  // Units only come free as the days pass, so what can't be had on the last day can't be had at
+  // all.
+  var obstacles = survey.stuck.map(stuck => Obstacle.worn_out(stuck))
+  last_chance = matching.match_up(survey, reserved_on(start, days.last() else request.by))
+  for position in last_chance.unfilled { obstacles.push(:no_part(position)) }
+  if days.is_empty() {
+    for unit in needy.filter(
+      unit => start.units[unit].reservations.any(
+        held => held.first_day <= request.by and request.today <= held.last_day
+      )
+    ) {
+      obstacles.push(:under_test(UnderTest { unit }))
+    }
+  }
+
+  if not obstacles.is_empty() { return :impossible(Obstacles { obstacles }) }
+
+  working =
+    Set.of(start.units.keys().filter(unit => not request.units.has(unit) and start.works(unit)))
+  var search = Search { start, request, survey, working }
+  for day in days {
+    if search.best?.cost.broken_units == 0 { break }
+    search.try_day(day)
+  }
+
+  best = search.best else panic("the last day has a plan")
+  :possible(plan.check(start, request, best.cost.day, best.steps) catch flaw {
+    panic("the planner proposed steps with the flaw {flaw}")
+  })
+}
+
+fn reserved_on(start: Fleet, day: Date) -> Set<Name> {
+  Set.of(start.units.keys().filter(unit => start.units[unit].is_reserved(day)))
+}
+
+// The days on which the `needy` units can all be opened. Of those that have the same units
+// reserved, only the first is of use.
+fn days_to_try(start: Fleet, request: Request, needy: [Name]) -> List<Date> {
+  var days: List<Date> = [request.today]
+  for _, unit in start.units {
+    for held in unit.reservations {
+      if request.today <= held.last_day < request.by {
+        days.push(held.last_day.plus_days(1) else panic("it's before another day"))
+      }
+    }
+  }
+
+  days.sort()
+  days.dedup()
+  days.retain(day => not needy.any(unit => start.units[unit].is_under_test(day)))
+  days.dedup_by(day => start.units.count((_, unit) => unit.is_reserved(day)))
+  days
+}
+
+// Plans are compared by these fields, in this order.
+data Cost { broken_units: Int, day: Date, parts_from_working_units: Int, steps: Int }
+Cost is Ordered
+
+data Proposal { cost: Cost, steps: List<Step> }
+
+type Search {
+  start: read Fleet,
+  request: read Request,
+  survey: read Survey,
+  working: read Set<Name>,  // The working units that weren't chosen.
+  best: Proposal? = none,
+}
+
+fn Search.try_day(edit self, day: Date) {
+  found = matching.match_up(@survey, reserved_on(@start, day))
+  if found.unfilled.is_empty() { @consider(day, found) }
+}
+
+fn Search.consider(edit self, day: Date, found: Matching) {
+  steps = swaps.steps_for(@start, @request, found.fits)
+  cost = Cost {
+    broken_units: found.donors.count(unit => @working.has(unit)),
+    day,
+    parts_from_working_units: steps.count(step => {
+      step.reason == :borrow and step.move.from is :unit(position) and @working.has(position.unit)
+    }),
+    steps: steps.size,
+  }
+
+  if @best is not some(other) or cost < other.cost { @best = Proposal { cost, steps } }
+}

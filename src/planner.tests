@@ -1,0 +1,70 @@
+import ./sample { Sample, bin, march, outline, part, request }
+
+fn plan_for(units: Sample, chosen: List<Name>, by: Int = 9) -> Plan {
+  :possible(proposed) = propose(units.fleet(), request(chosen, by)) else panic("there's no plan")
+  proposed
+}
+
+fn obstacles_to(units: Sample, chosen: List<Name>, by: Int = 9) -> List<Obstacle> {
+  :impossible(found) = propose(units.fleet(), request(chosen, by)) else return []
+  found.obstacles
+}
+
+fn taken(proposed: Plan) -> List<Name> { proposed.holes.map(hole => copy hole.part).sorted() }
+
+fn lacking(serials: [Name]) -> Sample {
+  var units = Sample(["P1", "P2", "P3"])
+  units.lose(serials)
+  units
+}
+
+test "a unit that works needs no steps, even during its test" {
+  var units = lacking([])
+  units.reserve("P1", 1, 31)
+  expect plan_for(units, ["P1"]).steps.is_empty() and plan_for(units, ["P1"]).day == march(1)
+}
+
+test "a spare is preferred to an incomplete donor, and that to a working one" {
+  expect taken(plan_for(lacking(["P1-fan"]), ["P1"])) == ["P2-fan"]
+
+  var units = lacking(["P1-fan", "P3-camera"])
+  expect taken(plan_for(units, ["P1"])) == ["P3-fan"]
+  units.put(part("spare", "fan", bin("shelf")))
+  expect outline(plan_for(units, ["P1"]).steps) == ["fit spare"]
+}
+
+test "a plan waits for a test to end only if that saves a working unit" {
+  var units = lacking(["P1-fan", "P3-camera"])
+  units.reserve("P3", 3, 4)
+  expect plan_for(units, ["P1"], by: 5).day == march(5)
+    and taken(plan_for(units, ["P1"], by: 5)) == ["P3-fan"]
+  expect plan_for(units, ["P1"], by: 4).day == march(1)
+    and taken(plan_for(units, ["P1"], by: 4)) == ["P2-fan"]
+
+  units.lose(["P2-camera"])
+  expect plan_for(units, ["P1"], by: 5).day == march(1)
+}
+
+test "a unit isn't robbed before its test, even one that's after the date" {
+  var units = lacking(["P1-fan", "P3-fan"])
+  units.reserve("P2", 20, 21)
+  expect obstacles_to(units, ["P1"]) == [:no_part(Position { unit: "P1", slot: "fan" })]
+}
+
+test "a chosen unit is mended between its tests" {
+  var units = lacking(["P1-fan"])
+  units.reserve("P1", 6, 31)
+  units.reserve("P1", 1, 2)
+  units.reserve("P1", 2, 4)
+  expect plan_for(units, ["P1"]).day == march(5)
+  expect obstacles_to(units, ["P1"], by: 4) == [:under_test(UnderTest { unit: "P1" })]
+}
+
+test "every obstacle is reported at once" {
+  var units = lacking(["P1-fan", "P2-fan", "P1-camera"])
+  units.parts["P1-board"].unplugs = 3
+  expect obstacles_to(units, ["P1", "P2"]) == [
+    :worn_out(Stuck { unit: "P1", slot: "camera", part: "P1-board" }),
+    :no_part(Position { unit: "P2", slot: "fan" }),
+  ]
+}
