@@ -22,8 +22,12 @@ pub data Obstacles is Json { obstacles: List<Obstacle> }
 pub type Answer = possible(Plan) | impossible(Obstacles)
 pub Answer is Json { tag = :member("outcome") }
 
+// About a second. Breaking the fewest units is a set cover, so a large fleet needs a limit. Past it
+// the plan is still sound, and is the best of those that were tried.
+const default_effort = 30_000_000
+
 // The chosen units have to be in the fleet, and listed once each.
-pub fn propose(start: Fleet, request: Request) -> Answer {
+pub fn propose(start: Fleet, request: Request, effort: Int = default_effort) -> Answer {
   require request.today <= request.by
   claim if result is :possible(proposed) {
     proposed == plan.check(start, request, proposed.day, proposed.steps)
@@ -52,10 +56,10 @@ pub fn propose(start: Fleet, request: Request) -> Answer {
 
   working =
     Set.of(start.units.keys().filter(unit => not request.units.has(unit) and start.works(unit)))
-  var search = Search { start, request, survey, working }
+  var search = Search { start, request, survey, working, effort_left: effort }
   for day in days {
     if search.best?.cost.broken_units == 0 { break }
-    search.try_day(day)
+    search.explore(day, reserved_on(start, day), Set())
   }
 
   best = search.best else panic("the last day has a plan")
@@ -98,16 +102,31 @@ type Search {
   request: read Request,
   survey: read Survey,
   working: read Set<Name>,  // The working units that weren't chosen.
+  effort_left: Int,
   best: Proposal? = none,
 }
 
-fn Search.try_day(edit self, day: Date) {
-  found = matching.match_up(@survey, reserved_on(@start, day))
-  if found.unfilled.is_empty() { @consider(day, found) }
+// Finds a plan that leaves the `spared` units alone, and then tries to do without each of its
+// donors in turn. Plans that do without one of the `settled` donors are for another call to find.
+fn Search.explore(edit self, day: Date, take spared: Set<Name>, take settled: Set<Name>) {
+  found = matching.match_up(@survey, spared)
+  @effort_left -= found.work
+  if not found.unfilled.is_empty() { return }
+  @consider(day, found)
+
+  donors = found.donors.filter(unit => not settled.has(unit) and not @request.units.has(unit))
+  for donor in donors.keys().sorted_by(unit => not @working.has(unit)) {
+    broken = settled.count(unit => @working.has(unit))
+    if @effort_left <= 0 or @best is some(best) and broken > best.cost.broken_units { return }
+
+    @explore(day, spared.union(Set.of([donor])), settled)
+    settled.add(donor)
+  }
 }
 
 fn Search.consider(edit self, day: Date, found: Matching) {
   steps = swaps.steps_for(@start, @request, found.fits)
+  @effort_left -= 50 * steps.size
   cost = Cost {
     broken_units: found.donors.count(unit => @working.has(unit)),
     day,

@@ -68,3 +68,43 @@ test "every obstacle is reported at once" {
     :no_part(Position { unit: "P2", slot: "fan" }),
   ]
 }
+
+test "one working unit is broken and not two, if one has all the parts" {
+  var units = lacking(["P1-fan", "P1-lid"])
+  units.parts["P2-fan"].unplugs = 1
+  units.parts["P3-lid"].unplugs = 3
+  expect taken(plan_for(units, ["P1"])) == ["P2-fan", "P2-lid"]
+
+  // With no effort to spare, each part is the least worn.
+  expect propose(units.fleet(), request(["P1"]), effort: 0) is :possible(hasty)
+    and taken(hasty) == ["P2-lid", "P3-fan"]
+}
+
+test "parts behind one lid come from one donor" {
+  var units = lacking(["P1-board", "P1-camera", "P2-fan", "P3-fan", "P3-board"])
+  expect taken(plan_for(units, ["P1"])) == ["P2-board", "P2-camera"]
+}
+
+test "among twelve units, the only pair that has all the parts is found" {
+  var units = Sample(List.filled_by(12, n => "U{n}"))
+  units.lose(["U0-lid", "U0-board", "U0-camera", "U0-fan"])
+
+  // U0 only takes revision B. Each unit has one such part, but U7 and U9 have two, which are worn.
+  for n in 0..12 {
+    for _, edit slot in units.units["U{n}"].slots {
+      slot.revisions = if n == 0 { ["B"] } else { ["A", "B"] }
+    }
+  }
+
+  for n in [1, 2, 3, 4, 5, 6, 8, 10, 11] {
+    units.parts["U{n}-{sample.slots[n % 4].name}"].revision = "B"
+  }
+
+  pair: List<Name> = ["U7-camera", "U7-lid", "U9-board", "U9-fan"]
+  for serial in pair {
+    units.parts[serial].revision = "B"
+    units.parts[serial].unplugs = 2
+  }
+
+  expect taken(plan_for(units, ["U0"])) == pair
+}
