@@ -1,3 +1,4 @@
+import ./model { Score }
 import ./sample { Sample, bin, march, outline, part, request }
 
 fn plan_for(units: Sample, chosen: List<Name>, by: Int = 9) -> Plan {
@@ -107,4 +108,34 @@ test "among twelve units, the only pair that has all the parts is found" {
   }
 
   expect taken(plan_for(units, ["U0"])) == pair
+}
+
+fn score_of(answer: Answer) -> Score? {
+  :possible(proposed) = answer else return none
+  broken = proposed.holes.filter(hole => hole.was_working).map(hole => copy hole.unit)
+  (Set.of(broken).size, proposed.day, broken.size, proposed.holes.size)
+}
+
+test "a plan is found whenever there is one, and none does less harm" (seed: u64) {
+  (world, wanted) = model.random_case(seed)
+  expect score_of(propose(world.fleet(), wanted)) == model.best_score(world, wanted)
+}
+
+test "the planner agrees with the model on fleets of every sort" {
+  set_time_limit(120s)
+  var sorts = Set<Text>()
+  for seed in 0..1_000 {
+    (world, wanted) = model.random_case(u64(seed))
+    answer = propose(world.fleet(), wanted)
+    expect score_of(answer) == model.best_score(world, wanted)
+
+    if score_of(answer) is some((broken, day, _, _)) {
+      sorts.add("{min(broken, 2)} broken, waits {day > wanted.today}")
+    }
+
+    if answer is :impossible(found) { sorts.add(json.encode(found.obstacles[0]).cut(',').0) }
+  }
+
+  // Three counts of broken units, with and without a wait, and the three obstacles.
+  expect sorts.size == 9
 }
