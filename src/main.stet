@@ -14,6 +14,7 @@ import ./catalog
 import ./database
 import ./history
 import ./parts
+import ./plans
 import ./reservations
 import ./units
 
@@ -24,6 +25,7 @@ fn add_routes(edit router: http.Router<Text>) {
   parts.add_routes(edit router)
   history.add_routes(edit router)
   reservations.add_routes(edit router)
+  plans.add_routes(edit router)
   router.health("/healthz", () => true)
 }
 

@@ -308,3 +308,70 @@ test "a reservation is canceled only by its maker or a lead" {
     }
   })
 }
+
+test "a plan's steps can be recorded as they are, and leave the unit working" {
+  with_server(() => {
+    add_catalog()
+    for unit in ["P1", "P2"] { add_unit(unit) }
+    for unit in ["P3", "P4"] { add_unit(unit, ["lid", "camera"]) }
+    _ = lead().patch("/parts/P1-camera", `{"is_faulty":true}`)
+    _ = lead().patch("/parts/P4-camera", `{"unplugs":2}`)
+    _ = reserve(lead(), "P3", "2027-03-08", "2027-03-09")
+
+    ask = "/plan?unit=P1&by=2027-03-05&bin=bench"
+    answer = lead().get(ask)
+    expect answer.text_at("outcome") == "possible" and answer.text_at("day") == "2027-03-01"
+    expect answer.json_at("holes")
+      == `[{"unit":"P4","slot":"camera","part":"P4-camera","was_working":false}]`
+    expect answer.int_at("steps.size") == 9
+    expect lead().get(ask).body == answer.body
+
+    for i in 0..9 {
+      expect lead().post("/moves", answer.json_at("steps.{i}.move")).json_at("warnings") == "[]"
+    }
+
+    expect lead().get("/units/P1").json_at("is_working") == "true"
+    expect lead().get("/units/P4").text_at("slots.0.state") == "good"
+    expect lead().get("/units/P4").text_at("slots.2.state") == "empty"
+    expect lead().get("/parts?bin=bench").int_at("items.size") == 1
+    expect lead().get("/parts/P4-camera").int_at("unplugs") == 3
+    expect lead().get(ask).body == `{"outcome":"possible","day":"2027-03-01","steps":[],"holes":[]}`
+  })
+}
+
+test "a plan sees today's tests, the limits and the bins" {
+  with_server(() => {
+    add_catalog()
+    add_unit("P1", ["lid", "board"])
+    add_unit("P2")
+    _ = reserve(lead(), "P2", "2027-02-20", "2027-03-01")
+
+    no_part =
+      `{"outcome":"impossible","obstacles":[{"reason":"no_part","unit":"P1","slot":"camera"}]}`
+    expect lead().get("/plan?unit=P1&by=2027-03-01&bin=bench").body == no_part
+
+    ask = "/plan?unit=P1&unit=P1&by=9999-12-31&bin=bench"
+    expect lead().get(ask).text_at("day") == "2027-03-02"
+    _ = lead().patch("/parts/P2-camera", `{"unplugs":3}`)
+    _ = add_part("dead", "camera", :scrap)
+    expect lead().get(ask).body == no_part
+    _ = add_part("spare", "camera", bin("shelf"))
+    expect lead().get(ask).text_at("steps.2.move.from.bin") == "shelf"
+  })
+}
+
+test "a plan needs known units, a known bin and a date that isn't past" {
+  with_server(() => {
+    add_catalog()
+    add_unit("P1", [])
+    for (query, status, field) in [
+      ("by=2027-03-01&bin=bench", 400, "unit"),
+      ("unit=P1&unit=P9&by=2027-03-01&bin=bench", 422, "unit"),
+      ("unit=P1&by=2027-02-28&bin=bench", 400, "by"),
+      ("unit=P1&by=2027-03-01&bin=attic", 422, "bin"),
+    ] {
+      refusal = lead().get("/plan?{query}")
+      expect refusal.status() == status and refusal.text_at("field") == field
+    }
+  })
+}

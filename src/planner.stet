@@ -108,7 +108,7 @@ type Search {
 
 // Finds a plan that leaves the `spared` units alone, and then tries to do without each of its
 // donors in turn. Plans that do without one of the `settled` donors are for another call to find.
-fn Search.explore(edit self, day: Date, take spared: Set<Name>, take settled: Set<Name>) {
+fn Search.explore(edit self, day: Date, spared: Set<Name>, take settled: Set<Name>) {
   found = matching.match_up(@survey, spared)
   @effort_left -= found.work
   if not found.unfilled.is_empty() { return }
@@ -119,7 +119,7 @@ fn Search.explore(edit self, day: Date, take spared: Set<Name>, take settled: Se
     broken = settled.count(unit => @working.has(unit))
     if @effort_left <= 0 or @best is some(best) and broken > best.cost.broken_units { return }
 
-    @explore(day, spared.union(Set.of([donor])), settled)
+    @explore(day, spared.union(Set.of([donor])), copy settled)
     settled.add(donor)
   }
 }

@@ -102,6 +102,15 @@ pub fn load_units(edit tx: Tx, caller: SignedIn<Text>, names: [Name]) -> Fleet {
   loaded
 }
 
+// Everything but the scrap.
+pub fn load_fleet(edit tx: Tx, caller: SignedIn<Text>) -> Fleet {
+  names = tx.all<Name>("select name from {access.units(caller)}")
+  var loaded = load_units(edit tx, caller, names)
+  spares = tx.all<PartRow>("select * from {parts(caller)} where bin is not null order by serial")
+  add_parts(edit loaded, spares.map(row => row.part()))
+  loaded
+}
+
 pub fn add_parts(edit loaded: Fleet, found: [Part]) {
   for part in found {
     loaded.add(part) catch e { panic("the database's rules let in a part with {e}") }

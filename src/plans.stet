@@ -1,0 +1,42 @@
+// The route that asks for a plan. It changes nothing, and engineers record each step as they do it.
+import error
+import time { Date }
+import server/db
+import server/http { SignedIn }
+import server/verbs { Verbs }
+import ./catalog
+import ./name { Name }
+import ./plan { Request }
+import ./planner { Answer }
+import ./stored
+
+pub fn add_routes(edit router: http.Router<Text>) { router.read("GET /plan", show_plan) }
+
+// This reads ?unit=P1&unit=P2&by=2027-03-05&bin=bench.
+data Wish is http.Query { unit: List<Name>, by: Date, bin: Name }
+
+fn show_plan(caller: SignedIn<Text>, call: http.Request, wish: Wish) -> Answer {
+  request = Request {
+    units: Set.of(wish.unit).keys().sorted(),
+    today: stored.today(),
+    by: wish.by,
+    bin: wish.bin,
+  }
+
+  if request.units.is_empty() {
+    fail error.with_field(error.bad_request("is needed"), "unit")
+  }
+
+  if request.by < request.today {
+    fail error.with_field(error.bad_request("is in the past"), "by")
+  }
+
+  start = db.snapshot(tx => {
+    catalog.check_bin(edit tx, caller, request.bin, "bin")
+    stored.load_fleet(edit tx, caller)
+  })
+
+  if not request.units.all(unit => start.units.has(unit)) { fail catalog.unknown("unit") }
+
+  call.compute(() => planner.propose(start, request))
+}
