@@ -1,6 +1,7 @@
 import json
 import sql
 import tasks
+import server/access_test { Customer }
 import server/db { Schema }
 import server/scenarios { anonymous, day, kill, start, wait }
 import server/test_db
@@ -374,4 +375,46 @@ test "a plan needs known units, a known bin and a date that isn't past" {
       expect refusal.status() == status and refusal.text_at("field") == field
     }
   })
+}
+
+test "whatever fails during a removal, it's recorded whole and once" {
+  with_server(() => {
+    add_catalog()
+    add_unit("P1", ["lid"])
+    _ = simulate(() => move(lead(), "P1-lid", at("P1", "lid"), bin("bench")))
+
+    // Without a key, a second try is refused if the first one was saved.
+    again = move(lead(), "P1-lid", at("P1", "lid"), bin("bench"))
+    expect again.status() == 201 or again.text_at("code") == "not_there"
+    expect test_db.rows("select bin, unplugs from part") == [["bench", "1"]]
+    expect test_db.rows("select count(*) from history") == [["2"]]
+  })
+}
+
+fn set_up_engineer(name: Str) -> Customer {
+  engineer = add_engineer(name)
+  unit: Name = "unit-{name}"
+  add_unit(unit, ["lid"])
+  _ = move(engineer, "{unit}-lid", at(unit, "lid"), bin("bench"))
+  _ = engineer.get("/plan?unit={unit}&by=2027-03-05&bin=bench")
+  _ = reserve(engineer, unit, "2027-03-02", "2027-03-03")
+  _ = lead().put("/designs/evt/slots/lid/revisions", `{"revisions":["A"]}`)
+  _ = lead().post("/designs", lead().get("/designs/evt").body.replace("evt", name))
+  Customer {
+    people: [copy engineer],
+    staff: [lead()],
+    staff_only: ["/accounts/*", "POST /kinds", "POST /designs", "PUT /designs/*", "POST /units"],
+  }
+}
+
+test "strangers get nothing, and engineers can't do what's for leads" {
+  set_time_limit(5m)
+  access_test.run(
+    steps => with_server(() => {
+      add_catalog()
+      steps()
+    }),
+    set_up_engineer,
+    [:shared("/*")],
+  )
 }

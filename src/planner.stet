@@ -119,7 +119,7 @@ fn Search.explore(edit self, day: Date, spared: Set<Name>, take settled: Set<Nam
     broken = settled.count(unit => @working.has(unit))
     if @effort_left <= 0 or @best is some(best) and broken > best.cost.broken_units { return }
 
-    @explore(day, spared.union(Set.of([donor])), copy settled)
+    @explore(day, Set.of([donor]).union(spared), copy settled)
     settled.add(donor)
   }
 }
