@@ -3,7 +3,7 @@
 // goes, so that fills as many as can be filled, and takes as little as it can from working units.
 import ./fleet { Position }
 import ./name { Name }
-import ./survey { Survey }
+import ./survey { Source, Survey }
 import ./swaps { Fits }
 
 // `donors` lose a good part or get a hole. `work` is a rough count of the time that this took.
@@ -12,9 +12,10 @@ pub data Matching { fits: Fits, unfilled: List<Position>, donors: Set<Name>, wor
 type Matcher {
   survey: read Survey,
   spared: read Set<Name>,
-  held: List<Int?>,          // Each socket's offer.
+  held: List<Int?>,  // Each socket's offer.
   holders: List<List<Int>>,  // For each class, the sockets that hold one and may give it up.
-  used: List<Int>,           // For each class, how many of its ranked offers are gone.
+  used: List<Int>,  // For each class, how many of its ranked offers are gone.
+  floor: List<Int>,  // For each class, the best Source that a chain through it could still reach.
   work: Int = 0,
 }
 
@@ -26,6 +27,7 @@ pub fn match_up(survey: Survey, spared: Set<Name>) -> Matching {
     held: survey.sockets.map(socket => socket.own),
     holders: List.filled(survey.ranked.size, List<Int>()),
     used: List.filled(survey.ranked.size, 0),
+    floor: List.filled(survey.ranked.size, Int(Source.spare)),
   }
 
   for at, socket in survey.sockets {
@@ -62,6 +64,9 @@ fn Matcher.best_left(edit self, class: Int) -> Int? {
 // A socket that would take a new offer, and the rank of the whole chain that this ends.
 data ChainEnd { socket: Int, offer: Int, rank: (Int, Int, Int) }
 
+// Finding no offer ranks below every Source.
+fn source_rank(end: ChainEnd?) -> Int { end?.rank.0 else Source.all.size }
+
 // Leaves the socket empty if no chain reaches an offer.
 fn Matcher.fill(edit self, empty: Int) {
   // For each class that's been reached, the socket that would get one.
@@ -81,9 +86,10 @@ fn Matcher.fill(edit self, empty: Int) {
     }
 
     // No longer chain can beat a spare.
-    if best is some(end) and @survey.offers[end.offer].source == :spare { break }
+    if source_rank(best) == Int(Source.spare) { break }
 
     for class in classes {
+      if @floor[class] >= source_rank(best) { continue }
       for holder in @holders[class] {
         @work += @survey.sockets[holder].classes.size
         if @survey.sockets[holder].classes.all(other => wanted_by.has(other)) { continue }
@@ -92,6 +98,8 @@ fn Matcher.fill(edit self, empty: Int) {
     }
   }
 
+  // Offers only get used up, so no later chain through these classes will do better than this one.
+  for class, _ in wanted_by { @floor[class] = max(@floor[class], source_rank(best)) }
   if best is some(end) { @pass_along(end, wanted_by) }
 }
 

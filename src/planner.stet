@@ -22,8 +22,8 @@ pub data Obstacles is Json { obstacles: List<Obstacle> }
 pub type Answer = possible(Plan) | impossible(Obstacles)
 pub Answer is Json { tag = :member("outcome") }
 
-// About a second. Breaking the fewest units is a set cover, so a large fleet needs a limit. Past it
-// the plan is still sound, and is the best of those that were tried.
+// For each day that's searched. Breaking the fewest units is a set cover, so a large fleet needs a
+// limit. Past it the plan is still sound, and is the best of those that were tried.
 const default_effort = 30_000_000
 
 // The chosen units have to be in the fleet, and listed once each.
@@ -43,27 +43,32 @@ pub fn propose(start: Fleet, request: Request, effort: Int = default_effort) -> 
   last_chance = matching.match_up(survey, reserved_on(start, days.last() else request.by))
   for position in last_chance.unfilled { obstacles.push(:no_part(position)) }
   if days.is_empty() {
-    for unit in needy.filter(
-      unit => start.units[unit].reservations.any(
-        held => held.first_day <= request.by and request.today <= held.last_day
-      )
-    ) {
-      obstacles.push(:under_test(UnderTest { unit }))
+    for unit in needy {
+      tests = start.units[unit].reservations
+      if tests.any(held => held.first_day <= request.by and request.today <= held.last_day) {
+        obstacles.push(:under_test(UnderTest { unit }))
+      }
     }
   }
 
   if not obstacles.is_empty() { return :impossible(Obstacles { obstacles }) }
 
-  working =
-    Set.of(start.units.keys().filter(unit => not request.units.has(unit) and start.works(unit)))
-  var search = Search { start, request, survey, working, effort_left: effort }
-  for day in days {
-    if search.best?.cost.broken_units == 0 { break }
-    search.explore(day, reserved_on(start, day), Set())
+  // For the same reason, the last day breaks the fewest units. Find the first that does as well.
+  var first = 0, last = days.size - 1
+  var best =
+    best_on(start, request, survey, days[last], effort) else panic("the last day has a plan")
+  while first < last {
+    middle = (first + last) / 2
+    if best_on(start, request, survey, days[middle], effort) is some(earlier)
+        and earlier.cost.broken_units <= best.cost.broken_units {
+      best = earlier
+      last = middle
+    } else {
+      first = middle + 1
+    }
   }
 
-  best = search.best else panic("the last day has a plan")
-  :possible(plan.check(start, request, best.cost.day, best.steps) catch flaw {
+  :possible(plan.check(start, request, days[last], best.steps) catch flaw {
     panic("the planner proposed steps with the flaw {flaw}")
   })
 }
@@ -91,8 +96,8 @@ fn days_to_try(start: Fleet, request: Request, needy: [Name]) -> List<Date> {
   days
 }
 
-// Plans are compared by these fields, in this order.
-data Cost { broken_units: Int, day: Date, parts_from_working_units: Int, steps: Int }
+// One day's plans are compared by these fields, in this order.
+data Cost { broken_units: Int, parts_from_working_units: Int, steps: Int }
 Cost is Ordered
 
 data Proposal { cost: Cost, steps: List<Step> }
@@ -101,35 +106,43 @@ type Search {
   start: read Fleet,
   request: read Request,
   survey: read Survey,
-  working: read Set<Name>,  // The working units that weren't chosen.
+  working: Set<Name>,  // The working units that weren't chosen.
   effort_left: Int,
   best: Proposal? = none,
 }
 
+fn best_on(start: Fleet, request: Request, survey: Survey, day: Date, effort: Int) -> Proposal? {
+  others = start.units.keys().filter(unit => not request.units.has(unit))
+  working = Set.of(others.filter(unit => start.works(unit)))
+
+  var search = Search { start, request, survey, working, effort_left: effort }
+  search.explore(reserved_on(start, day), Set())
+  search.best
+}
+
 // Finds a plan that leaves the `spared` units alone, and then tries to do without each of its
 // donors in turn. Plans that do without one of the `settled` donors are for another call to find.
-fn Search.explore(edit self, day: Date, spared: Set<Name>, take settled: Set<Name>) {
+fn Search.explore(edit self, spared: Set<Name>, take settled: Set<Name>) {
   found = matching.match_up(@survey, spared)
   @effort_left -= found.work
   if not found.unfilled.is_empty() { return }
-  @consider(day, found)
+  @consider(found)
 
   donors = found.donors.filter(unit => not settled.has(unit) and not @request.units.has(unit))
   for donor in donors.keys().sorted_by(unit => not @working.has(unit)) {
     broken = settled.count(unit => @working.has(unit))
     if @effort_left <= 0 or @best is some(best) and broken > best.cost.broken_units { return }
 
-    @explore(day, Set.of([donor]).union(spared), copy settled)
+    @explore(Set.of([donor]).union(spared), copy settled)
     settled.add(donor)
   }
 }
 
-fn Search.consider(edit self, day: Date, found: Matching) {
+fn Search.consider(edit self, found: Matching) {
   steps = swaps.steps_for(@start, @request, found.fits)
   @effort_left -= 50 * steps.size
   cost = Cost {
     broken_units: found.donors.count(unit => @working.has(unit)),
-    day,
     parts_from_working_units: steps.count(step => {
       step.reason == :borrow and step.move.from is :unit(position) and @working.has(position.unit)
     }),

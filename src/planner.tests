@@ -139,3 +139,12 @@ test "the planner agrees with the model on fleets of every sort" {
   // Three counts of broken units, with and without a wait, and the three obstacles.
   expect sorts.size == 9
 }
+
+test "even with no effort to spare, no plan is missed and no working unit is broken needlessly" (
+  seed: u64,
+) {
+  (world, wanted) = model.random_case(seed)
+  hasty = score_of(propose(world.fleet(), wanted, effort: 0))
+  expect hasty.map(score => score.0 == 0)
+    == model.best_score(world, wanted).map(score => score.0 == 0)
+}

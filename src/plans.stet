@@ -9,8 +9,11 @@ import ./name { Name }
 import ./plan { Request }
 import ./planner { Answer }
 import ./stored
+import ./units
 
-pub fn add_routes(edit router: http.Router<Text>) { router.read("GET /plan", show_plan) }
+pub fn add_routes(edit router: http.Router<Text>) {
+  router.with(units.reading_the_fleet, group => group.read("GET /plan", show_plan))
+}
 
 // This reads ?unit=P1&unit=P2&by=2027-03-05&bin=bench.
 data Wish is http.Query { unit: List<Name>, by: Date, bin: Name }

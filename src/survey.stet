@@ -45,12 +45,16 @@ pub fn Survey.new(start: Fleet, chosen: [Name]) -> Survey {
   }
 
   for _, part in start.parts {
-    if part.place is :bin(_) and part.can_unplug(0) { _ = survey.offer(part, :spare, none, 0) }
+    if part.place is :bin(_) and part.can_unplug(0) and survey.could_use(part) {
+      _ = survey.offer(part, :spare, none, 0)
+    }
   }
 
   for edit best in survey.ranked { best.sort_by(offer => survey.offers[offer].rank()) }
   survey
 }
+
+fn Survey.could_use(self, part: Part) -> Bool { @classes.has((part.kind, part.revision)) }
 
 fn Survey.class_of(edit self, kind: Name, revision: Name) -> Int {
   class = copy @classes.get_or_insert((kind, revision), @ranked.size)
@@ -87,7 +91,7 @@ fn Survey.add_donor(edit self, start: Fleet, unit: Name) {
   source: Source = if start.works(unit) { :working_unit } else { :incomplete_unit }
   for name, slot in start.units[unit].slots {
     part = start.part_at(Position { unit, slot: name }) else continue
-    if access_to(start, unit, slot) is :removals(count) {
+    if @could_use(part) and access_to(start, unit, slot) is :removals(count) {
       _ = @offer(part, source, unit, 2 * count - 1)
     }
   }

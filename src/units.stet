@@ -15,12 +15,15 @@ import ./stored
 
 pub fn add_routes(edit router: http.Router<Text>) {
   router.change("POST /units", add_unit)
-  router.query("GET /units", list_units)
+  router.with(reading_the_fleet, group => group.query("GET /units", list_units))
   router.query("GET /units/:name", show_unit)
 }
 
 // A plan reads every unit.
 pub const max_units = 100
+
+// Enough for the largest fleet that the quotas allow.
+pub const reading_the_fleet = http.Options { cpu: 20s, memory: 1 << 30 }
 
 data UnitRow is Json, Row { name: Name, design: Name }
 
