@@ -30,7 +30,7 @@ const default_effort = 30_000_000
 pub fn propose(start: Fleet, request: Request, effort: Int = default_effort) -> Answer {
   require request.today <= request.by
   claim if result is :possible(proposed) {
-    proposed == plan.check(start, request, proposed.day, proposed.steps)
+    plan.check(start, request, proposed.day, proposed.steps) returns checked and checked == proposed
   }
 
   survey = Survey(start, request.units)
@@ -122,6 +122,7 @@ fn best_on(start: Fleet, request: Request, survey: Survey, day: Date, effort: In
 
 // Finds a plan that leaves the `spared` units alone, and then tries to do without each of its
 // donors in turn. Plans that do without one of the `settled` donors are for another call to find.
+// allow(may-not-terminate): each level spares one more unit, and a spared unit is never a donor.
 fn Search.explore(edit self, spared: Set<Name>, take settled: Set<Name>) {
   found = matching.match_up(@survey, spared)
   @effort_left -= found.work

@@ -1,6 +1,6 @@
 #!/usr/bin/env python3
 """Runs the built server on twelve prototypes, and then on the largest fleet that its quotas allow."""
-import datetime, json, os, random, subprocess, time, urllib.error, urllib.request
+import concurrent.futures, datetime, json, os, random, subprocess, time, urllib.error, urllib.request
 
 TOKEN = "a token for this script alone"
 TODAY = datetime.datetime.now(datetime.timezone.utc).date()
@@ -76,6 +76,18 @@ def twelve_prototypes():
     assert all(call("GET", f"/units/{unit}")["is_working"] for unit in units[:3])
 
 
+def a_busy_day():
+    """Eight engineers take stock of parts and scrap them, all at once."""
+    def work(n):
+        bench = {"type": "bin", "bin": "bench"}
+        call("POST", "/parts", {"serial": f"busy{n}", "kind": "k0", "revision": "A", "place": bench}, 201)
+        call("POST", "/moves", {"part": f"busy{n}", "from": bench, "to": {"type": "scrap"}}, 201)
+
+    with concurrent.futures.ThreadPoolExecutor(8) as pool:
+        list(pool.map(work, range(80)))
+    assert len(call("GET", "/parts?is_scrapped=true")["items"]) == 80
+
+
 def largest_fleet():
     """Each of 100 slots is behind all before it, and takes 50 revisions of the one kind."""
     rng = random.Random(2)
@@ -132,6 +144,7 @@ try:
 
     call("POST", "/bins", {"name": "bench"}, 201)
     twelve_prototypes()
+    a_busy_day()
     largest_fleet()
 finally:
     server.terminate()
