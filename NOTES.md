@@ -17,3 +17,17 @@ SPEC.md is a short brief, so these were decided without the owner.
 5. A plan never reaches through a part. Whatever it removes just to reach another, it puts back.
 6. After a plan's steps every chosen unit works, and the holes are exactly those that it lists.
 7. A plan doesn't break a working unit when spares and incomplete units would do.
+
+## Other rules
+- A unit works if every slot has a part that isn't faulty, of a revision that the slot accepts.
+- A plan isn't saved and holds nothing, so two plans may count on the same spare. Ask again before starting, and reserve a unit to keep it whole for its demonstration.
+- A plan's holes are those that it makes. `GET /units` shows the older ones.
+- A plan may use a connector's last unplugging. A spare at its limit may be fitted, and one past it may not. A part past its limit still works where it is.
+- A chosen unit that isn't reserved may hand a good part to another chosen unit, and take a different revision in its place.
+- If several slots compete for too few parts, `no_part` names as many of them as would go without.
+- A move is refused while the record has another part in its way. A new part may be entered behind others, since it's already there.
+- A faulty part, or one of the wrong revision, may be installed. One of another kind may not.
+- Reservations of one unit may overlap.
+- Bins, kinds, designs and units aren't renamed or deleted. A kind's limit, a unit's design and a design's slots don't change, apart from their revisions.
+- A name has 1 to 64 ASCII letters, digits, dots, dashes or underscores, and begins with a letter or a digit. Case matters, but two serials can't differ by case alone.
+- The quotas are 100 units, 100 slots in a design, 50 revisions for a slot, 20,000 parts that aren't scrapped, and 50 unfinished reservations for a unit. A count that's sent is at most 1,000,000, a note 2,000 characters, and a body 64 KiB.
