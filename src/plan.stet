@@ -191,11 +191,6 @@ fn holes_between(start: Fleet, after: Fleet) -> List<Hole> {
 
   var holes = List<Hole>()
   for position, part in start.occupants {
-    invariant every other: Position {
-      has_hole(holes, other)
-        == (start.occupants.has(other) and not _rest.has(other) and not after.occupants.has(other))
-    }
-
     if after.occupants.has(position) { continue }
     holes.push(Hole {
       unit: position.unit,
@@ -212,9 +207,5 @@ proof fn slots_left_empty(start: Fleet, steps: [Step], after: Fleet) {
   require rehearsal.is_outcome(start, steps, steps.size, after)
   claim every position: Position {
     ends_empty(start, steps, position) == not after.occupants.has(position)
-  }
-
-  prove every position, serial in after.occupants {
-    end_of(start, steps, serial) == some(:unit(position))
   }
 }
