@@ -120,5 +120,51 @@ pub Migrations is db.Schema {
         create index reservation_by_unit on reservation (unit, last_day)
         """,
     ),
+
+    // A part matches its last entry, so a rule about one entry and the next is about the part too.
+    db.step(
+      "give_each_entry_one_place",
+      """
+        alter table history add constraint entry_in_one_place check (
+          num_nonnulls(unit, bin) + is_scrapped::int = 1 and (unit is null) = (slot is null))
+        """,
+    ),
+    db_rules.on_insert(
+      "entry_follows_the_last",
+      "history",
+      """
+        (new.number = 1 and new.event = 'added') or exists (
+          select 1 from history earlier
+          where earlier.serial = new.serial and earlier.number = new.number - 1
+            and not earlier.is_scrapped
+            and new.event = case
+              when (earlier.unit, earlier.slot, earlier.bin) is distinct from (new.unit, new.slot, new.bin)
+              then 'moved' else 'updated' end)
+        """,
+    ),
+    db_rules.on_insert(
+      "removal_is_counted",
+      "history",
+      """
+        not exists (
+          select 1 from history earlier
+          where earlier.serial = new.serial and earlier.number = new.number - 1
+            and earlier.unit is not null
+            and (earlier.unit, earlier.slot) is distinct from (new.unit, new.slot)
+            and new.unplugs <= earlier.unplugs)
+        """,
+    ),
+    db_rules.on_insert(
+      "only_a_lead_lowers_a_count",
+      "history",
+      """
+        not exists (
+          select 1 from history earlier
+          where earlier.serial = new.serial and earlier.number = new.number - 1
+            and new.unplugs < earlier.unplugs)
+        or (new.event = 'updated' and exists (
+          select 1 from account where account.id = new.account_id and account.role = 'lead'))
+        """,
+    ),
   ]
 }

@@ -9,6 +9,7 @@ import ./fleet { Place }
 import ./name { Name }
 import ./sample { at, bin }
 import ./scene { add_catalog, add_engineer, add_part, add_unit, lead, move, reserve }
+import ./stored
 
 with scenarios
 with Keys, KeyChecks = scene.server_keys()
@@ -171,6 +172,73 @@ test "the database itself keeps a part's history whole, and scrap final" {
     _ = move(lead(), "L1", bin("shelf"), bin("bench"))
     expect refused_by("delete from history where serial = 'L1' and number = 1")
       == "history_is_never_deleted"
+  })
+}
+
+// Changes a part past the server, and adds an entry that says the same. Account 1 is a lead.
+fn forged(
+  serial: Str,
+  event: Str,
+  place: Place,
+  unplugs: Int,
+  number: Int = 2,
+  account: Int = 1,
+) -> Text? {
+  to = stored.PlaceRow.of(place)
+  refused_by("""
+    with changed as (
+      update part set unit = {to.unit}, slot = {to.slot}, bin = {to.bin},
+        is_scrapped = {to.is_scrapped}, unplugs = {unplugs}
+      where serial = {serial} returning *)
+    insert into history (serial, number, event, revision, is_faulty, unplugs,
+      unit, slot, bin, is_scrapped, note, account_id, recorded_by)
+    select serial, {number}, {event}, revision, is_faulty, unplugs,
+      unit, slot, bin, is_scrapped, '', {account}, 'forger'
+    from changed
+    """)
+}
+
+test "the database itself counts each removal, even if the history agrees with a wrong count" {
+  with_server(() => {
+    add_catalog()
+    add_unit("P1", ["lid"])
+    add_unit("P2", [])
+    for to in [bin("bench"), at("P2", "lid"), :scrap] {
+      expect forged("P1-lid", "moved", to, 0) == "removal_is_counted"
+    }
+
+    expect forged("P1-lid", "moved", bin("bench"), 1) is none
+    expect forged("P1-lid", "moved", at("P2", "lid"), 1, number: 3) is none
+  })
+}
+
+test "the database itself lets only a lead's recount lower a count" {
+  with_server(() => {
+    add_catalog()
+    _ = add_engineer("ann")
+    _ = add_part("L1", "lid", bin("shelf"), unplugs: 2)
+    expect forged("L1", "moved", bin("bench"), 1) == "only_a_lead_lowers_a_count"
+    expect forged("L1", "updated", bin("shelf"), 1, account: 2) == "only_a_lead_lowers_a_count"
+    expect forged("L1", "updated", bin("shelf"), 1) is none
+  })
+}
+
+test "the database itself refuses an entry that's out of turn, misnamed or in two places" {
+  with_server(() => {
+    add_catalog()
+    add_unit("P1", ["lid"])
+    lid = at("P1", "lid")
+    expect forged("P1-lid", "moved", bin("bench"), 0, number: 3) == "entry_follows_the_last"
+    expect forged("P1-lid", "updated", lid, 0, number: 0) == "entry_follows_the_last"
+    expect forged("P1-lid", "updated", bin("bench"), 1) == "entry_follows_the_last"
+    expect forged("P1-lid", "added", bin("bench"), 1) == "entry_follows_the_last"
+    expect forged("P1-lid", "moved", lid, 0) == "entry_follows_the_last"
+    expect refused_by("""
+      insert into history (serial, number, event, revision, is_faulty, unplugs,
+        unit, slot, is_scrapped, note, account_id, recorded_by)
+      values ('P1-lid', 2, 'updated', 'A', false, 0, 'P1', 'lid', true, '', 1, 'forger')
+      """)
+      == "entry_in_one_place"
   })
 }
 
