@@ -16,7 +16,17 @@ import ./history
 import ./parts
 import ./plans
 import ./reservations
+import ./stored
 import ./units
+
+// Whichever route saves a part has read it in the same transaction, and has counted any removal.
+claim before parts.save(_, _, _, saved, _) inside db.change {
+  any stored.find_part(_, _, _) returned found {
+    found is some(was)
+      and was.serial == saved.serial
+      and (was.place is not :unit(_) or saved.place == was.place or saved.unplugs > was.unplugs)
+  }
+}
 
 fn add_routes(edit router: http.Router<Text>) {
   accounts.add_routes(edit router)

@@ -109,6 +109,8 @@ fn show_part(caller: SignedIn<Text>, edit tx: Tx, serial: Name) -> Part {
 }
 
 fn save(edit tx: Tx, caller: SignedIn<Text>, event: Event, part: Part, note: Note) {
+  claim if succeeds { history.record(event: event, part: part) returned _ }
+
   at = PlaceRow.of(part.place)
   tx.must_change("""
     update {access.parts(caller)}
@@ -162,11 +164,28 @@ type Warning = over_limit | reserved_unit
 data Recorded is Json { unplugs: Int, warnings: List<Warning> }
 
 fn record_move(caller: SignedIn<Text>, edit tx: Tx, new: NewMove) -> Created<Recorded> {
+  // What's saved is the stored part in its new place, with every unplugging added to its count.
+  claim before save(_, _, event, saved, _) {
+    any stored.find_part(_, _, serial) returned found {
+      serial == new.part
+        and event == :moved
+        and found is some(was)
+        and was.place == new.from
+        and saved.unplugs
+          == was.unplugs + new.extra_unplugs + (if new.from is :unit(_) { 1 } else { 0 })
+        and saved == Part { ..was, place: new.to, unplugs: saved.unplugs }
+    }
+  }
+
+  claim if succeeds { save returned _ }
+  claim save.calls.size <= 1
+
   before = stored.find_part(edit tx, caller, new.part) else fail refused(:unknown_part)
   if new.to is :bin(to) { catalog.check_bin(edit tx, caller, to.bin, "to.bin") }
 
   var loaded = stored.load_units(edit tx, caller, units_among([before.place, new.to]))
   if before.place is not :unit(_) { stored.add_parts(edit loaded, [before]) }
+  if loaded.parts[new.part] != before { panic("one transaction read a part in two ways") }
   loaded.apply(Move { part: new.part, from: new.from, to: new.to }) catch e { fail refused(e) }
 
   var after = copy loaded.parts[new.part]
