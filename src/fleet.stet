@@ -96,6 +96,11 @@ pub fn Fleet.works(self, unit: Name) -> Bool {
   )
 }
 
+pub spec fn has_room(fleet: Fleet, kind: Name, place: Place) -> Bool {
+  :unit(position) = place else return true
+  fleet.slot_at(position) is some(slot) and slot.kind == kind and not fleet.occupants.has(position)
+}
+
 // A faulty part, or one of another revision, still goes in.
 fn Fleet.check_room(self, kind: Name, position: Position) {
   slot = @slot_at(position) else fail Refusal.unknown_slot
@@ -105,6 +110,17 @@ fn Fleet.check_room(self, kind: Name, position: Position) {
 
 // Takes stock of a part where it already is, so nothing has to come off to reach it.
 pub fn Fleet.add(edit self, take part: Part) {
+  claim succeeds
+    == (not (old @parts).has(old part.serial) and has_room(old self, old part.kind, old part.place))
+  claim if fails { identical(self, old self) }
+  claim identical(@units, old @units)
+  claim if succeeds {
+    every serial: Name {
+      @parts.get(serial)
+        == if serial == old part.serial { some(old part) } else { (old @parts).get(serial) }
+    }
+  }
+
   if @parts.has(part.serial) { fail Refusal.serial_taken }
 
   if part.place is :unit(position) {
@@ -155,6 +171,16 @@ pub fn Fleet.apply(edit self, move: Move) {
   claim if succeeds {
     is_uncovered(old self, move.from) and is_uncovered(old self, move.to) and move.from != :scrap
   }
+
+  // Every move that could have happened is accepted, and no other.
+  claim succeeds
+    == ((old @parts).get(move.part) is some(before)
+      and before.place == move.from
+      and move.from != :scrap
+      and move.to != move.from
+      and has_room(old self, before.kind, move.to)
+      and is_uncovered(old self, move.from)
+      and is_uncovered(old self, move.to))
 
   part = @parts.get(move.part) else fail Refusal.unknown_part
   if part.place == :scrap { fail Refusal.scrapped }
