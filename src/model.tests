@@ -1,95 +1,68 @@
-// A slow planner that tries every day and every way to fill the chosen units, and small random
-// fleets to try it on. It's written from the rules, and calls none of the program's functions.
-import random
+// A slow planner that tries every day and every way to fill the chosen units. It's written from the
+// rules, and calls none of the program's functions.
 import time { Date }
-import ./design { Revisions, Slot }
-import ./fleet { Part, Place, Position, Unit }
+import ./fleet { Part, Position }
 import ./name { Name }
 import ./plan { Request }
-import ./sample { Sample, at, bin }
-
-// Five units, each with a lid, a camera behind it and a camera outside.
-pub fn random_case(seed: u64) -> (Sample, Request) {
-  var rng = random.new(seed), world = Sample {}
-  choices: List<Revisions> = [["A"], ["B"], ["A", "B"], ["B", "C"], ["A", "B", "C"]]
-  names: List<Name> = ["P1", "P2", "P3", "P4", "P5"]
-  for number, unit in names {
-    slots = [
-      Slot { name: "lid", kind: "lid", revisions: ["A"] },
-      Slot { name: "inner", kind: "camera", revisions: choices[rng.below(5)], behind: ["lid"] },
-      Slot { name: "outer", kind: "camera", revisions: choices[rng.below(5)] },
-    ]
-    world.units[unit] = Unit { slots: Map.of(slots, slot => (copy slot.name, copy slot)) }
-
-    for slot in slots {
-      if rng.below(if number < 2 { 3 } else { 12 }) == 0 { continue }
-      var part = random_part(edit rng, "{unit}-{slot.name}", slot.kind, at(unit, slot.name))
-      if rng.below(8) > 0 {
-        part.revision = slot.revisions[rng.below(slot.revisions.size)]
-      }
-
-      world.put(part)
-    }
-
-    while rng.below(4) == 0 {
-      first = 1 + rng.below(4)
-      world.reserve(unit, first, first + rng.below(2))
-    }
-  }
-
-  for n in 0..rng.below(3) {
-    kind: Name = if rng.below(4) == 0 { "lid" } else { "camera" }
-    world.put(
-      random_part(
-        edit rng,
-        "spare-{n}",
-        kind,
-        if rng.below(8) == 0 { :scrap } else { bin("shelf") },
-      )
-    )
-  }
-
-  (world, sample.request(copy names[..1 + rng.below(2)], by: 1 + rng.below(4)))
-}
-
-fn random_part(edit rng: random.Rng, serial: Name, kind: Name, place: Place) -> Part {
-  revisions: List<Name> = ["A", "B", "C"]
-  Part {
-    serial,
-    kind,
-    revision: if kind == "lid" { "A" } else { revisions[rng.below(3)] },
-    is_faulty: rng.below(12) == 0,
-    unplugs: [0, 0, 0, 1, 1, 1, 2, 2, 2, 2, 3, 4][rng.below(12)],
-    unplug_limit: if rng.below(3) == 0 { none } else { 3 },
-    place,
-  }
-}
+import ./sample { Sample, at }
 
 // The working units that are broken, the day, the parts taken from working units, and the holes.
 pub type Score = (Int, Date, Int, Int)
 
-pub fn best_score(world: Sample, request: Request) -> Score? {
-  var scores = List<Score>(), wanted = List<Position>()
-  for unit in request.units {
-    for slot, _ in world.units[unit].slots { wanted.push(Position { unit, slot }) }
-  }
+// A slot of a chosen unit, and the part that it gets.
+data Fit { position: Position, part: Part }
 
+pub fn best_score(world: Sample, request: Request) -> Score? {
+  var scores = List<Score>()
   working = world.units.keys().filter(unit => works(world, unit))
   for day in request.today.through(request.by) {
-    options = wanted.map(
-      position => world.parts.values()
-        .filter(part => may_end_in(world, request, day, part, position))
-    )
-    each_choice(options, [], chosen => scores.push(score(working, request, day, chosen)))
+    each_filling(options_on(world, request, day), needs(world, request), [], fits => {
+      scores.push(score(working, request, day, fits))
+    })
   }
 
   scores.min()
 }
 
-fn each_choice(options: [List<Part>], chosen: List<Part>, visit: fn([Part])) {
-  if chosen.size == options.size { return visit(chosen) }
-  for part in options[chosen.size] {
-    if not chosen.has(part) { each_choice(options, chosen + [part], visit) }
+fn chosen_slots(world: Sample, request: Request) -> List<Position> {
+  request.units.flat_map(unit => world.units[unit].slots.map((slot, _) => Position { unit, slot }))
+}
+
+// The chosen units' slots that have no good part.
+fn needs(world: Sample, request: Request) -> List<Position> {
+  chosen_slots(world, request).filter(position => not has_good_part(world, position))
+}
+
+// A part that a slot could get. If it's good where it is, in a chosen unit, it `leaves` a need there.
+data Option { part: Part, leaves: List<Position> }
+
+fn options_on(world: Sample, request: Request, day: Date) -> Map<Position, List<Option>> {
+  slots = chosen_slots(world, request)
+  free = world.parts.values().filter(part => may_take(world, request, day, part)).map(part => Option {
+    part,
+    leaves: slots.filter(source => part.place == :unit(source) and is_good(world, part, source)),
+  })
+
+  Map.of(slots, position => {
+    if not can_empty(world, request, day, position) { return (copy position, List<Option>()) }
+
+    // Nothing is gained by trading a good part for one just like it.
+    own = if has_good_part(world, position) { occupant(world, position.unit, position.slot) } else { none }
+    (copy position, free.filter(option => is_good(world, option.part, position) and own?.revision != option.part.revision))
+  })
+}
+
+fn each_filling(
+  options: Map<Position, List<Option>>,
+  unfilled: [Position],
+  fits: List<Fit>,
+  visit: fn([Fit]),
+) {
+  position = unfilled.first() else return visit(fits)
+  for option in options[position] {
+    if fits.any(fit => fit.part.serial == option.part.serial) { continue }
+    fit = Fit { position, part: option.part }
+    each_filling(options, option.leaves + unfilled[1..], fits + [fit], visit)
   }
 }
 
@@ -99,13 +72,20 @@ fn is_good(world: Sample, part: Part, position: Position) -> Bool {
 }
 
 fn occupant(world: Sample, unit: Name, slot: Name) -> Part? {
-  world.parts.values().first_where(part => part.place == at(unit, slot)).map(part => copy part)
+  place = at(unit, slot)
+  for _, part in world.parts {
+    if part.place == place { return part }
+  }
+
+  none
 }
 
-fn works(world: Sample, unit: Name) -> Bool {
-  world.units[unit].slots.keys().all(slot => {
-    occupant(world, unit, slot) is some(part) and is_good(world, part, Position { unit, slot })
-  })
+fn has_good_part(world: Sample, position: Position) -> Bool {
+  occupant(world, position.unit, position.slot) is some(part) and is_good(world, part, position)
+}
+
+pub fn works(world: Sample, unit: Name) -> Bool {
+  world.units[unit].slots.keys().all(slot => has_good_part(world, Position { unit, slot }))
 }
 
 // Whether the slot can be emptied on that day, without losing anything that a test needs.
@@ -124,20 +104,18 @@ fn can_empty(world: Sample, request: Request, day: Date, position: Position) -> 
   })
 }
 
-fn may_end_in(world: Sample, request: Request, day: Date, part: Part, position: Position) -> Bool {
-  if not is_good(world, part, position) { return false }
-  if part.place == :unit(position) { return true }
-  can_empty(world, request, day, position) and match part.place {
+fn may_take(world: Sample, request: Request, day: Date, part: Part) -> Bool {
+  match part.place {
     :unit(source) => can_empty(world, request, day, source)
     :bin(_) => part.unplug_limit is not some(limit) or part.unplugs <= limit
     :scrap => false
   }
 }
 
-fn score(working: [Name], request: Request, day: Date, chosen: [Part]) -> Score {
+fn score(working: [Name], request: Request, day: Date, fits: [Fit]) -> Score {
   var robbed = List<Name>()
-  for part in chosen {
-    if part.place is :unit(source) and not request.units.has(source.unit) {
+  for fit in fits {
+    if fit.part.place is :unit(source) and not request.units.has(source.unit) {
       robbed.push(source.unit)
     }
   }

@@ -1,3 +1,4 @@
+import ./drawn { Shape }
 import ./model { Score }
 import ./sample { Sample, bin, march, outline, part, request }
 
@@ -117,15 +118,16 @@ fn score_of(answer: Answer) -> Score? {
 }
 
 test "a plan is found whenever there is one, and none does less harm" (seed: u64) {
-  (world, wanted) = model.random_case(seed)
+  (world, wanted) = drawn.case(each(Shape.all), seed)
   expect score_of(propose(world.fleet(), wanted)) == model.best_score(world, wanted)
 }
 
 test "the planner agrees with the model on fleets of every sort" {
-  set_time_limit(120s)
+  set_time_limit(480s)
+  shape = each(Shape.all)
   var sorts = Set<Text>()
   for seed in 0..1_000 {
-    (world, wanted) = model.random_case(u64(seed))
+    (world, wanted) = drawn.case(shape, u64(seed))
     answer = propose(world.fleet(), wanted)
     expect score_of(answer) == model.best_score(world, wanted)
 
@@ -143,7 +145,7 @@ test "the planner agrees with the model on fleets of every sort" {
 test "even with no effort to spare, no plan is missed and no working unit is broken needlessly" (
   seed: u64,
 ) {
-  (world, wanted) = model.random_case(seed)
+  (world, wanted) = drawn.case(each(Shape.all), seed)
   hasty = score_of(propose(world.fleet(), wanted, effort: 0))
   expect hasty.map(score => score.0 == 0)
     == model.best_score(world, wanted).map(score => score.0 == 0)
