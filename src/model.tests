@@ -29,7 +29,7 @@ fn chosen_slots(world: Sample, request: Request) -> List<Position> {
 }
 
 // The chosen units' slots that have no good part.
-fn needs(world: Sample, request: Request) -> List<Position> {
+pub fn needs(world: Sample, request: Request) -> List<Position> {
   chosen_slots(world, request).filter(position => not has_good_part(world, position))
 }
 
@@ -50,6 +50,13 @@ fn options_on(world: Sample, request: Request, day: Date) -> Map<Position, List<
     own = if has_good_part(world, position) { occupant(world, position.unit, position.slot) } else { none }
     (copy position, free.filter(option => is_good(world, option.part, position) and own?.revision != option.part.revision))
   })
+}
+
+// Whether there are parts for all of these slots at once.
+pub fn can_fill(world: Sample, request: Request, day: Date, slots: [Position]) -> Bool {
+  var found = false
+  each_filling(options_on(world, request, day), slots, [], _ => found = true)
+  found
 }
 
 fn each_filling(
@@ -97,11 +104,15 @@ fn can_empty(world: Sample, request: Request, day: Date, position: Position) -> 
     if occupant(world, unit, slot) is some(part) and is_good(world, part, position) { return false }
   }
 
-  (world.units[unit].slots[slot].behind + [slot]).all(name => {
-    occupant(world, unit, name) is not some(part)
-      or part.unplug_limit is not some(limit)
-      or part.unplugs < limit
-  })
+  worn_parts(world, position).is_empty()
+}
+
+// The parts that would have to come out to empty the slot and can't, from the outside in.
+pub fn worn_parts(world: Sample, position: Position) -> List<Name> {
+  Position { unit, slot } = position
+  (world.units[unit].slots[slot].behind + [slot]).filter_map(name => occupant(world, unit, name))
+    .filter(part => part.unplug_limit is some(limit) and part.unplugs >= limit)
+    .map(part => copy part.serial)
 }
 
 fn may_take(world: Sample, request: Request, day: Date, part: Part) -> Bool {

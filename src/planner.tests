@@ -1,5 +1,6 @@
 import ./drawn { Shape }
-import ./model { Score }
+import ./judge { score_of }
+import ./model
 import ./sample { Sample, bin, march, outline, part, request }
 
 fn plan_for(units: Sample, chosen: List<Name>, by: Int = 9) -> Plan {
@@ -111,15 +112,9 @@ test "among twelve units, the only pair that has all the parts is found" {
   expect taken(plan_for(units, ["U0"])) == pair
 }
 
-fn score_of(answer: Answer) -> Score? {
-  :possible(proposed) = answer else return none
-  broken = proposed.holes.filter(hole => hole.was_working).map(hole => copy hole.unit)
-  (Set.of(broken).size, proposed.day, broken.size, proposed.holes.size)
-}
-
 test "a plan is found whenever there is one, and none does less harm" (seed: u64) {
   (world, wanted) = drawn.case(each(Shape.all), seed)
-  expect score_of(propose(world.fleet(), wanted)) == model.best_score(world, wanted)
+  judge.expect_best(world, wanted, propose(world.fleet(), wanted))
 }
 
 test "the planner agrees with the model on fleets of every sort" {
@@ -129,9 +124,9 @@ test "the planner agrees with the model on fleets of every sort" {
   for seed in 0..1_000 {
     (world, wanted) = drawn.case(shape, u64(seed))
     answer = propose(world.fleet(), wanted)
-    expect score_of(answer) == model.best_score(world, wanted)
+    judge.expect_best(world, wanted, answer)
 
-    if score_of(answer) is some((broken, day, _, _)) {
+    if score_of(world, answer) is some((broken, day, _, _)) {
       sorts.add("{min(broken, 2)} broken, waits {day > wanted.today}")
     }
 
@@ -146,7 +141,7 @@ test "even with no effort to spare, no plan is missed and no working unit is bro
   seed: u64,
 ) {
   (world, wanted) = drawn.case(each(Shape.all), seed)
-  hasty = score_of(propose(world.fleet(), wanted, effort: 0))
+  hasty = score_of(world, propose(world.fleet(), wanted, effort: 0))
   expect hasty.map(score => score.0 == 0)
     == model.best_score(world, wanted).map(score => score.0 == 0)
 }

@@ -1,0 +1,127 @@
+// Holds an answer up to the model. It believes nothing that the answer says about the fleet.
+import time { Date }
+import ./fleet { Position }
+import ./model { Score }
+import ./name { Name }
+import ./plan { Hole, Plan, Request }
+import ./planner { Answer, Obstacle, UnderTest }
+import ./rehearsal { Step }
+import ./sample { Sample, march }
+import ./survey { Stuck }
+
+pub fn expect_best(world: Sample, request: Request, answer: Answer) {
+  expect score_of(world, answer) == model.best_score(world, request)
+  match answer {
+    :possible(proposed) => expect_sound(world, request, proposed)
+    :impossible(found) => expect_true_obstacles(world, request, found.obstacles)
+  }
+}
+
+// ## Plans
+
+pub fn after(world: Sample, steps: [Step]) -> Sample {
+  var now = copy world
+  for step in steps {
+    edit part = now.parts[step.move.part]
+    if part.place is :unit(_) { part.unplugs += 1 }
+    part.place = step.move.to
+  }
+
+  now
+}
+
+fn holes_left(world: Sample, steps: [Step]) -> List<Hole> {
+  taken = Set.of(after(world, steps).parts.map((_, part) => copy part.place))
+  world.parts.filter_map((serial, part) => {
+    :unit(Position { unit, slot }) = part.place else return none
+    if taken.has(part.place) { return none }
+    Hole { unit, slot, part: serial, was_working: model.works(world, unit) }
+  })
+}
+
+pub fn score_of(world: Sample, answer: Answer) -> Score? {
+  :possible(proposed) = answer else return none
+  holes = holes_left(world, proposed.steps)
+  broken = holes.filter(hole => hole.was_working).map(hole => copy hole.unit)
+  (Set.of(broken).size, proposed.day, broken.size, holes.size)
+}
+
+fn expect_sound(world: Sample, request: Request, proposed: Plan) {
+  done = after(world, proposed.steps)
+  expect request.units.all(unit => model.works(done, unit))
+  expect proposed.holes.sorted_by(hole => hole.part[..])
+    == holes_left(world, proposed.steps).sorted_by(hole => hole.part[..])
+}
+
+// ## Obstacles
+
+fn expect_true_obstacles(world: Sample, request: Request, obstacles: [Obstacle]) {
+  needs = model.needs(world, request)
+  needy = request.units.filter(unit => not model.works(world, unit))
+  days = request.today.through(request.by).list()
+  free_days = days.filter(day => not needy.any(unit => has_test(world, unit, day)))
+
+  var expected = List<Obstacle>(), in_reach = List<Position>()
+  for need in needs {
+    match model.worn_parts(world, need).first() {
+      some(part) => expected.push(:worn_out(Stuck { unit: need.unit, slot: need.slot, part }))
+      none => in_reach.push(need)
+    }
+  }
+
+  for unit in needy {
+    if free_days.is_empty() and days.any(day => has_test(world, unit, day)) {
+      expected.push(:under_test(UnderTest { unit }))
+    }
+  }
+
+  // Where slots compete for a part, any of them may be named.
+  lacking = in_reach.filter(need => obstacles.has(:no_part(need)))
+  for need in lacking { expected.push(:no_part(need)) }
+  expect obstacles.size == expected.size and expected.all(obstacle => obstacles.has(obstacle))
+
+  if free_days.is_empty() {
+    expect_shortage(with_tests_put_off(world, request), request, [request.by], in_reach, lacking)
+  } else {
+    expect_shortage(world, request, free_days, in_reach, lacking)
+  }
+}
+
+fn has_test(world: Sample, unit: Name, day: Date) -> Bool {
+  world.units[unit].reservations.any(held => held.first_day <= day <= held.last_day)
+}
+
+// The chosen units are free on the date, but are still reserved.
+fn with_tests_put_off(world: Sample, request: Request) -> Sample {
+  var later = copy world
+  for unit in request.units {
+    for edit held in later.units[unit].reservations {
+      if held.last_day < request.by { continue }
+      held.first_day = march(31)
+      held.last_day = march(31)
+    }
+  }
+
+  later
+}
+
+// A new part for each slot that's `lacking` would be enough, and fewer parts wouldn't.
+fn expect_shortage(
+  world: Sample,
+  request: Request,
+  days: [Date],
+  needs: [Position],
+  lacking: [Position],
+) {
+  others = needs.filter(need => not lacking.has(need))
+  expect days.any(day => model.can_fill(world, request, day, others))
+  for more in subsets(needs, others.size + 1) {
+    expect not days.any(day => model.can_fill(world, request, day, more))
+  }
+}
+
+fn subsets(slots: [Position], size: Int) -> List<List<Position>> {
+  if size == 0 { return [[]] }
+  first = slots.first() else return []
+  subsets(slots[1..], size - 1).map(rest => rest + [first]) + subsets(slots[1..], size)
+}
