@@ -104,7 +104,9 @@ fn deep_case(seed: u64) -> (Sample, Request) {
   }
 
   for _ in 0..1 + rng.below(5) { damage(edit rng, edit world, chosen) }
-  for _ in 0..rng.below(4) { damage(edit rng, edit world, names.filter(unit => not chosen.has(unit))) }
+  for _ in 0..rng.below(4) {
+    damage(edit rng, edit world, names.filter(unit => not chosen.has(unit)))
+  }
 
   places = [bin("shelf"), bin("shelf"), bin("bench"), Place.scrap]
   for n in 0..rng.below(4) {

@@ -1,7 +1,7 @@
 // Holds an answer up to the model. It believes nothing that the answer says about the fleet.
 import time { Date }
 import ./fleet { Position }
-import ./model { Score }
+import ./model { Fit, Score }
 import ./name { Name }
 import ./plan { Hole, Plan, Request }
 import ./planner { Answer, Obstacle, UnderTest }
@@ -9,11 +9,19 @@ import ./rehearsal { Step }
 import ./sample { Sample, march }
 import ./survey { Stuck }
 
-pub fn expect_best(world: Sample, request: Request, answer: Answer) {
-  expect score_of(world, answer) == model.best_score(world, request)
+// Returns how many more steps the answer has than the shortest plan that does no more harm.
+pub fn expect_best(world: Sample, request: Request, answer: Answer) -> Int {
+  best = model.best(world, request)
+  expect score_of(world, answer) == best?.score
   match answer {
-    :possible(proposed) => expect_sound(world, request, proposed)
-    :impossible(found) => expect_true_obstacles(world, request, found.obstacles)
+    :possible(proposed) => {
+      expect_sound(world, request, proposed)
+      proposed.steps.size - (best?.steps else panic("the scores are equal"))
+    }
+    :impossible(found) => {
+      expect_true_obstacles(world, request, found.obstacles)
+      0
+    }
   }
 }
 
@@ -51,6 +59,19 @@ fn expect_sound(world: Sample, request: Request, proposed: Plan) {
   expect request.units.all(unit => model.works(done, unit))
   expect proposed.holes.sorted_by(hole => hole.part[..])
     == holes_left(world, proposed.steps).sorted_by(hole => hole.part[..])
+
+  // No part changes place needlessly, and there's no step but those that the changes take.
+  fits = fits_of(world, done)
+  expect not model.could_move_fewer(world, request, proposed.day, fits)
+  (removals, put_backs) = model.count_work(world, fits)
+  expect proposed.steps.size == removals + fits.size + put_backs
+}
+
+fn fits_of(world: Sample, done: Sample) -> List<Fit> {
+  world.parts.filter_map((serial, part) => {
+    :unit(position) = done.parts[serial].place else return none
+    if part.place == :unit(position) { none } else { Fit { position, part } }
+  })
 }
 
 // ## Obstacles

@@ -52,6 +52,12 @@ fn Matcher.hold(edit self, socket: Int, offer: Int) {
   @holders[@survey.offers[offer].class].push(socket)
 }
 
+fn Matcher.release(edit self, socket: Int) -> Int? {
+  offer = try @held[socket].take()
+  @holders[@survey.offers[offer].class].retain(holder => holder != socket)
+  offer
+}
+
 fn Matcher.best_left(edit self, class: Int) -> Int? {
   loop {
     offer = try @survey.ranked[class].get(@used[class])
@@ -61,8 +67,8 @@ fn Matcher.best_left(edit self, class: Int) -> Int? {
   }
 }
 
-// A socket that would take a new offer, and the rank of the whole chain that this ends.
-data ChainEnd { socket: Int, offer: Int, rank: (Int, Int, Int) }
+// A new offer, and the rank of the whole chain that it ends.
+data ChainEnd { offer: Int, rank: (Int, Int, Int) }
 
 // Finding no offer ranks below every Source.
 fn source_rank(end: ChainEnd?) -> Int { end?.rank.0 else Source.all.size }
@@ -82,7 +88,7 @@ fn Matcher.fill(edit self, empty: Int) {
       offer = @best_left(class) else continue
       (source, steps, unplugs) = @survey.offers[offer].rank()
       rank = (source, chain_steps + steps, unplugs)
-      if best is not some(other) or rank < other.rank { best = ChainEnd { socket, offer, rank } }
+      if best is not some(other) or rank < other.rank { best = ChainEnd { offer, rank } }
     }
 
     // No longer chain can beat a spare.
@@ -100,7 +106,9 @@ fn Matcher.fill(edit self, empty: Int) {
 
   // Offers only get used up, so no later chain through these classes will do better than this one.
   for class, _ in wanted_by { @floor[class] = max(@floor[class], source_rank(best)) }
-  if best is some(end) { @pass_along(end, wanted_by) }
+  end = best else return
+  @used[@survey.offers[end.offer].class] += 1
+  @pass_along(end.offer, wanted_by)
 }
 
 // It costs nothing to change one's mind about a part that hasn't been fitted yet.
@@ -109,30 +117,52 @@ fn Matcher.steps_to_give_up(self, socket: Int) -> Int {
   if @held[socket] == own { @survey.offers[own].steps } else { 0 }
 }
 
-fn Matcher.pass_along(edit self, end: ChainEnd, wanted_by: Map<Int, Int>) {
-  @used[@survey.offers[end.offer].class] += 1
-
-  var socket = end.socket, offer = end.offer
+// Gives an offer to the socket that wants it, and that one's to the next, up to the empty one.
+fn Matcher.pass_along(edit self, first: Int, wanted_by: Map<Int, Int>) {
+  var offer = first
   loop {
-    given_up = copy @held[socket]
+    socket = wanted_by[@survey.offers[offer].class]
+    given_up = @release(socket)
     @hold(socket, offer)
     offer = given_up else return
-
-    class = @survey.offers[offer].class
-    @holders[class].retain(holder => holder != socket)
-    socket = wanted_by[class]
   }
 }
 
-// Two chains can leave a socket with a part just like its own. It may as well keep its own.
+// A later chain can make an earlier trade needless. A socket gets its own part back if the others
+// that change can make do with the one that it was to get.
 fn Matcher.undo_idle_trades(edit self) {
   for at, socket in @survey.sockets {
     own = socket.own else continue
     now = @held[at] else panic("a socket only gives up a part for another")
-    if now != own and @survey.offers[now].class == @survey.offers[own].class {
-      @held.swap(at, @held.find(own) else panic("a part is only given up to another socket"))
+    if now == own { continue }
+
+    taker = @held.find(own) else panic("a part is only given up to another socket")
+    wanted_by = @chain_to(@survey.offers[now].class, taker) else continue
+    _ = @release(at)
+    _ = @release(taker)
+    @hold(at, own)
+    @pass_along(now, wanted_by)
+  }
+}
+
+// Looks for a chain that would fill `empty` if there were one more part of the class `goal`, and in
+// which no socket has its own part. For each class on the way, it has the socket that would get
+// one.
+fn Matcher.chain_to(edit self, goal: Int, empty: Int) -> Map<Int, Int>? {
+  var wanted_by = Map<Int, Int>(), waiting: List<Int> = [empty]
+  while waiting.pop() is some(socket) {
+    @work += @survey.sockets[socket].classes.size
+    for class in @survey.sockets[socket].classes {
+      if wanted_by.has(class) { continue }
+      wanted_by[class] = socket
+      if class == goal { return wanted_by }
+      for holder in @holders[class] {
+        if @held[holder] != @survey.sockets[holder].own { waiting.push(holder) }
+      }
     }
   }
+
+  none
 }
 
 fn Matcher.outcome(self) -> Matching {

@@ -48,3 +48,13 @@ test "a part of the wrong revision for one chosen unit serves another" {
   units.parts["P2-fan"].revision = "B"
   expect fits(units, ["P1", "P2"]) == ["P1 gets P2-fan", "P2 gets P1-fan"]
 }
+
+test "a unit keeps its part if a later choice has made its trade needless" {
+  var units = fussy_units()
+  units.units["P1"].slots["fan"].revisions = ["A", "B", "C"]
+  units.units["P2"].slots["fan"].revisions = ["A", "C"]
+  units.units["P4"].slots["fan"].revisions = ["C"]
+  units.parts["P4-fan"].revision = "C"
+  units.put(fan("B1", "B"))
+  expect fits(units, ["P1", "P2", "P3"]) == ["P2 gets P4-fan", "P3 gets B1"]
+}

@@ -10,18 +10,80 @@ import ./sample { Sample, at }
 pub type Score = (Int, Date, Int, Int)
 
 // A slot of a chosen unit, and the part that it gets.
-data Fit { position: Position, part: Part }
+pub data Fit { position: Position, part: Part }
 
-pub fn best_score(world: Sample, request: Request) -> Score? {
-  var scores = List<Score>()
+// The least harm that any plan does, and the fewest steps of those that do no more.
+pub data Best { score: Score, steps: Int }
+Best is Ordered
+
+pub fn best(world: Sample, request: Request) -> Best? {
+  var found: Best? = none
   working = world.units.keys().filter(unit => works(world, unit))
   for day in request.today.through(request.by) {
-    each_filling(options_on(world, request, day), needs(world, request), [], fits => {
-      scores.push(score(working, request, day, fits))
+    if not can_fill(world, request, day, needs(world, request)) { continue }
+
+    each_filling(options_on(world, request, day), needs(world, request), [], (fits, is_whole) => {
+      (removals, put_backs) = count_work(world, fits)
+      so_far = Best {
+        score: score(working, request, day, fits),
+        steps: removals + fits.size + if is_whole { put_backs } else { 0 },
+      }
+
+      // More fits never do less harm, or take fewer removals.
+      if found is some(other) and other <= so_far { return false }
+      if is_whole { found = so_far }
+      true
     })
   }
 
-  scores.min()
+  found
+}
+
+// Whether there are parts for all of these slots at once. Slots of different kinds don't compete.
+pub fn can_fill(world: Sample, request: Request, day: Date, slots: [Position]) -> Bool {
+  options = options_on(world, request, day)
+  slots.group_by(slot => copy world.units[slot.unit].slots[slot.slot].kind).all((_, alike) => {
+    var found = false
+    each_filling(options, alike, [], (_, is_whole) => {
+      if is_whole { found = true }
+      not found
+    })
+
+    found
+  })
+}
+
+// Whether some of these fits' parts would do the whole job, and the others could stay where they
+// are.
+pub fn could_move_fewer(world: Sample, request: Request, day: Date, fits: [Fit]) -> Bool {
+  var options = options_on(world, request, day), found = false
+  for _, edit each in options {
+    each.retain(option => fits.any(fit => fit.part == option.part))
+  }
+
+  each_filling(options, needs(world, request), [], (fewer, is_whole) => {
+    if is_whole and fewer.size < fits.size { found = true }
+    not found
+  })
+
+  found
+}
+
+// The removals and the put-backs. Each part that changes place or is in the way comes out once.
+pub fn count_work(world: Sample, fits: [Fit]) -> (Int, Int) {
+  var changed = Set<Position>()
+  for fit in fits {
+    changed.add(fit.position)
+    if fit.part.place is :unit(source) { changed.add(source) }
+  }
+
+  var opened = copy changed
+  for Position { unit, slot } in changed {
+    for cover in world.units[unit].slots[slot].behind { opened.add(Position { unit, slot: cover }) }
+  }
+
+  removed = opened.filter(position => occupant(world, position.unit, position.slot) is not none)
+  (removed.size, removed.difference(changed).size)
 }
 
 fn chosen_slots(world: Sample, request: Request) -> List<Position> {
@@ -33,39 +95,47 @@ pub fn needs(world: Sample, request: Request) -> List<Position> {
   chosen_slots(world, request).filter(position => not has_good_part(world, position))
 }
 
-// A part that a slot could get. If it's good where it is, in a chosen unit, it `leaves` a need there.
+// A part that a slot could get. If it's good where it is, in a chosen unit, it `leaves` a need
+// there.
 data Option { part: Part, leaves: List<Position> }
 
 fn options_on(world: Sample, request: Request, day: Date) -> Map<Position, List<Option>> {
   slots = chosen_slots(world, request)
-  free = world.parts.values().filter(part => may_take(world, request, day, part)).map(part => Option {
-    part,
-    leaves: slots.filter(source => part.place == :unit(source) and is_good(world, part, source)),
-  })
+  free = world.parts.values()
+    .filter(part => may_take(world, request, day, part))
+    .map(part => Option {
+      part,
+      leaves: slots.filter(source => part.place == :unit(source) and is_good(world, part, source)),
+    })
 
   Map.of(slots, position => {
     if not can_empty(world, request, day, position) { return (copy position, List<Option>()) }
 
     // Nothing is gained by trading a good part for one just like it.
-    own = if has_good_part(world, position) { occupant(world, position.unit, position.slot) } else { none }
-    (copy position, free.filter(option => is_good(world, option.part, position) and own?.revision != option.part.revision))
+    own = if has_good_part(world, position) {
+      occupant(world, position.unit, position.slot)
+    } else {
+      none
+    }
+
+    (
+      copy position,
+      free.filter(
+        option => is_good(world, option.part, position) and own?.revision != option.part.revision
+      ),
+    )
   })
 }
 
-// Whether there are parts for all of these slots at once.
-pub fn can_fill(world: Sample, request: Request, day: Date, slots: [Position]) -> Bool {
-  var found = false
-  each_filling(options_on(world, request, day), slots, [], _ => found = true)
-  found
-}
-
+// Shows `visit` each list of fits as it grows, and whether it's whole. False skips the longer ones.
 fn each_filling(
   options: Map<Position, List<Option>>,
   unfilled: [Position],
   fits: List<Fit>,
-  visit: fn([Fit]),
+  visit: fn([Fit], Bool) -> Bool,
 ) {
-  position = unfilled.first() else return visit(fits)
+  if not visit(fits, unfilled.is_empty()) { return }
+  position = unfilled.first() else return
   for option in options[position] {
     if fits.any(fit => fit.part.serial == option.part.serial) { continue }
     fit = Fit { position, part: option.part }
@@ -110,7 +180,8 @@ fn can_empty(world: Sample, request: Request, day: Date, position: Position) -> 
 // The parts that would have to come out to empty the slot and can't, from the outside in.
 pub fn worn_parts(world: Sample, position: Position) -> List<Name> {
   Position { unit, slot } = position
-  (world.units[unit].slots[slot].behind + [slot]).filter_map(name => occupant(world, unit, name))
+  (world.units[unit].slots[slot].behind + [slot])
+    .filter_map(name => occupant(world, unit, name))
     .filter(part => part.unplug_limit is some(limit) and part.unplugs >= limit)
     .map(part => copy part.serial)
 }
