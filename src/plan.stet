@@ -3,6 +3,7 @@ import json { Json }
 import time { Date }
 import ./fleet { Fleet, InBin, Part, Place, Position }
 import ./name { Name }
+import ./reasons { has_true_reason }
 import ./rehearsal { Step, can_be_done, place_after, removals }
 
 // `units` are the chosen ones. Parts wait in `bin` between steps, and replaced ones stay there.
@@ -19,15 +20,22 @@ pub type Plan {
 
 pub Plan is Json
 
-pub type Flaw = wrong_day | impossible_step | reserved_unit | over_limit | stray_part | not_working
+pub type Flaw =
+  | wrong_day
+  | impossible_step
+  | reserved_unit
+  | over_limit
+  | stray_part
+  | not_working
+  | wrong_reason
 
 // ## The terms of the claims
 
-spec fn end_of(start: Fleet, steps: [Step], serial: Name) -> Place? {
+pub spec fn end_of(start: Fleet, steps: [Step], serial: Name) -> Place? {
   place_after(start, steps, steps.size, serial)
 }
 
-spec fn is_right_for(start: Fleet, part: Part, position: Position) -> Bool {
+pub spec fn is_right_for(start: Fleet, part: Part, position: Position) -> Bool {
   start.slot_at(position) is some(slot)
     and part.kind == slot.kind
     and slot.revisions.has(part.revision)
@@ -49,6 +57,26 @@ spec fn ends_empty(start: Fleet, steps: [Step], position: Position) -> Bool {
 
 spec fn has_hole(holes: [Hole], position: Position) -> Bool {
   any hole in holes { hole.unit == position.unit and hole.slot == position.slot }
+}
+
+pub spec fn has_good_part(start: Fleet, position: Position) -> Bool {
+  start.occupants.get(position) is some(serial)
+    and start.parts.get(serial) is some(part)
+    and is_right_for(start, part, position)
+}
+
+pub spec fn is_whole(start: Fleet, unit: Name) -> Bool {
+  start.units.get(unit) is some(found)
+    and every slot, _ in found.slots { has_good_part(start, Position { unit, slot }) }
+}
+
+spec fn describes(holes: [Hole], start: Fleet) -> Bool {
+  every at, hole in holes {
+    position = Position { unit: hole.unit, slot: hole.slot }
+    start.occupants.get(position) == some(hole.part)
+      and hole.was_working == is_whole(start, hole.unit)
+      and not has_hole(holes[..at], position)
+  }
 }
 
 // ## The check
@@ -114,6 +142,10 @@ pub fn check(start: Fleet, request: Request, day: Date, take steps: List<Step>) 
     }
   }
 
+  claim if succeeds {
+    every step in result.steps { has_true_reason(start, request, result.steps, step) }
+  }
+
   // Each slot of each chosen unit ends with a good part.
   claim if succeeds {
     every name in request.units {
@@ -134,6 +166,9 @@ pub fn check(start: Fleet, request: Request, day: Date, take steps: List<Step>) 
     }
   }
 
+  // Each is listed once, with the part that it had, and whether its unit worked.
+  claim if succeeds { describes(result.holes, start) }
+
   if not request.today <= day <= request.by { fail Flaw.wrong_day }
   after = rehearsal.rehearse(start, steps) catch _ { fail Flaw.impossible_step }
 
@@ -153,6 +188,10 @@ pub fn check(start: Fleet, request: Request, day: Date, take steps: List<Step>) 
   }
 
   if not request.units.all(unit => after.works(unit)) { fail Flaw.not_working }
+  if not steps.all(step => reasons.is_truthful(start, request, after, step)) {
+    fail Flaw.wrong_reason
+  }
+
   proof slots_left_empty(start, steps, after)
   Plan { day, steps, holes: holes_between(start, after) }
 }
@@ -188,6 +227,8 @@ fn holes_between(start: Fleet, after: Fleet) -> List<Hole> {
     has_hole(result, position)
       == (start.occupants.has(position) and not after.occupants.has(position))
   }
+
+  claim describes(result, start)
 
   var holes = List<Hole>()
   for position, part in start.occupants {

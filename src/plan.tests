@@ -63,3 +63,28 @@ test "a part can't be left on the bench, or scrapped" {
   lid = step(each(Reason.reach, :replace), "P2-lid", at("P2", "lid"), each(bin("bench"), :scrap))
   expect try_on(lacking("P1-fan"), 2, fan_swap() + [lid]) fails :stray_part
 }
+
+test "a step has to give its true reason" {
+  var units = Sample(["P1", "P2"])
+  units.parts["P1-board"].is_faulty = true
+  steps = [
+    step(:reach, "P2-lid", at("P2", "lid"), bin("bench")),
+    step(:borrow, "P2-board", at("P2", "board"), bin("bench")),
+    step(:put_back, "P2-lid", bin("bench"), at("P2", "lid")),
+    step(:reach, "P1-lid", at("P1", "lid"), bin("bench")),
+    step(:replace, "P1-board", at("P1", "board"), bin("bench")),
+    step(:fit, "P2-board", bin("bench"), at("P1", "board")),
+    step(:put_back, "P1-lid", bin("bench"), at("P1", "lid")),
+  ]
+
+  var told: List<Step> = copy steps[..]
+  (changed, reason) = (each(0..7), each(Reason.all))
+  told[changed].reason = reason
+  if reason == steps[changed].reason {
+    expect try_on(units, 2, told) succeeds
+  } else if reason == :reach {
+    expect try_on(units, 2, told) fails :stray_part
+  } else {
+    expect try_on(units, 2, told) fails :wrong_reason
+  }
+}
