@@ -3,7 +3,7 @@ import json { Json }
 import time { Date }
 import ./fleet { Fleet, InBin, Part, Place, Position }
 import ./name { Name }
-import ./reasons { has_true_reason }
+import ./reasons { has_true_reason, hides_work }
 import ./rehearsal { Step, can_be_done, place_after, removals }
 
 // `units` are the chosen ones. Parts wait in `bin` between steps, and replaced ones stay there.
@@ -28,6 +28,7 @@ pub type Flaw =
   | stray_part
   | not_working
   | wrong_reason
+  | needless_step
 
 // ## The terms of the claims
 
@@ -146,6 +147,14 @@ pub fn check(start: Fleet, request: Request, day: Date, take steps: List<Step>) 
     every step in result.steps { has_true_reason(start, request, result.steps, step) }
   }
 
+  // No part is unplugged twice, and no cover comes off for nothing.
+  claim if succeeds {
+    every step in result.steps {
+      removals(result.steps, step.move.part) <= 1
+        and (step.reason != :reach or hides_work(start, result.steps, step.move.from))
+    }
+  }
+
   // Each slot of each chosen unit ends with a good part.
   claim if succeeds {
     every name in request.units {
@@ -190,6 +199,12 @@ pub fn check(start: Fleet, request: Request, day: Date, take steps: List<Step>) 
   if not request.units.all(unit => after.works(unit)) { fail Flaw.not_working }
   if not steps.all(step => reasons.is_truthful(start, request, after, step)) {
     fail Flaw.wrong_reason
+  }
+
+  if steps.any(
+    step => after.parts[step.move.part].unplugs - start.parts[step.move.part].unplugs > 1
+  ) or not reasons.reaches_only_for_work(start, steps) {
+    fail Flaw.needless_step
   }
 
   proof slots_left_empty(start, steps, after)

@@ -88,3 +88,20 @@ test "a step has to give its true reason" {
     expect try_on(units, 2, told) fails :wrong_reason
   }
 }
+
+fn off_and_on(unit: Name, slot: Name, between: List<Step> = []) -> List<Step> {
+  (part, place) = ("{unit}-{slot}", at(unit, slot))
+  [step(:reach, part, place, bin("bench"))] + between + [step(:put_back, part, bin("bench"), place)]
+}
+
+test "a cover can't come off for nothing, or just to reach another that does" {
+  idle = off_and_on("P2", "lid", each([], off_and_on("P2", "board")))
+  expect try_on(lacking("P1-fan"), 2, fan_swap() + idle) fails :needless_step
+}
+
+test "a cover can't come off twice" {
+  out = off_and_on("P2", "lid", [step(:borrow, "P2-board", at("P2", "board"), bin("bench"))])
+  into = off_and_on("P1", "lid", [step(:fit, "P2-board", bin("bench"), at("P1", "board"))])
+  expect try_on(lacking("P1-board"), 2, out + into) succeeds
+  expect try_on(lacking("P1-board"), 2, out + into + off_and_on("P1", "lid")) fails :needless_step
+}

@@ -1,7 +1,7 @@
-// Whether a plan's steps are what they say they are. An engineer goes by a step's reason.
-import ./fleet { Fleet, InBin, Move }
+// Whether a plan's steps are what they say they are, and whether they're needed.
+import ./fleet { Fleet, InBin, Move, Place, Position }
 import ./plan { Request, end_of, is_right_for }
-import ./rehearsal { Step }
+import ./rehearsal { Step, covers }
 
 pub spec fn has_true_reason(start: Fleet, request: Request, steps: [Step], step: Step) -> Bool {
   part = start.parts.get(step.move.part) else return false
@@ -54,4 +54,44 @@ pub fn is_truthful(start: Fleet, request: Request, after: Fleet, step: Step) -> 
     :borrow => is_needed and not was_bad
     else => is_needed
   }
+}
+
+// Whether a part in this place would be in the way of a step that changes what a slot holds.
+pub spec fn hides_work(start: Fleet, steps: [Step], place: Place) -> Bool {
+  any work in steps {
+    work.reason is :borrow | :replace | :fit
+      and (covers(start, place, work.move.from) or covers(start, place, work.move.to))
+  }
+}
+
+pub fn reaches_only_for_work(start: Fleet, steps: [Step]) -> Bool {
+  claim if result {
+    every step in steps {
+      step.reason != :reach or hides_work(start, steps, step.move.from)
+    }
+  }
+
+  var in_the_way = Set<Position>()
+  for step in steps {
+    invariant every position in in_the_way { hides_work(start, steps, :unit(position)) }
+
+    if step.reason is :reach | :put_back { continue }
+    add_covers(edit in_the_way, start, step.move.from)
+    add_covers(edit in_the_way, start, step.move.to)
+  }
+
+  steps.all(
+    step => step.reason != :reach
+      or (step.move.from is :unit(position) and in_the_way.has(position))
+  )
+}
+
+fn add_covers(edit found: Set<Position>, start: Fleet, place: Place) {
+  claim every position in found {
+    (old found).has(position) or covers(start, some(:unit(position)), place)
+  }
+
+  :unit(inner) = place else return
+  slot = start.slot_at(inner) else return
+  for cover in slot.behind { found.add(Position { unit: inner.unit, slot: cover }) }
 }
