@@ -64,6 +64,8 @@ pub type Fleet {
   pub readonly parts: Map<Name, Part>,
   pub readonly occupants: Map<Position, Name>,
 }
+  claim every serial, part in @parts { part.serial == serial }
+
   // The slots and the parts agree on what's where, so no slot has two parts, and no part two slots.
   claim every serial, part in @parts {
     if part.place is :unit(position) { @occupants.get(position) == some(serial) }

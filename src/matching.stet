@@ -21,6 +21,10 @@ type Matcher {
 
 // The `spared` units give up nothing that's good.
 pub fn match_up(survey: Survey, spared: Set<Name>) -> Matching {
+  claim every position in result.unfilled {
+    any socket in survey.sockets { socket.position == position and socket.own is none }
+  }
+
   var matcher = Matcher {
     survey,
     spared,
@@ -175,6 +179,7 @@ fn Matcher.outcome(self) -> Matching {
 
   for at, socket in @survey.sockets {
     match @held[at] {
+      none if socket.own is not none => panic("a socket only gives up a part for another")
       none => found.unfilled.push(socket.position)
       some(offer) => if socket.own != offer {
         found.fits[socket.position] = @survey.offers[offer].serial

@@ -56,6 +56,15 @@ spec fn ends_empty(start: Fleet, steps: [Step], position: Position) -> Bool {
   every serial: Name { end_of(start, steps, serial) != some(:unit(position)) }
 }
 
+spec fn ends_whole(start: Fleet, steps: [Step], name: Name) -> Bool {
+  start.units.get(name) is some(unit) and every slot, _ in unit.slots {
+    any serial, part in start.parts {
+      end_of(start, steps, serial) == some(:unit(Position { unit: name, slot }))
+        and is_right_for(start, part, Position { unit: name, slot })
+    }
+  }
+}
+
 spec fn has_hole(holes: [Hole], position: Position) -> Bool {
   any hole in holes { hole.unit == position.unit and hole.slot == position.slot }
 }
@@ -157,14 +166,7 @@ pub fn check(start: Fleet, request: Request, day: Date, take steps: List<Step>) 
 
   // Each slot of each chosen unit ends with a good part.
   claim if succeeds {
-    every name in request.units {
-      start.units.get(name) is some(unit) and every slot, _ in unit.slots {
-        any serial, part in start.parts {
-          end_of(start, result.steps, serial) == some(:unit(Position { unit: name, slot }))
-            and is_right_for(start, part, Position { unit: name, slot })
-        }
-      }
-    }
+    every name in request.units { ends_whole(start, result.steps, name) }
   }
 
   // The holes are the slots that had a part and end with none.
@@ -197,6 +199,10 @@ pub fn check(start: Fleet, request: Request, day: Date, take steps: List<Step>) 
   }
 
   if not request.units.all(unit => after.works(unit)) { fail Flaw.not_working }
+  prove every name in request.units { ends_whole(start, steps, name) } by {
+    working_unit_ends_whole(start, steps, after, name)
+  }
+
   if not steps.all(step => reasons.is_truthful(start, request, after, step)) {
     fail Flaw.wrong_reason
   }
@@ -264,4 +270,9 @@ proof fn slots_left_empty(start: Fleet, steps: [Step], after: Fleet) {
   claim every position: Position {
     ends_empty(start, steps, position) == not after.occupants.has(position)
   }
+}
+
+proof fn working_unit_ends_whole(start: Fleet, steps: [Step], after: Fleet, name: Name) {
+  require rehearsal.is_outcome(start, steps, steps.size, after), is_whole(after, name)
+  claim ends_whole(start, steps, name)
 }

@@ -4,9 +4,9 @@ import time { Date }
 import ./fleet { Fleet, Position }
 import ./matching { Matching }
 import ./name { Name }
-import ./plan { Plan, Request }
+import ./plan { Plan, Request, is_whole }
 import ./rehearsal { Step }
-import ./survey { Stuck, Survey }
+import ./survey { Stuck, Survey, is_stuck, needs_work }
 import ./swaps
 
 pub data UnderTest is Json { unit: Name }
@@ -22,6 +22,20 @@ pub data Obstacles is Json { obstacles: List<Obstacle> }
 pub type Answer = possible(Plan) | impossible(Obstacles)
 pub Answer is Json { tag = :member("outcome") }
 
+// That parts are short, or that tests leave no day, is for the model in the tests to confirm.
+spec fn is_true_of(start: Fleet, request: Request, obstacle: Obstacle) -> Bool {
+  match obstacle {
+    :no_part(position) => needs_work(start, request.units, position)
+    :worn_out(stuck) => is_stuck(start, request.units, stuck)
+    :under_test(named) => request.units.has(named.unit)
+      and not is_whole(start, named.unit)
+      and start.units.get(named.unit) is some(unit)
+      and any held in unit.reservations {
+        held.first_day <= request.by and request.today <= held.last_day
+      }
+  }
+}
+
 // For each day that's searched. Breaking the fewest units is a set cover, so a large fleet needs a
 // limit. Past it the plan is still sound, and is the best of those that were tried.
 const default_effort = 30_000_000
@@ -31,6 +45,11 @@ pub fn propose(start: Fleet, request: Request, effort: Int = default_effort) -> 
   require request.today <= request.by
   claim if result is :possible(proposed) {
     plan.check(start, request, proposed.day, proposed.steps) returns checked and checked == proposed
+  }
+
+  claim if result is :impossible(found) {
+    found.obstacles.size > 0
+      and every obstacle in found.obstacles { is_true_of(start, request, obstacle) }
   }
 
   survey = Survey(start, request.units)

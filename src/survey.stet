@@ -3,6 +3,7 @@ import json { Json }
 import ./design { Slot }
 import ./fleet { Fleet, Part, Position }
 import ./name { Name }
+import ./plan { has_good_part }
 
 // Where a part would come from, with the most welcome first.
 pub type Source =
@@ -37,7 +38,39 @@ pub data Survey {
   ranked: List<List<Int>> = [],  // Each class's offers from the best on, apart from sockets' own.
 }
 
+// Whether it's a slot of a chosen unit, and has no good part.
+pub spec fn needs_work(start: Fleet, chosen: [Name], position: Position) -> Bool {
+  chosen.has(position.unit)
+    and start.slot_at(position) is not none
+    and not has_good_part(start, position)
+}
+
+// Whether the part is in the unit, in that slot or in its way, and has no unplugging left.
+spec fn is_worn_in_way(start: Fleet, serial: Name, unit: Name, slot: Slot) -> Bool {
+  start.parts.get(serial) is some(part)
+    and part.place is :unit(position)
+    and position.unit == unit
+    and (position.slot == slot.name or slot.behind.has(position.slot))
+    and part.unplug_limit is some(limit)
+    and part.unplugs >= limit
+}
+
+pub spec fn is_stuck(start: Fleet, chosen: [Name], stuck: Stuck) -> Bool {
+  position = Position { unit: stuck.unit, slot: stuck.slot }
+  needs_work(start, chosen, position)
+    and start.slot_at(position) is some(slot)
+    and is_worn_in_way(start, stuck.part, stuck.unit, slot)
+}
+
+spec fn Survey.is_true(self, start: Fleet, chosen: [Name]) -> Bool {
+  (every stuck in @stuck { is_stuck(start, chosen, stuck) }) and every socket in @sockets {
+    socket.own is not none or needs_work(start, chosen, socket.position)
+  }
+}
+
 pub fn Survey.new(start: Fleet, chosen: [Name]) -> Survey {
+  claim result.is_true(start, chosen)
+
   var survey = Survey {}
   for unit in chosen { survey.add_chosen(start, unit) }
   for unit, _ in start.units {
@@ -76,6 +109,8 @@ fn Survey.offer(edit self, part: Part, source: Source, donor: Name?, steps: Int)
 type Access = removals(Int) | worn(Name)
 
 fn access_to(start: Fleet, unit: Name, slot: Slot) -> Access {
+  claim if result is :worn(serial) { is_worn_in_way(start, serial, unit, slot) }
+
   var count = 0
   for name in slot.behind + [slot.name] {
     position = Position { unit, slot: name }
@@ -98,6 +133,10 @@ fn Survey.add_donor(edit self, start: Fleet, unit: Name) {
 }
 
 fn Survey.add_chosen(edit self, start: Fleet, unit: Name) {
+  claim every chosen: List<Name> {
+    if chosen.has(unit) and (old self).is_true(start, chosen) { @is_true(start, chosen) }
+  }
+
   for name, slot in start.units[unit].slots {
     position = Position { unit, slot: name }
     occupant = start.part_at(position)
