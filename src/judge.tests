@@ -1,4 +1,5 @@
 // Holds an answer up to the model. It believes nothing that the answer says about the fleet.
+import json
 import time { Date }
 import ./fleet { Position }
 import ./model { Fit, Score }
@@ -23,6 +24,15 @@ pub fn expect_best(world: Sample, request: Request, answer: Answer) -> Int {
       0
     }
   }
+}
+
+// Three counts of broken units, with and without a wait, and the three obstacles.
+pub const sorts_of_answer = 9
+
+pub fn sort_of(world: Sample, request: Request, answer: Answer) -> Text {
+  if answer is :impossible(found) { return json.encode(found.obstacles[0]).cut(',').0 }
+  (broken, day, _, _) = score_of(world, answer) else panic("a plan has a score")
+  "{min(broken, 2)} broken, waits {day > request.today}"
 }
 
 // ## Plans
@@ -79,7 +89,7 @@ fn fits_of(world: Sample, done: Sample) -> List<Fit> {
 fn expect_true_obstacles(world: Sample, request: Request, obstacles: [Obstacle]) {
   needs = model.needs(world, request)
   needy = request.units.filter(unit => not model.works(world, unit))
-  days = request.today.through(request.by).list()
+  days = request.today.through(request.by)
   free_days = days.filter(day => not needy.any(unit => has_test(world, unit, day)))
 
   var expected = List<Obstacle>(), in_reach = List<Position>()

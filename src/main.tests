@@ -5,11 +5,15 @@ import server/access_test { Customer }
 import server/db { Schema }
 import server/scenarios { anonymous, day, kill, start, wait }
 import server/test_db
+import ./drawn
 import ./fleet { Place }
+import ./judge
 import ./name { Name }
-import ./sample { at, bin }
+import ./planner
+import ./sample { at, bin, march }
 import ./scene { add_catalog, add_engineer, add_part, add_unit, lead, move, reserve }
 import ./stored
+import ./workshop
 
 with scenarios
 with Keys, KeyChecks = scene.server_keys()
@@ -427,6 +431,28 @@ test "a plan sees today's tests, the limits and the bins" {
     _ = add_part("spare", "camera", bin("shelf"))
     expect lead().get(ask).text_at("steps.2.move.from.bin") == "shelf"
   })
+}
+
+test "every sort of answer is the same through the routes as the model's" {
+  set_time_limit(480s)
+  var sorts = Set<Text>()
+  for seed in 0..1_000 {
+    (world, wanted) = drawn.case(:deep, u64(seed))
+    sort = judge.sort_of(world, wanted, planner.propose(world.fleet(), wanted))
+    if sorts.has(sort) { continue }
+    sorts.add(sort)
+    with_server(() => workshop.ask_and_follow(world, wanted))
+  }
+
+  expect sorts.size == judge.sorts_of_answer
+}
+
+test "a drawn fleet is planned for through the routes, after some of its tests have ended" (
+  seed: u64,
+) {
+  var (world, wanted) = drawn.case(:deep, seed)
+  wanted.today = min(march(3), wanted.by)
+  with_server(() => workshop.ask_and_follow(world, wanted))
 }
 
 test "a plan needs known units, a known bin and a date that isn't past" {

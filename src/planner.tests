@@ -125,16 +125,10 @@ test "the planner agrees with the model on fleets of every sort" {
     (world, wanted) = drawn.case(shape, u64(seed))
     answer = propose(world.fleet(), wanted)
     extra_steps.push(judge.expect_best(world, wanted, answer))
-
-    if score_of(world, answer) is some((broken, day, _, _)) {
-      sorts.add("{min(broken, 2)} broken, waits {day > wanted.today}")
-    }
-
-    if answer is :impossible(found) { sorts.add(json.encode(found.obstacles[0]).cut(',').0) }
+    sorts.add(judge.sort_of(world, wanted, answer))
   }
 
-  // Three counts of broken units, with and without a wait, and the three obstacles.
-  expect sorts.size == 9
+  expect sorts.size == judge.sorts_of_answer
 
   // Parts are picked one at a time, so a shorter combination can be missed. These are today's
   // figures, for about 750 plans of each shape. Lower them if the planner gets better.
