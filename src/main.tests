@@ -310,6 +310,30 @@ test "when engineers race for a part or a slot, only one gets it" {
   })
 }
 
+test "no unplugging or fault is lost when one part is changed in three ways at once" {
+  with_server(() => {
+    add_catalog()
+    add_unit("P1", ["lid"])
+    statuses = simulate(only: [], () => tasks.map_index(3, i => match i {
+      0 => move(lead(), "P1-lid", at("P1", "lid"), bin("bench")).status()
+      1 => lead().patch("/parts/P1-lid", `{"is_faulty":true}`).status()
+      else => lead().patch("/parts/P1-lid", `{"revision":"B"}`).status()
+    }))
+
+    expect statuses == [201, 204, 204]
+    expect test_db.rows("select bin, unplugs, revision from part where is_faulty")
+      == [["bench", "1", "B"]]
+    expect lead().get("/parts/P1-lid/history").int_at("items.size") == 4
+  })
+}
+
+test "moves at random are taken, counted and recorded as in the model" (
+  fleet_seed: u64,
+  seed: u64,
+) {
+  with_server(() => workshop.move_at_random(drawn.case(:deep, fleet_seed).0, seed, 60))
+}
+
 test "a removal that's sent again counts once, even if a reply is lost" {
   with_server(() => {
     add_catalog()

@@ -1,7 +1,7 @@
 // A slow planner that tries every day and every way to fill the chosen units. It's written from the
 // rules, and calls none of the program's functions.
 import time { Date }
-import ./fleet { Part, Position }
+import ./fleet { Part, Place, Position }
 import ./name { Name }
 import ./plan { Request }
 import ./sample { Sample, at }
@@ -204,4 +204,24 @@ fn score(working: [Name], request: Request, day: Date, fits: [Fit]) -> Score {
 
   from_working = robbed.filter(unit => working.has(unit))
   (Set.of(from_working).size, day, from_working.size, robbed.size)
+}
+
+// ## Moves by hand
+
+pub fn has_room(world: Sample, part: Part, place: Place) -> Bool {
+  :unit(Position { unit, slot }) = place else return true
+  world.units[unit].slots[slot].kind == part.kind and occupant(world, unit, slot) is none
+}
+
+fn is_covered(world: Sample, place: Place) -> Bool {
+  :unit(Position { unit, slot }) = place else return false
+  world.units[unit].slots[slot].behind.any(cover => occupant(world, unit, cover) is not none)
+}
+
+pub fn can_move(world: Sample, part: Part, to: Place) -> Bool {
+  part.place != :scrap
+    and part.place != to
+    and has_room(world, part, to)
+    and not is_covered(world, part.place)
+    and not is_covered(world, to)
 }

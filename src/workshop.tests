@@ -1,23 +1,24 @@
 // Takes a drawn fleet through the routes and the database, and holds the replies up to the model.
 import json { Json }
+import random
 import time { Date }
 import server/scenarios { day, kill, start, wait }
 import ./design { Slot }
 import ./drawn
-import ./fleet { Part }
+import ./fleet { Part, Place }
 import ./judge
 import ./model
 import ./name { Name }
 import ./plan { Request }
 import ./planner { Answer }
-import ./sample { Sample, march }
+import ./sample { Sample, at, bin, march }
 import ./scene { lead }
 
 fn add(path: Str, body: Str) { expect lead().post(path, body).status() == 201 }
 
 // Takes a deep fleet. Each unit's design has the unit's name.
 pub fn enter(world: Sample) {
-  for bin in ["shelf", "bench"] { add("/bins", json.object().put("name", bin).finish()) }
+  for name in ["shelf", "bench"] { add("/bins", json.object().put("name", name).finish()) }
   for (name, limit) in drawn.limits {
     add("/kinds", json.object().put("name", name).put("unplug_limit", limit).finish())
   }
@@ -100,4 +101,54 @@ pub fn ask_and_follow(world: Sample, request: Request) {
   }
 
   expect_stored(judge.after(world, proposed.steps), proposed.day)
+}
+
+// ## Moves by hand
+
+data Entry { place: Place, unplugs: Int }
+data History is Json { items: List<Entry> }
+
+// Sends moves that may be impossible, and keeps its own record of those that aren't.
+pub fn move_at_random(first: Sample, seed: u64, count: Int) {
+  enter(first)
+  var rng = random.new(seed), world = copy first
+  var histories = Map.of(first.parts.values(), part => (copy part.serial, List<Entry>()))
+  for serial, part in first.parts {
+    histories[serial].push(Entry { place: part.place, unplugs: part.unplugs })
+  }
+
+  // With two units, moves often meet.
+  var places: List<Place> = [bin("shelf"), bin("bench"), bin("bench"), :scrap]
+  for unit in world.units.keys().first_items(2) {
+    places.append(world.units[unit].slots.map((slot, _) => at(unit, slot)))
+  }
+
+  serials = world.parts.keys().filter(serial => places.has(world.parts[serial].place))
+  for _ in 0..count {
+    part = copy world.parts[serials[rng.below(serials.size)]]
+    from = if rng.below(10) == 0 { places[rng.below(places.size)] } else { part.place }
+    likely = places.filter(place => model.has_room(world, part, place) or rng.below(8) == 0)
+    (to, extra) = (likely[rng.below(likely.size)], rng.below(3))
+
+    body = json.object().put("part", part.serial).put("from", from).put("to", to)
+    reply = lead().post("/moves", body.put("extra_unplugs", extra).finish())
+    if from != part.place or not model.can_move(world, part, to) {
+      expect 400 <= reply.status() < 500
+      continue
+    }
+
+    unplugs = part.unplugs + extra + if from is :unit(_) { 1 } else { 0 }
+    world.put(Part { ..copy part, place: to, unplugs })
+    histories[part.serial].push(Entry { place: to, unplugs })
+    expect reply.status() == 201 and reply.int_at("unplugs") == unplugs
+    expect reply.contains("over_limit") == (part.unplug_limit is some(limit) and unplugs > limit)
+    expect reply.contains("reserved_unit")
+      == (from is :unit(source) and is_reserved(world, source.unit, march(1)))
+  }
+
+  expect_stored(world, march(1))
+  for serial in serials {
+    expect json.decode<History>(lead().get("/parts/{serial}/history").body).items
+      == histories[serial]
+  }
 }
