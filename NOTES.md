@@ -17,6 +17,8 @@ SPEC.md is a short brief, so these were decided without the owner.
 5. A plan never reaches through a part. Whatever it removes just to reach another, it puts back.
 6. After a plan's steps every chosen unit works, and the holes are exactly those that it lists.
 7. A plan doesn't break a working unit when spares and incomplete units would do.
+8. A plan has no step that it could do without, and each step's reason is true.
+9. Each obstacle is true of the slot, part or unit that it names.
 
 ## Other rules
 - A unit works if every slot has a part that isn't faulty, of a revision that the slot accepts.
@@ -24,7 +26,10 @@ SPEC.md is a short brief, so these were decided without the owner.
 - A plan's holes are those that it makes. `GET /units` shows the older ones.
 - A plan may use a connector's last unplugging. A spare at its limit may be fitted, and one past it may not. A part past its limit still works where it is.
 - A chosen unit that isn't reserved may hand a good part to another chosen unit, and take a different revision in its place.
-- If several slots compete for too few parts, `no_part` names as many of them as would go without.
+- If several slots compete for too few parts, `no_part` names as many of them as would go without. It's judged on the last day that the work could be done, or on the date if there's none.
+- `worn_out` names only the outermost worn part, and isn't joined by a `no_part` for that slot. So clearing one obstacle can show another.
+- If tests leave no day for the work, `under_test` names every chosen unit that needs work and has a test by the date. Moving just some of those tests may be enough.
+- A part that goes from one unit to another waits in the bin, so it takes two steps.
 - A move is refused while the record has another part in its way. A new part may be entered behind others, since it's already there.
 - A faulty part, or one of the wrong revision, may be installed. One of another kind may not.
 - Reservations of one unit may overlap.
