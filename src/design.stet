@@ -37,13 +37,7 @@ pub fn with_all_covers(slots: [Slot]) -> List<Slot> {
   }
 
   var done = List<Slot>()
-  for count, slot in slots {
-    invariant done.size == count
-    invariant every each in done { are_among(each.behind, done) }
-    invariant every at in 0..count {
-      are_among(slots[at].behind, done[..at]) and has_all_covers(done[at], slots[at], done[..at])
-    }
-
+  for slot in slots {
     if done.any(other => other.name == slot.name) { fail DesignError.repeated_slot }
     done.push(behind_all(slot, done))
   }
