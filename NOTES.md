@@ -17,7 +17,7 @@ SPEC.md is a short brief, so these were decided without the owner.
 5. A plan never reaches through a part. Whatever it removes just to reach another, it puts back.
 6. After a plan's steps every chosen unit works, and the holes are exactly those that it lists.
 7. A plan doesn't break a working unit when spares and incomplete units would do.
-8. A plan has no step that it could do without, and each step's reason is true.
+8. A plan moves no part for nothing, and each step's reason is true.
 9. Each obstacle is true of the slot, part or unit that it names.
 
 ## Other rules
