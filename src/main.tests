@@ -30,6 +30,14 @@ test "only leads hand out tokens, and a new token ends the last one" {
   })
 }
 
+test "the admin isn't handed a token that would outlast its setting" {
+  with_server(() => {
+    refusal = lead().post("/accounts/1/token", "")
+    expect refusal.status() == 409 and refusal.text_at("code") == "admin_account"
+    expect lead().get("/bins").status() == 200
+  })
+}
+
 test "a bin has a name of its own" {
   with_server(() => {
     ann = add_engineer("ann")
