@@ -166,5 +166,14 @@ pub Migrations is db.Schema {
           select 1 from account where account.id = new.account_id and account.role = 'lead'))
         """,
     ),
+
+    // The admin signs in by a setting, so changing that has to end all of its access.
+    db.step(
+      "store_no_token_for_the_admin",
+      """
+        update account set token_hash = null where id = 1;
+        alter table account add constraint admin_has_no_token check (id <> 1 or token_hash is null)
+        """,
+    ),
   ]
 }

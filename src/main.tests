@@ -38,6 +38,18 @@ test "the admin isn't handed a token that would outlast its setting" {
   })
 }
 
+test "the database itself stores no token for the admin, and drops one from an older build" {
+  tokens: Sql = """
+    insert into account (name, role) values ('lee', 'lead');
+    update account set token_hash = sha256(convert_to('token of ' || name, 'utf8'))
+    """
+  test_db.run(main, database.Migrations.steps[..3], inserts: [tokens], () => {
+    expect scene.with_token("lee", "token of lee").get("/bins").status() == 200
+    expect scene.with_token("admin", "token of admin").get("/bins").status() == 401
+    expect refused_by("update account set token_hash = 'x' where id = 1") == "admin_has_no_token"
+  })
+}
+
 test "a bin has a name of its own" {
   with_server(() => {
     ann = add_engineer("ann")
