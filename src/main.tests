@@ -3,7 +3,7 @@ import sql
 import tasks
 import server/access_test { Customer }
 import server/db { Schema }
-import server/scenarios { anonymous, day, kill, start, wait }
+import server/scenarios { Reply, anonymous, day, kill, start, wait }
 import server/test_db
 import ./drawn
 import ./fleet { Place }
@@ -27,6 +27,23 @@ test "only leads hand out tokens, and a new token ends the last one" {
     expect ann.post("/accounts/2/token", "").status() == 403
     expect lead().post("/accounts/2/token", "").status() == 201
     expect ann.get("/bins").status() == 401
+  })
+}
+
+// Ends the account's token while `call` is still sending its body, and returns the call's status.
+fn status_if_revoked(account: Int, call: concurrent fn() -> Reply) -> Int {
+  tasks.map_index(2, i => {
+    if i == 0 { return call().status() }
+    wait(500ms)
+    expect lead().post("/accounts/{account}/token", "").status() == 201
+    0
+  })[0]
+}
+
+test "a token that has just ended can't be traded for a new one" {
+  with_server(() => {
+    thief = scene.add_account("lee", "lead").with_slow_body(1s)
+    expect status_if_revoked(2, () => thief.post("/accounts/2/token", "\{    }")) == 401
   })
 }
 

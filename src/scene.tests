@@ -20,8 +20,10 @@ pub fn with_token(name: Str, token: Str) -> TestClient {
 
 pub fn lead() -> TestClient { with_token("admin", admin_token) }
 
-pub fn add_engineer(name: Str) -> TestClient {
-  body = json.object().text("name", name).text("role", "engineer").finish()
+pub fn add_engineer(name: Str) -> TestClient { add_account(name, "engineer") }
+
+pub fn add_account(name: Str, role: Str) -> TestClient {
+  body = json.object().text("name", name).text("role", role).finish()
   id = lead().post("/accounts", body).int_at("id")
   with_token(name, lead().post("/accounts/{id}/token", "").text_at("token"))
 }
