@@ -47,6 +47,40 @@ test "a token that has just ended can't be traded for a new one" {
   })
 }
 
+// Each route that writes, with a body that it would take, in an order that works.
+const writes: List<(Text, Text, Text)> = [
+  ("POST", "/accounts", `{"name":"bo","role":"lead"}`),
+  ("POST", "/accounts/2/token", `{}`),
+  ("POST", "/bins", `{"name":"b"}`),
+  ("POST", "/kinds", `{"name":"k"}`),
+  ("POST", "/designs", `{"name":"d","slots":[{"name":"s","kind":"k","revisions":["A"]}]}`),
+  ("PUT", "/designs/d/slots/s/revisions", `{"revisions":["B"]}`),
+  ("POST", "/units", `{"name":"u","design":"d"}`),
+  ("POST", "/parts", `{"serial":"p","kind":"k","revision":"A","place":{"type":"bin","bin":"b"}}`),
+  ("PATCH", "/parts/p", `{"is_faulty":true}`),
+  ("POST", "/moves", `{"part":"p","from":{"type":"bin","bin":"b"},"to":{"type":"scrap"}}`),
+  ("POST", "/reservations", `{"unit":"u","first_day":"2027-03-02","last_day":"2027-03-02"}`),
+  ("DELETE", "/reservations/1", `{}`),
+]
+
+test "no write is carried out once its token has ended, even if it began before that" {
+  with_server(() => {
+    _ = scene.add_account("lee", "lead")
+    var carried_out = List<Text>()
+    for (method, path, body) in writes {
+      slow = scene.with_new_token("lee", 2).with_slow_body(1s)
+      if status_if_revoked(2, () => slow.call(method, path, body)) != 401 {
+        carried_out.push("{method} {path}")
+        continue
+      }
+
+      expect scene.with_new_token("lee", 2).call(method, path, body).status() is 201 | 204
+    }
+
+    expect carried_out == []
+  })
+}
+
 test "the admin isn't handed a token that would outlast its setting" {
   with_server(() => {
     refusal = lead().post("/accounts/1/token", "")

@@ -24,8 +24,11 @@ pub fn add_engineer(name: Str) -> TestClient { add_account(name, "engineer") }
 
 pub fn add_account(name: Str, role: Str) -> TestClient {
   body = json.object().text("name", name).text("role", role).finish()
-  id = lead().post("/accounts", body).int_at("id")
-  with_token(name, lead().post("/accounts/{id}/token", "").text_at("token"))
+  with_new_token(name, lead().post("/accounts", body).int_at("id"))
+}
+
+pub fn with_new_token(name: Str, account: Int) -> TestClient {
+  with_token(name, lead().post("/accounts/{account}/token", "").text_at("token"))
 }
 
 // Adds the bins "shelf" and "bench", and the design "evt". Its camera is behind a board, which is
