@@ -19,6 +19,7 @@ SPEC.md is a short brief, so these were decided without the owner.
 7. A plan doesn't break a working unit when spares and incomplete units would do.
 8. A plan moves no part for nothing, and each step's reason is true.
 9. Each obstacle is true of the slot, part or unit that it names.
+10. Nothing is saved with a token once it's been replaced. The admin has no token but `ADMIN_TOKEN`.
 
 ## Other rules
 - A unit works if every slot has a part that isn't faulty, of a revision that the slot accepts.

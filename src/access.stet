@@ -1,15 +1,19 @@
 // Who is calling, and which tables they may change. Everyone who's signed in works on the same
 // prototypes and sees all of them. A statement takes each table from one of these functions.
 
+import error
 import json { Json }
 import keys
 import sql { Row }
 import server/auth
+import server/db { Tx }
 import server/http { MaybeStaff, SignedIn, Staff }
 import server/tables
+import server/verbs
 
 // ## Callers
-// A handler that takes a `Staff` is for leads, and one that takes a `SignedIn` is for everyone.
+// A handler that reads takes a `SignedIn`. One that writes takes a `Writer`, or a `Lead` if it's
+// only for leads. Nothing else can get a table to change.
 
 // In order of rank, since the library knows a role by its number.
 pub type Role = engineer | lead
@@ -19,22 +23,67 @@ pub Role is Row
 // The first migration adds this account, which is a lead.
 pub const admin_id = 1
 
+// The admin has no `token_hash`.
+pub type Login { account: Text, token_hash: [u8; 32]? }
+
 data TokenOwner is Row { id: Int, role: Role }
 
 // The admin's token is a setting. Every other is stored, as its hash.
-pub fn sign_in(request: http.SignInRequest, admin_token: keys.Key) -> auth.SignIn<Text> {
+pub fn sign_in(request: http.SignInRequest, admin_token: keys.Key) -> auth.SignIn<Login> {
   proof = auth.verify_key("ADMIN_TOKEN", request.bearer(), admin_token) catch e {
     return auth.key_unavailable(e)
   }
 
   if proof is not none {
-    return auth.by_proof_lookup(proof, _ => :found("{admin_id}", Int(Role.lead)))
+    return auth.by_proof_lookup_with_id(
+      proof,
+      _ => :found(Login { account: "{admin_id}", token_hash: none }, Int(Role.lead)),
+      login => copy login.account,
+    )
   }
 
-  auth.by_hash(request.bearer(), hash => {
-    owner = Accounts.whole().find_by_token<TokenOwner>("token_hash", hash) else return :unknown
-    :found("{owner.id}", Int(owner.role))
-  })
+  auth.by_hash_with_id(
+    request.bearer(),
+    hash => {
+      owner = Accounts.whole().find_by_token<TokenOwner>("token_hash", hash) else return :unknown
+      :found(Login { account: "{owner.id}", token_hash: hash }, Int(owner.role))
+    },
+    login => copy login.account,
+  )
+}
+
+// A token can be replaced between signing in and saving, so a write looks at it again. The lock
+// makes a replacement wait for the commit.
+fn hold_token(edit tx: Tx, caller: SignedIn<Login>) {
+  hash = caller.id.token_hash else return
+  me = Accounts.writable(caller.owner())
+  if tx.one<Int>("select id from {me} where token_hash = {hash} for share") is none {
+    fail error.new(401, "that token has been replaced")
+  }
+}
+
+// Someone whose token is good until this transaction ends.
+pub check Writer { pub readonly caller: SignedIn<Login>, pub readonly is_lead: Bool }
+
+pub Writer is verbs.Caller<Login> {
+  checks = ["token"]
+
+  fn admit(take by: MaybeStaff<Login>, _: (), edit tx: Tx) -> Writer {
+    hold_token(edit tx, by.caller)
+    Writer { is_lead: by.staff is not none, caller: by.caller }
+  }
+}
+
+// The same, if they're a lead.
+pub check Lead { staff: Staff<Login> }
+
+pub Lead is verbs.Caller<Login> {
+  checks = ["token"]
+
+  fn admit(take by: Staff<Login>, _: (), edit tx: Tx) -> Lead {
+    hold_token(edit tx, http.caller_of_staff(by))
+    Lead { staff: by }
+  }
 }
 
 // ## Tables
@@ -46,42 +95,43 @@ Accounts is tables.OfMember {
   member_column = "id"
 }
 
-pub fn own_account(caller: SignedIn<Text>) -> sql.Rows<Accounts> {
+pub fn own_account(caller: SignedIn<Login>) -> sql.Rows<Accounts> {
   Accounts.readable(caller.owner())
 }
 
-pub fn accounts_for_lead(lead: Staff<Text>) -> sql.Writable<Accounts, sql.Everyone> {
-  Accounts.whole().for_staff(lead)
+pub fn accounts_for_lead(lead: Lead) -> sql.Writable<Accounts, sql.Everyone> {
+  Accounts.whole().for_staff(lead.staff)
 }
 
 pub type Bins {}
 Bins is tables.Shared { name = "bin" }
 
-pub fn bins(_: SignedIn<Text>) -> sql.Writable<Bins, sql.Everyone> { Bins.rows() }
+pub fn bins(_: SignedIn<Login>) -> sql.Rows<Bins> { Bins.rows().read_only() }
+pub fn bins_to_change(_: Writer) -> sql.Writable<Bins, sql.Everyone> { Bins.rows() }
 
 pub type Kinds {}
 Kinds is tables.Shared { name = "kind" }
 
-pub fn kinds(_: SignedIn<Text>) -> sql.Rows<Kinds> { Kinds.rows().read_only() }
-pub fn kinds_for_lead(_: Staff<Text>) -> sql.Writable<Kinds, sql.Everyone> { Kinds.rows() }
+pub fn kinds(_: SignedIn<Login>) -> sql.Rows<Kinds> { Kinds.rows().read_only() }
+pub fn kinds_for_lead(_: Lead) -> sql.Writable<Kinds, sql.Everyone> { Kinds.rows() }
 
 pub type Designs {}
 Designs is tables.Shared { name = "design" }
 
-pub fn designs(_: SignedIn<Text>) -> sql.Rows<Designs> { Designs.rows().read_only() }
-pub fn designs_for_lead(_: Staff<Text>) -> sql.Writable<Designs, sql.Everyone> { Designs.rows() }
+pub fn designs(_: SignedIn<Login>) -> sql.Rows<Designs> { Designs.rows().read_only() }
+pub fn designs_for_lead(_: Lead) -> sql.Writable<Designs, sql.Everyone> { Designs.rows() }
 
 pub type Slots {}
 Slots is tables.Shared { name = "slot" }
 
-pub fn slots(_: SignedIn<Text>) -> sql.Rows<Slots> { Slots.rows().read_only() }
-pub fn slots_for_lead(_: Staff<Text>) -> sql.Writable<Slots, sql.Everyone> { Slots.rows() }
+pub fn slots(_: SignedIn<Login>) -> sql.Rows<Slots> { Slots.rows().read_only() }
+pub fn slots_for_lead(_: Lead) -> sql.Writable<Slots, sql.Everyone> { Slots.rows() }
 
 pub type Units {}
 Units is tables.Shared { name = "unit" }
 
-pub fn units(_: SignedIn<Text>) -> sql.Rows<Units> { Units.rows().read_only() }
-pub fn units_for_lead(_: Staff<Text>) -> sql.Writable<Units, sql.Everyone> { Units.rows() }
+pub fn units(_: SignedIn<Login>) -> sql.Rows<Units> { Units.rows().read_only() }
+pub fn units_for_lead(_: Lead) -> sql.Writable<Units, sql.Everyone> { Units.rows() }
 
 pub type Parts {}
 
@@ -90,22 +140,28 @@ Parts is tables.Shared {
   fixed = ["serial", "kind"]
 }
 
-pub fn parts(_: SignedIn<Text>) -> sql.Writable<Parts, sql.Everyone> { Parts.rows() }
+pub fn parts(_: SignedIn<Login>) -> sql.Rows<Parts> { Parts.rows().read_only() }
+pub fn parts_to_change(_: Writer) -> sql.Writable<Parts, sql.Everyone> { Parts.rows() }
 
 pub type History {}
 History is tables.Shared { name = "history" }
 
-pub fn history(_: SignedIn<Text>) -> sql.Writable<History, sql.Everyone> { History.rows() }
+pub fn history(_: SignedIn<Login>) -> sql.Rows<History> { History.rows().read_only() }
+pub fn history_to_change(_: Writer) -> sql.Writable<History, sql.Everyone> { History.rows() }
 
 pub type Reservations {}
 Reservations is tables.Shared { name = "reservation" }
 
-pub fn reservations(_: SignedIn<Text>) -> sql.Writable<Reservations, sql.Everyone> {
+pub fn reservations(_: SignedIn<Login>) -> sql.Rows<Reservations> {
+  Reservations.rows().read_only()
+}
+
+pub fn reservations_to_add(_: Writer) -> sql.Writable<Reservations, sql.Everyone> {
   Reservations.rows()
 }
 
 // A lead may cancel anyone's, and an engineer only their own.
-pub fn reservations_to_cancel(user: MaybeStaff<Text>) -> sql.Writable<Reservations, sql.Everyone> {
-  if user.staff is not none { return Reservations.rows() }
-  Reservations.rows().where("account_id::text = {user.caller.id}")
+pub fn reservations_to_cancel(user: Writer) -> sql.Writable<Reservations, sql.Everyone> {
+  if user.is_lead { return Reservations.rows() }
+  Reservations.rows().where("account_id::text = {user.caller.id.account}")
 }

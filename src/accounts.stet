@@ -4,12 +4,12 @@ import json { Json }
 import sql { Row }
 import server/auth
 import server/db { Tx }
-import server/http { Created, Staff }
+import server/http { Created }
 import server/row
 import server/verbs { Verbs }
-import ./access { Role }
+import ./access { Lead, Login, Role }
 
-pub fn add_routes(edit router: http.Router<Text>) {
+pub fn add_routes(edit router: http.Router<Login>) {
   router.change("POST /accounts", add_account)
 
   // A token is never stored, so a retry can't be sent the same one. It gets a new one.
@@ -21,7 +21,7 @@ type PersonName = Text where 1 <= it.char_count() <= 100
 data NewAccount is Json { name: PersonName, role: Role }
 data Added is Json, Row { id: Int }
 
-fn add_account(lead: Staff<Text>, edit tx: Tx, new: NewAccount) -> Created<Added> {
+fn add_account(lead: Lead, edit tx: Tx, new: NewAccount) -> Created<Added> {
   Created(row.required(tx.execute_one<Added>("""
     insert into {access.accounts_for_lead(lead)} (name, role) values ({new.name}, {new.role})
     returning *
@@ -29,7 +29,7 @@ fn add_account(lead: Staff<Text>, edit tx: Tx, new: NewAccount) -> Created<Added
 }
 
 // The account's last token stops working. `must_change` fails with 404 if no row matches.
-fn replace_token(lead: Staff<Text>, edit tx: Tx, id: Int) -> http.Response {
+fn replace_token(lead: Lead, edit tx: Tx, id: Int) -> http.Response {
   if id == access.admin_id {
     fail error.conflict("to replace the admin's token, change ADMIN_TOKEN", code: "admin_account")
   }

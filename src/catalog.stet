@@ -3,14 +3,14 @@ import error
 import json { Json }
 import sql { Row }
 import server/db { Page, Tx }
-import server/http { SignedIn, Staff }
+import server/http { SignedIn }
 import server/owned
 import server/verbs { Verbs }
-import ./access
+import ./access { Lead, Login, Writer }
 import ./design { Revisions, Slot }
 import ./name { Name }
 
-pub fn add_routes(edit router: http.Router<Text>) {
+pub fn add_routes(edit router: http.Router<Login>) {
   router.change("POST /bins", add_bin)
   router.read("GET /bins", list_bins)
   router.change("POST /kinds", add_kind)
@@ -40,22 +40,22 @@ pub fn unknown(field: Str) -> error.Error {
 
 data Bin is Json, Row { name: Name }
 
-fn add_bin(caller: SignedIn<Text>, edit tx: Tx, bin: Bin) -> http.Response {
+fn add_bin(user: Writer, edit tx: Tx, bin: Bin) -> http.Response {
   created(
     tx.execute_and_count(
-      "insert into {access.bins(caller)} (name) values ({bin.name}) on conflict do nothing"
+      "insert into {access.bins_to_change(user)} (name) values ({bin.name}) on conflict do nothing"
     )
   )
 }
 
 // `field` is where the request names the bin.
-pub fn check_bin(edit tx: Tx, caller: SignedIn<Text>, name: Name, field: Str) {
+pub fn check_bin(edit tx: Tx, caller: SignedIn<Login>, name: Name, field: Str) {
   if tx.one<Bin>("select * from {access.bins(caller)} where name = {name}") is none {
     fail unknown(field)
   }
 }
 
-fn list_bins(caller: SignedIn<Text>, paging: Paging) -> Page<Bin> {
+fn list_bins(caller: SignedIn<Login>, paging: Paging) -> Page<Bin> {
   db.page<Bin>(access.bins(caller), "name", paging.page())
 }
 
@@ -64,18 +64,18 @@ pub type UnplugCount = Int where 0 <= it <= 1_000_000
 // A kind of part. It has a limit if it has a delicate connector.
 pub data Kind is Json, Row { name: Name, unplug_limit: UnplugCount? = none }
 
-fn add_kind(lead: Staff<Text>, edit tx: Tx, kind: Kind) -> http.Response {
+fn add_kind(lead: Lead, edit tx: Tx, kind: Kind) -> http.Response {
   created(tx.execute_and_count("""
     insert into {access.kinds_for_lead(lead)} (name, unplug_limit)
     values ({kind.name}, {kind.unplug_limit}) on conflict do nothing
     """))
 }
 
-pub fn find_kind(edit tx: Tx, caller: SignedIn<Text>, name: Name) -> Kind? {
+pub fn find_kind(edit tx: Tx, caller: SignedIn<Login>, name: Name) -> Kind? {
   tx.one<Kind>("select * from {access.kinds(caller)} where name = {name}")
 }
 
-fn list_kinds(caller: SignedIn<Text>, paging: Paging) -> Page<Kind> {
+fn list_kinds(caller: SignedIn<Login>, paging: Paging) -> Page<Kind> {
   db.page<Kind>(access.kinds(caller), "name", paging.page())
 }
 
@@ -84,7 +84,7 @@ data Design is Json { name: Name, slots: DesignSlots }
 data DesignName is Json, Row { name: Name }
 data SlotRow is Row { design: Name, position: Int, slot: Slot }
 
-fn add_design(lead: Staff<Text>, edit tx: Tx, new: Design) -> http.Response {
+fn add_design(lead: Lead, edit tx: Tx, new: Design) -> http.Response {
   slots = design.with_all_covers(new.slots) catch e {
     fail match e {
       :repeated_slot => error.bad_request("two slots have one name", code: "repeated_slot")
@@ -114,11 +114,11 @@ fn add_design(lead: Staff<Text>, edit tx: Tx, new: Design) -> http.Response {
   reply
 }
 
-fn list_designs(caller: SignedIn<Text>, paging: Paging) -> Page<DesignName> {
+fn list_designs(caller: SignedIn<Login>, paging: Paging) -> Page<DesignName> {
   db.page<DesignName>(access.designs(caller), "name", paging.page())
 }
 
-fn show_design(caller: SignedIn<Text>, edit tx: Tx, name: Name) -> Design {
+fn show_design(caller: SignedIn<Login>, edit tx: Tx, name: Name) -> Design {
   slots =
     tx.all<Slot>("select * from {access.slots(caller)} where design = {name} order by position")
   if slots.is_empty() { fail error.not_found() }
@@ -127,7 +127,7 @@ fn show_design(caller: SignedIn<Text>, edit tx: Tx, name: Name) -> Design {
 
 data Accepted is Json { revisions: Revisions }
 
-fn set_revisions(lead: Staff<Text>, edit tx: Tx, name: Name, slot: Name, accepted: Accepted) {
+fn set_revisions(lead: Lead, edit tx: Tx, name: Name, slot: Name, accepted: Accepted) {
   tx.must_change("""
     update {access.slots_for_lead(lead)} set revisions = {accepted.revisions}::text[]
     where design = {name} and name = {slot}

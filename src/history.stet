@@ -6,13 +6,13 @@ import sql { Row }
 import server/db { Page, Tx }
 import server/http { SignedIn }
 import server/verbs { Verbs }
-import ./access
+import ./access { Login, Writer }
 import ./catalog { Paging }
 import ./fleet { Part, Place }
 import ./name { Name }
 import ./stored { PlaceRow }
 
-pub fn add_routes(edit router: http.Router<Text>) {
+pub fn add_routes(edit router: http.Router<Login>) {
   router.query("GET /parts/:serial/history", list_entries)
 }
 
@@ -20,8 +20,9 @@ pub type Event = added | moved | updated
 pub type Note = Text where it.char_count() <= 2_000
 
 // The database refuses to commit a part that differs from its last entry.
-pub fn record(edit tx: Tx, caller: SignedIn<Text>, event: Event, part: Part, note: Note) {
-  (entries, me, at) = (access.history(caller), access.own_account(caller), PlaceRow.of(part.place))
+pub fn record(edit tx: Tx, user: Writer, event: Event, part: Part, note: Note) {
+  (entries, me) = (access.history_to_change(user), access.own_account(user.caller))
+  at = PlaceRow.of(part.place)
   tx.execute("""
     insert into {entries} (serial, number, event, revision, is_faulty, unplugs,
       unit, slot, bin, is_scrapped, note, account_id, recorded_by)
@@ -50,7 +51,7 @@ data Facts is Json, Row {
 data EntryRow is Row { facts: Facts, place: PlaceRow }
 data Entry is Json { facts: format.Flat<Facts>, place: Place }
 
-fn list_entries(caller: SignedIn<Text>, edit tx: Tx, serial: Name, paging: Paging) -> Page<Entry> {
+fn list_entries(caller: SignedIn<Login>, edit tx: Tx, serial: Name, paging: Paging) -> Page<Entry> {
   _ = error.found(stored.find_part(edit tx, caller, serial))
   page =
     tx.page<EntryRow>(access.history(caller).where("serial = {serial}"), "number", paging.page())

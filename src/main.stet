@@ -8,7 +8,7 @@ import system
 import server/config
 import server/db { Db, Tx }
 import server/http
-import ./access { Role }
+import ./access { Login, Role }
 import ./accounts
 import ./catalog
 import ./database
@@ -28,7 +28,7 @@ claim before parts.save(_, _, _, saved, _) inside db.change {
   }
 }
 
-fn add_routes(edit router: http.Router<Text>) {
+fn add_routes(edit router: http.Router<Login>) {
   accounts.add_routes(edit router)
   catalog.add_routes(edit router)
   units.add_routes(edit router)

@@ -81,6 +81,15 @@ test "no write is carried out once its token has ended, even if it began before 
   })
 }
 
+test "when two leads end each other's tokens at once, only one of them does" {
+  with_server(() => {
+    leads = [scene.add_account("lee", "lead"), scene.add_account("max", "lead")]
+    statuses = tasks.map_index(2, i => leads[i].post("/accounts/{3 - i}/token", "").status())
+    expect statuses.sorted() == [201, 401]
+    expect leads[statuses.find(201) else panic("one has won")].get("/bins").status() == 200
+  })
+}
+
 test "the admin isn't handed a token that would outlast its setting" {
   with_server(() => {
     refusal = lead().post("/accounts/1/token", "")

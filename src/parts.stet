@@ -2,17 +2,17 @@
 import error
 import json { Json }
 import server/db { Page, Tx }
-import server/http { Created, MaybeStaff, SignedIn }
+import server/http { Created, SignedIn }
 import server/row
 import server/verbs { Verbs }
-import ./access
+import ./access { Login, Writer }
 import ./catalog { Paging, UnplugCount }
 import ./fleet { Move, Part, Place, Refusal }
 import ./history { Event, Note }
 import ./name { Name }
 import ./stored { PartRow, PlaceRow }
 
-pub fn add_routes(edit router: http.Router<Text>) {
+pub fn add_routes(edit router: http.Router<Login>) {
   router.change("POST /parts", add_part)
   router.read("GET /parts", list_parts)
   router.query("GET /parts/:serial", show_part)
@@ -51,7 +51,8 @@ data NewPart is Json {
   note: Note = "",
 }
 
-fn add_part(caller: SignedIn<Text>, edit tx: Tx, new: NewPart) -> http.Response {
+fn add_part(user: Writer, edit tx: Tx, new: NewPart) -> http.Response {
+  caller = user.caller
   kind = catalog.find_kind(edit tx, caller, new.kind) else fail catalog.unknown("kind")
   if new.place is :bin(to) { catalog.check_bin(edit tx, caller, to.bin, "place.bin") }
 
@@ -69,7 +70,7 @@ fn add_part(caller: SignedIn<Text>, edit tx: Tx, new: NewPart) -> http.Response 
   var loaded = stored.load_units(edit tx, caller, units_among([place]))
   loaded.add(part) catch e { fail refused(e) }
 
-  parts = access.parts(caller)
+  parts = access.parts_to_change(user)
   if row.required(tx.one<Int>("select count(*) from {parts} where not is_scrapped")) >= max_parts {
     fail error.conflict("there can be at most {max_parts} parts in use", code: "over_quota")
   }
@@ -82,7 +83,7 @@ fn add_part(caller: SignedIn<Text>, edit tx: Tx, new: NewPart) -> http.Response 
     on conflict do nothing
     """)
   if added == 0 { fail refused(:serial_taken) }
-  history.record(edit tx, caller, :added, part, new.note)
+  history.record(edit tx, user, :added, part, new.note)
   http.empty(201)
 }
 
@@ -93,7 +94,7 @@ data Filter is http.Query {
   is_scrapped: Bool? = none,
 }
 
-fn list_parts(caller: SignedIn<Text>, filter: Filter, paging: Paging) -> Page<Part> {
+fn list_parts(caller: SignedIn<Login>, filter: Filter, paging: Paging) -> Page<Part> {
   var rows = stored.parts(caller)
   if filter.kind is some(kind) { rows = rows.where("kind = {kind}") }
   if filter.unit is some(unit) { rows = rows.where("unit = {unit}") }
@@ -104,21 +105,21 @@ fn list_parts(caller: SignedIn<Text>, filter: Filter, paging: Paging) -> Page<Pa
   Page { items: page.items.map(each => each.part()), next: page.next }
 }
 
-fn show_part(caller: SignedIn<Text>, edit tx: Tx, serial: Name) -> Part {
+fn show_part(caller: SignedIn<Login>, edit tx: Tx, serial: Name) -> Part {
   error.found(stored.find_part(edit tx, caller, serial))
 }
 
-fn save(edit tx: Tx, caller: SignedIn<Text>, event: Event, part: Part, note: Note) {
+fn save(edit tx: Tx, user: Writer, event: Event, part: Part, note: Note) {
   claim if succeeds { history.record(event: event, part: part) returned _ }
 
   at = PlaceRow.of(part.place)
   tx.must_change("""
-    update {access.parts(caller)}
+    update {access.parts_to_change(user)}
     set revision = {part.revision}, is_faulty = {part.is_faulty}, unplugs = {part.unplugs},
       unit = {at.unit}, slot = {at.slot}, bin = {at.bin}, is_scrapped = {at.is_scrapped}
     where serial = {part.serial}
     """)
-  history.record(edit tx, caller, event, part, note)
+  history.record(edit tx, user, event, part, note)
 }
 
 // What can happen to a part where it is: a rework, a fault, a repair or a recount.
@@ -131,7 +132,7 @@ data Update {
 
 Update is Json { null_is_none = false }
 
-fn update_part(user: MaybeStaff<Text>, edit tx: Tx, serial: Name, update: Update) {
+fn update_part(user: Writer, edit tx: Tx, serial: Name, update: Update) {
   before = error.found(stored.find_part(edit tx, user.caller, serial))
   if before.place == :scrap { fail refused(:scrapped) }
 
@@ -143,11 +144,11 @@ fn update_part(user: MaybeStaff<Text>, edit tx: Tx, serial: Name, update: Update
   }
 
   // A count that's too low would let a plan go past the real limit.
-  if after.unplugs < before.unplugs and user.staff is none {
+  if after.unplugs < before.unplugs and not user.is_lead {
     fail error.forbidden("only a lead can lower a count")
   }
 
-  save(edit tx, user.caller, :updated, after, update.note)
+  save(edit tx, user, :updated, after, update.note)
 }
 
 // `from` has to be given, so that an engineer whose idea of the part is out of date is told so.
@@ -163,7 +164,7 @@ data NewMove is Json {
 type Warning = over_limit | reserved_unit
 data Recorded is Json { unplugs: Int, warnings: List<Warning> }
 
-fn record_move(caller: SignedIn<Text>, edit tx: Tx, new: NewMove) -> Created<Recorded> {
+fn record_move(user: Writer, edit tx: Tx, new: NewMove) -> Created<Recorded> {
   // What's saved is the stored part in its new place, with every unplugging added to its count.
   claim before save(_, _, event, saved, _) {
     any stored.find_part(_, _, serial) returned found {
@@ -180,6 +181,7 @@ fn record_move(caller: SignedIn<Text>, edit tx: Tx, new: NewMove) -> Created<Rec
   claim if succeeds { save returned _ }
   claim save.calls.size <= 1
 
+  caller = user.caller
   before = stored.find_part(edit tx, caller, new.part) else fail refused(:unknown_part)
   if new.to is :bin(to) { catalog.check_bin(edit tx, caller, to.bin, "to.bin") }
 
@@ -190,7 +192,7 @@ fn record_move(caller: SignedIn<Text>, edit tx: Tx, new: NewMove) -> Created<Rec
 
   var after = copy loaded.parts[new.part]
   after.unplugs += new.extra_unplugs
-  save(edit tx, caller, :moved, after, new.note)
+  save(edit tx, user, :moved, after, new.note)
 
   var warnings = List<Warning>()
   if not after.can_unplug(0) { warnings.push(:over_limit) }

@@ -4,6 +4,7 @@ import time { Date }
 import server/db
 import server/http { SignedIn }
 import server/verbs { Verbs }
+import ./access { Login }
 import ./catalog
 import ./name { Name }
 import ./plan { Request }
@@ -11,14 +12,14 @@ import ./planner { Answer }
 import ./stored
 import ./units
 
-pub fn add_routes(edit router: http.Router<Text>) {
+pub fn add_routes(edit router: http.Router<Login>) {
   router.with(units.reading_the_fleet, group => group.read("GET /plan", show_plan))
 }
 
 // This reads ?unit=P1&unit=P2&by=2027-03-05&bin=bench.
 data Wish is http.Query { unit: List<Name>, by: Date, bin: Name }
 
-fn show_plan(caller: SignedIn<Text>, call: http.Request, wish: Wish) -> Answer {
+fn show_plan(caller: SignedIn<Login>, call: http.Request, wish: Wish) -> Answer {
   request = Request {
     units: Set.of(wish.unit).keys().sorted(),
     today: stored.today(),

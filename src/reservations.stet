@@ -4,16 +4,16 @@ import json { Json }
 import sql { Row }
 import time { Date }
 import server/db { Page, Tx }
-import server/http { Created, MaybeStaff, SignedIn }
+import server/http { Created, SignedIn }
 import server/row
 import server/verbs { Verbs }
-import ./access
+import ./access { Login, Writer }
 import ./catalog { Paging }
 import ./history { Note }
 import ./name { Name }
 import ./stored
 
-pub fn add_routes(edit router: http.Router<Text>) {
+pub fn add_routes(edit router: http.Router<Login>) {
   router.change("POST /reservations", reserve)
   router.read("GET /reservations", list_reservations)
   router.change("DELETE /reservations/:id", cancel)
@@ -25,7 +25,8 @@ const max_for_a_unit = 50
 data NewReservation is Json { unit: Name, first_day: Date, last_day: Date, note: Note = "" }
 data Added is Json, Row { id: Int }
 
-fn reserve(caller: SignedIn<Text>, edit tx: Tx, new: NewReservation) -> Created<Added> {
+fn reserve(user: Writer, edit tx: Tx, new: NewReservation) -> Created<Added> {
+  caller = user.caller
   if new.last_day < new.first_day or new.last_day < stored.today() {
     fail error.with_field(
       error.bad_request("can't be before first_day, or in the past"),
@@ -44,7 +45,7 @@ fn reserve(caller: SignedIn<Text>, edit tx: Tx, new: NewReservation) -> Created<
   }
 
   Created(row.required(tx.execute_one<Added>("""
-    insert into {access.reservations(caller)} (unit, first_day, last_day, note, account_id)
+    insert into {access.reservations_to_add(user)} (unit, first_day, last_day, note, account_id)
     values ({new.unit}, {new.first_day}, {new.last_day}, {new.note},
       (select account.id from {access.own_account(caller)}))
     returning *
@@ -62,13 +63,13 @@ data Listed is Json, Row {
 
 data Filter is http.Query { unit: Name? = none }
 
-fn list_reservations(caller: SignedIn<Text>, filter: Filter, paging: Paging) -> Page<Listed> {
+fn list_reservations(caller: SignedIn<Login>, filter: Filter, paging: Paging) -> Page<Listed> {
   var rows = stored.open_reservations(caller)
   if filter.unit is some(unit) { rows = rows.where("unit = {unit}") }
   db.page<Listed>(rows, "first_day, id", paging.page())
 }
 
 // An engineer gets 404 for someone else's.
-fn cancel(user: MaybeStaff<Text>, edit tx: Tx, id: Int) {
+fn cancel(user: Writer, edit tx: Tx, id: Int) {
   tx.must_change("delete from {access.reservations_to_cancel(user)} where id = {id}")
 }

@@ -3,7 +3,7 @@ import sql { Row }
 import time { Date }
 import server/db { Tx }
 import server/http { SignedIn }
-import ./access
+import ./access { Login }
 import ./design { Slot }
 import ./fleet { Fleet, InBin, Part, Place, Position, Reservation, Unit }
 import ./name { Name }
@@ -53,29 +53,29 @@ pub fn PartRow.part(self) -> Part {
 }
 
 // Each part, with its kind's limit.
-pub fn parts(caller: SignedIn<Text>) -> sql.Rows<PartRow> {
+pub fn parts(caller: SignedIn<Login>) -> sql.Rows<PartRow> {
   """
     select part.*, kind.unplug_limit
     from {access.parts(caller)} join {access.kinds(caller)} on kind.name = part.kind
     """
 }
 
-pub fn find_part(edit tx: Tx, caller: SignedIn<Text>, serial: Name) -> Part? {
+pub fn find_part(edit tx: Tx, caller: SignedIn<Login>, serial: Name) -> Part? {
   tx.one<PartRow>("select * from {parts(caller)} where serial = {serial}").map(row => row.part())
 }
 
 pub fn today() -> Date { time.date(Clock.now()) }
 
 // Those that haven't ended.
-pub fn open_reservations(caller: SignedIn<Text>) -> sql.Rows<access.Reservations> {
-  access.reservations(caller).where("last_day >= {today()}").read_only()
+pub fn open_reservations(caller: SignedIn<Login>) -> sql.Rows<access.Reservations> {
+  access.reservations(caller).where("last_day >= {today()}")
 }
 
 data UnitReservation is Row { unit: Name, first_day: Date, last_day: Date }
 data UnitSlot is Row { unit: Name, slot: Slot }
 
 // The units that have these names, with their reservations and the parts that are in them.
-pub fn load_units(edit tx: Tx, caller: SignedIn<Text>, names: [Name]) -> Fleet {
+pub fn load_units(edit tx: Tx, caller: SignedIn<Login>, names: [Name]) -> Fleet {
   slots = tx.all<UnitSlot>("""
     select unit.name as unit, slot.*
     from {access.units(caller)} join {access.slots(caller)} on slot.design = unit.design
@@ -103,7 +103,7 @@ pub fn load_units(edit tx: Tx, caller: SignedIn<Text>, names: [Name]) -> Fleet {
 }
 
 // Everything but the scrap.
-pub fn load_fleet(edit tx: Tx, caller: SignedIn<Text>) -> Fleet {
+pub fn load_fleet(edit tx: Tx, caller: SignedIn<Login>) -> Fleet {
   names = tx.all<Name>("select name from {access.units(caller)}")
   var loaded = load_units(edit tx, caller, names)
   spares = tx.all<PartRow>("select * from {parts(caller)} where bin is not null order by serial")

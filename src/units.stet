@@ -3,17 +3,17 @@ import error
 import json { Json }
 import sql { Row }
 import server/db { Tx }
-import server/http { SignedIn, Staff }
+import server/http { SignedIn }
 import server/row
 import server/verbs { Verbs }
-import ./access
+import ./access { Lead, Login }
 import ./catalog
 import ./design { Slot }
 import ./fleet { Fleet, Part, Position }
 import ./name { Name }
 import ./stored
 
-pub fn add_routes(edit router: http.Router<Text>) {
+pub fn add_routes(edit router: http.Router<Login>) {
   router.change("POST /units", add_unit)
   router.with(reading_the_fleet, group => group.query("GET /units", list_units))
   router.query("GET /units/:name", show_unit)
@@ -27,7 +27,7 @@ pub const reading_the_fleet = http.Options { cpu: 20s, memory: 1 << 30 }
 
 data UnitRow is Json, Row { name: Name, design: Name }
 
-fn add_unit(lead: Staff<Text>, edit tx: Tx, new: UnitRow) -> http.Response {
+fn add_unit(lead: Lead, edit tx: Tx, new: UnitRow) -> http.Response {
   if tx.one<Name>("select name from {access.designs_for_lead(lead)} where name = {new.design}")
       is none {
     fail catalog.unknown("design")
@@ -80,7 +80,7 @@ fn view(loaded: Fleet, unit: UnitRow) -> UnitView {
   }
 }
 
-fn list_units(caller: SignedIn<Text>, edit tx: Tx) -> UnitList {
+fn list_units(caller: SignedIn<Login>, edit tx: Tx) -> UnitList {
   units = tx.all<UnitRow>("select * from {access.units(caller)} order by name")
   loaded = stored.load_units(edit tx, caller, units.map(unit => copy unit.name))
 
@@ -89,7 +89,7 @@ fn list_units(caller: SignedIn<Text>, edit tx: Tx) -> UnitList {
   UnitList { items }
 }
 
-fn show_unit(caller: SignedIn<Text>, edit tx: Tx, name: Name) -> UnitView {
+fn show_unit(caller: SignedIn<Login>, edit tx: Tx, name: Name) -> UnitView {
   unit = error.found(tx.one<UnitRow>("select * from {access.units(caller)} where name = {name}"))
   view(stored.load_units(edit tx, caller, [name]), unit)
 }
