@@ -68,3 +68,14 @@ test "a part can't go in or out until all of its covers are off" {
   fleet.apply(Move { part: "P1-lid", from: bin("a"), to: lid })
   expect fleet.apply(Move { part: "P1-camera", from: bin("a"), to: camera }) fails :covered
 }
+
+test "a cover can go straight into a slot that it covers" {
+  var units = Sample(["P1"])
+  units.units["P1"].slots["board"].kind = "lid"
+  units.lose(["P1-board"])
+
+  var fleet = units.fleet()
+  (outer, inner) = (at("P1", "lid"), at("P1", "board"))
+  expect fleet.apply(Move { part: "P1-lid", from: outer, to: inner }) succeeds
+  expect fleet.parts["P1-lid"].place == inner and fleet.parts["P1-lid"].unplugs == 1
+}
