@@ -1,3 +1,4 @@
+import ./drawn
 import ./sample { Sample, at, bin, part }
 
 test "a unit works until a part is missing, faulty or of another revision" {
@@ -78,4 +79,30 @@ test "a cover can go straight into a slot that it covers" {
   (outer, inner) = (at("P1", "lid"), at("P1", "board"))
   expect fleet.apply(Move { part: "P1-lid", from: outer, to: inner }) succeeds
   expect fleet.parts["P1-lid"].place == inner and fleet.parts["P1-lid"].unplugs == 1
+}
+
+// A part is in the engineer's hand between its two places, just as if it had been put down.
+test "a part can go straight to a slot just if it can go there by way of a bin" (seed: u64) {
+  (world, _) = drawn.case(:deep, seed)
+  start = world.fleet()
+  slots =
+    world.units.keys().flat_map(unit => world.units[unit].slots.map((slot, _) => at(unit, slot)))
+  for serial, moved in world.parts {
+    for to in slots.filter(slot => slot != moved.place) {
+      (from, hand) = (moved.place, bin("hand"))
+      expect after_moves(start, [Move { part: serial, from, to }]) == after_moves(start, [
+        Move { part: serial, from, to: hand },
+        Move { part: serial, from: hand, to },
+      ])
+    }
+  }
+}
+
+fn after_moves(start: Fleet, moves: [Move]) -> Map<Name, Part>? {
+  var after = copy start
+  for move in moves {
+    after.apply(move) catch _ { return none }
+  }
+
+  after.parts
 }
