@@ -133,20 +133,26 @@ pub fn Fleet.add(edit self, take part: Part) {
   @parts[part.serial] = part
 }
 
-pub spec fn is_uncovered(fleet: Fleet, place: Place) -> Bool {
+// Whether no other part is in this one's way at that place.
+pub spec fn is_uncovered(fleet: Fleet, serial: Name, place: Place) -> Bool {
   :unit(position) = place else return true
   slot = fleet.slot_at(position) else return false
   every cover in slot.behind {
-    not fleet.occupants.has(Position { unit: position.unit, slot: cover })
+    if fleet.occupants.get(Position { unit: position.unit, slot: cover }) is some(other) {
+      other == serial
+    }
   }
 }
 
-fn Fleet.is_in_reach(self, place: Place) -> Bool {
-  claim result == is_uncovered(self, place)
+fn Fleet.is_in_reach(self, serial: Name, place: Place) -> Bool {
+  claim result == is_uncovered(self, serial, place)
 
   :unit(position) = place else return true
   slot = @slot_at(position) else return false
-  slot.behind.all(cover => not @occupants.has(Position { unit: position.unit, slot: cover }))
+  slot.behind.all(
+    cover => @occupants.get(Position { unit: position.unit, slot: cover }) is not some(other)
+      or other == serial
+  )
 }
 
 // Refuses only what can't have happened. Limits and reservations are for plans to keep.
@@ -171,7 +177,9 @@ pub fn Fleet.apply(edit self, move: Move) {
 
   // Nothing passes through a cover, or comes back from scrap.
   claim if succeeds {
-    is_uncovered(old self, move.from) and is_uncovered(old self, move.to) and move.from != :scrap
+    is_uncovered(old self, move.part, move.from)
+      and is_uncovered(old self, move.part, move.to)
+      and move.from != :scrap
   }
 
   // Every move that could have happened is accepted, and no other.
@@ -181,15 +189,17 @@ pub fn Fleet.apply(edit self, move: Move) {
       and move.from != :scrap
       and move.to != move.from
       and has_room(old self, before.kind, move.to)
-      and is_uncovered(old self, move.from)
-      and is_uncovered(old self, move.to))
+      and is_uncovered(old self, move.part, move.from)
+      and is_uncovered(old self, move.part, move.to))
 
   part = @parts.get(move.part) else fail Refusal.unknown_part
   if part.place == :scrap { fail Refusal.scrapped }
   if part.place != move.from { fail Refusal.not_there }
   if move.to == move.from { fail Refusal.same_place }
   if move.to is :unit(position) { @check_room(part.kind, position) }
-  if not (@is_in_reach(move.from) and @is_in_reach(move.to)) { fail Refusal.covered }
+  if not (@is_in_reach(move.part, move.from) and @is_in_reach(move.part, move.to)) {
+    fail Refusal.covered
+  }
 
   unplugs = part.unplugs + if move.is_removal() { 1 } else { 0 }
   @parts[move.part] = Part { ..copy part, place: move.to, unplugs }

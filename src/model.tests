@@ -219,9 +219,11 @@ fn is_covered(world: Sample, place: Place) -> Bool {
 }
 
 pub fn can_move(world: Sample, part: Part, to: Place) -> Bool {
+  var lifted = copy world
+  lifted.lose([part.serial])
   part.place != :scrap
     and part.place != to
     and has_room(world, part, to)
     and not is_covered(world, part.place)
-    and not is_covered(world, to)
+    and not is_covered(lifted, to)
 }

@@ -33,16 +33,16 @@ pub spec fn covers(start: Fleet, outer: Place?, inner: Place) -> Bool {
     and slot.behind.has(front.slot)
 }
 
-// Whether a step finds its part where it says and room for it, with nothing in the way at either
-// end.
+// Whether a step finds its part where it says and room for it, with no other part in the way at
+// either end.
 pub spec fn can_be_done(start: Fleet, steps: [Step], at: Int) -> Bool {
   0 <= at < steps.size
     and place_after(start, steps, at, steps[at].move.part) == some(steps[at].move.from)
     and every serial: Name {
-      not covers(start, place_after(start, steps, at, serial), steps[at].move.from)
-        and not covers(start, place_after(start, steps, at, serial), steps[at].move.to)
-        and (steps[at].move.to is not :unit(_)
-          or place_after(start, steps, at, serial) != some(steps[at].move.to))
+      (move, place) = (steps[at].move, place_after(start, steps, at, serial))
+      (serial == move.part
+          or not (covers(start, place, move.from) or covers(start, place, move.to)))
+        and (move.to is not :unit(_) or place != some(move.to))
     }
 }
 
