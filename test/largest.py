@@ -113,6 +113,7 @@ def largest_fleet():
     stock(installed + spares)
     part = {"serial": "extra", "kind": "cell", "revision": "r0", "place": {"type": "bin", "bin": "bench"}}
     call("POST", "/parts", part, 409)
+    call("POST", "/parts", {**part, "serial": "dead", "place": {"type": "scrap"}}, 201)
 
     for n, unit in enumerate(units[40:]):
         call("POST", "/reservations", {"unit": unit, "first_day": day(1), "last_day": day(1 + n)}, 201)
