@@ -1,6 +1,6 @@
 #!/usr/bin/env python3
 """Runs the built server on twelve prototypes, and then on the largest fleet that its quotas allow."""
-import concurrent.futures, datetime, json, os, random, subprocess, time, urllib.error, urllib.request
+import concurrent.futures, datetime, itertools, json, os, random, subprocess, time, urllib.error, urllib.request
 
 TOKEN = "a token for this script alone"
 TODAY = datetime.datetime.now(datetime.timezone.utc).date()
@@ -113,7 +113,6 @@ def largest_fleet():
     stock(installed + spares)
     part = {"serial": "extra", "kind": "cell", "revision": "r0", "place": {"type": "bin", "bin": "bench"}}
     call("POST", "/parts", part, 409)
-    call("POST", "/parts", {**part, "serial": "dead", "place": {"type": "scrap"}}, 201)
 
     for n, unit in enumerate(units[40:]):
         call("POST", "/reservations", {"unit": unit, "first_day": day(1), "last_day": day(1 + n)}, 201)
@@ -134,6 +133,27 @@ def largest_fleet():
     assert call("POST", "/moves", move, 201)["warnings"] == ["reserved_unit"]
 
 
+def at_the_quota():
+    """Starts one part short of it. Only what would put one too many in use is refused."""
+    bench, scrap = {"type": "bin", "bin": "bench"}, {"type": "scrap"}
+    slot = {"type": "unit", "unit": "U0", "slot": "s0"}
+    serials = (f"last{n}" for n in itertools.count())
+
+    def add(place, status):
+        serial = next(serials)
+        call("POST", "/parts", {"serial": serial, "kind": "cell", "revision": "r0", "place": place}, status)
+        return serial
+
+    for here, there in [(bench, slot), (slot, bench)]:
+        add(scrap, 201)
+        last = add(here, 201)
+        add(there, 409)
+        add(scrap, 201)
+        call("PATCH", f"/parts/{last}", {"is_faulty": True}, 204)
+        call("POST", "/moves", {"part": last, "from": here, "to": there}, 201)
+        call("POST", "/moves", {"part": last, "from": there, "to": scrap}, 201)
+
+
 server = subprocess.Popen([os.environ["PROGRAM"]], env={**os.environ, "ADMIN_TOKEN": TOKEN})
 try:
     for _ in range(300):
@@ -147,6 +167,7 @@ try:
     twelve_prototypes()
     a_busy_day()
     largest_fleet()
+    at_the_quota()
 finally:
     server.terminate()
     server.wait()
