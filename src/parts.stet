@@ -71,7 +71,8 @@ fn add_part(user: Writer, edit tx: Tx, new: NewPart) -> http.Response {
   loaded.add(part) catch e { fail refused(e) }
 
   parts = access.parts_to_change(user)
-  if row.required(tx.one<Int>("select count(*) from {parts} where not is_scrapped")) >= max_parts {
+  in_use = row.required(tx.one<Int>("select count(*) from {parts} where not is_scrapped"))
+  if place != :scrap and in_use >= max_parts {
     fail error.conflict("there can be at most {max_parts} parts in use", code: "over_quota")
   }
 
