@@ -2,9 +2,16 @@
 
 ## Open questions
 SPEC.md is a short brief, so these were decided without the owner.
-- **What does the date do?** A plan is for one day's work, on or before the date. It waits for a test to end only if there's no earlier plan, or if waiting breaks fewer working units. Days are in UTC.
+- **What does the date do?** A plan is for one day's work, on or before the date. It waits for a test to end only if there's no earlier plan, or if waiting breaks fewer working units.
+- **Which time zone are days in?** UTC. So in California a test's last day is over by 5 pm, and a plan may then rob its unit with no warning. The alternative is a setting for the workshop's zone.
 - **Is a unit "reserved" before its test begins?** Yes, even if the test is after the demonstration, since no plan gives the parts back.
 - **May a chosen unit be reserved?** Yes. It isn't opened on a day of its test, and it keeps every part that suits it.
+- **Should a donor be given a replacement?** It isn't. If P1 needs P2's revision B camera, and P2 would work with a spare A, the plan still leaves P2 broken. Choosing both units gets the trade. The alternative costs more steps.
+- **Should a plan hold its parts?** It isn't saved and holds nothing. Two plans may count on the same spare, and a later plan may rob a unit that was mended for a demonstration, unless that unit is reserved.
+- **Is a unit that's only open "incomplete"?** Yes, so it's a preferred donor while its lid is on the bench. A plan that's asked for again halfway through doesn't put back what the first one took off.
+- **Must a plan be the very best?** No, and a reply doesn't say when it isn't. A donor with two parts that suit can cost 32 steps where 24 would do. With 40 units, the search often stops before it has found the fewest to break. An exact search could take far longer.
+- **Does the limit protect a faulty part?** Yes. One with no unplugging left makes its unit `worn_out`, until someone removes it by hand. The alternative is to let a plan pull a part that's of no more use.
+- **Who keeps track of accounts?** Any lead can add one, or take a token for another. Nothing lists or removes them, and two may have one name. So replacing a leaked lead's token doesn't end an account that was added with it.
 - **Does the lead name the units?** Yes. There's no "any three units".
 - **Whose is the connector?** The part's. Each kind of part has at most one limit, and each removal from a unit is one unplugging. Wear on the unit's own socket isn't followed.
 - **May an engineer do what a plan may not?** Yes. A removal from a reserved unit, or one past a limit, has already happened, so it's recorded with a warning.
@@ -16,14 +23,13 @@ SPEC.md is a short brief, so these were decided without the owner.
 4. A plan never takes a connector past its unplugging limit.
 5. A plan never reaches through a part. Whatever it removes just to reach another, it puts back.
 6. After a plan's steps every chosen unit works, and the holes are exactly those that it lists.
-7. A plan doesn't break a working unit when spares and incomplete units would do.
+7. A plan doesn't break a working unit when parts from bins and incomplete units would fill the chosen ones.
 8. A plan moves no part for nothing, and each step's reason is true.
 9. Each obstacle is true of the slot, part or unit that it names.
 10. Nothing is saved with a token once it's been replaced. The admin has no token but `ADMIN_TOKEN`.
 
 ## Other rules
 - A unit works if every slot has a part that isn't faulty, of a revision that the slot accepts.
-- A plan isn't saved and holds nothing, so two plans may count on the same spare. Ask again before starting, and reserve a unit to keep it whole for its demonstration.
 - A plan's holes are those that it makes. `GET /units` shows the older ones.
 - A plan may use a connector's last unplugging. A spare at its limit may be fitted, and one past it may not. A part past its limit still works where it is.
 - A chosen unit that isn't reserved may hand a good part to another chosen unit, and take a different revision in its place.
