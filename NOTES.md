@@ -1,21 +1,5 @@
 # Notes
 
-## Open questions
-SPEC.md is a short brief, so these were decided without the owner.
-- **What does the date do?** A plan is for one day's work, on or before the date. It waits for a test to end only if there's no earlier plan, or if waiting breaks fewer working units.
-- **Which time zone are days in?** UTC. So in California a test's last day is over by 5 pm, and a plan may then rob its unit with no warning. The alternative is a setting for the workshop's zone.
-- **Is a unit "reserved" before its test begins?** Yes, even if the test is after the demonstration, since no plan gives the parts back.
-- **May a chosen unit be reserved?** Yes. It isn't opened on a day of its test, and it keeps every part that suits it.
-- **Should a donor be given a replacement?** It isn't. If P1 needs P2's revision B camera, and P2 would work with a spare A, the plan still leaves P2 broken. Choosing both units gets the trade. The alternative costs more steps.
-- **Should a plan hold its parts?** It isn't saved and holds nothing. Two plans may count on the same spare, and a later plan may rob a unit that was mended for a demonstration, unless that unit is reserved.
-- **Is a unit that's only open "incomplete"?** Yes, so it's a preferred donor while its lid is on the bench. A plan that's asked for again halfway through doesn't put back what the first one took off.
-- **Must a plan be the very best?** No, and a reply doesn't say when it isn't. A donor with two parts that suit can cost 32 steps where 24 would do. With 40 units, the search often stops before it has found the fewest to break. An exact search could take far longer.
-- **Does the limit protect a faulty part?** Yes. One with no unplugging left makes its unit `worn_out`, until someone removes it by hand. The alternative is to let a plan pull a part that's of no more use.
-- **Who keeps track of accounts?** Any lead can add one, or take a token for another. Nothing lists or removes them, and two may have one name. So replacing a leaked lead's token doesn't end an account that was added with it.
-- **Does the lead name the units?** Yes. There's no "any three units".
-- **Whose is the connector?** The part's. Each kind of part has at most one limit, and each removal from a unit is one unplugging. Wear on the unit's own socket isn't followed.
-- **May an engineer do what a plan may not?** Yes. A removal from a reserved unit, or one past a limit, has already happened, so it's recorded with a warning.
-
 ## Rules that must always hold
 1. Every part is in exactly one unit, bin or scrap record, and no slot holds two parts.
 2. Every removal and installation is on record, and every removal counts against the connector.
@@ -27,19 +11,34 @@ SPEC.md is a short brief, so these were decided without the owner.
 8. A plan moves no part for nothing, and each step's reason is true.
 9. Each obstacle is true of the slot, part or unit that it names.
 10. Nothing is saved with a token once it's been replaced. The admin has no token but `ADMIN_TOKEN`.
+11. A test protects its unit until midnight in the workshop at the end of its last day.
+12. Once an account is closed, nothing more is read or saved with any token of its own, and it never gets another.
+13. Closing an account loses no record and frees no reserved unit.
 
 ## Other rules
 - A unit works if every slot has a part that isn't faulty, of a revision that the slot accepts.
+- A unit that's only open is incomplete, so it's a preferred donor while its lid is on the bench. A plan that's asked for again halfway through doesn't put back what the first one took off.
+- Whoever asks for a plan names the units. There's no "any three units".
+- A plan is for one day's work, on or before the date. It waits for a test to end only if there's no earlier plan, or if waiting breaks fewer working units.
+- A unit is reserved before its test begins, even if the test is after the demonstration, since no plan gives the parts back.
+- A chosen unit may be reserved. It isn't opened on a day of its test, and it keeps every part that suits it.
+- A donor isn't given a replacement. If P1 needs P2's revision B camera, and P2 would work with a spare A, the plan still leaves P2 broken. Choosing both units gets the trade.
+- A plan isn't saved and holds nothing. Two plans may count on the same spare, and a later plan may rob a unit that was mended for a demonstration, unless that unit is reserved.
+- A plan needn't be the very best, and a reply doesn't say when it isn't. A donor with two parts that suit can cost 32 steps where 24 would do. With 40 units, the search often stops before it has found the fewest to break.
 - A plan's holes are those that it makes. `GET /units` shows the older ones.
+- The connector is the part's. Each kind of part has at most one limit, and each removal from a unit is one unplugging. Wear on the unit's own socket isn't followed.
+- The limit protects a faulty part too. One with no unplugging left makes its unit `worn_out`, until someone removes it by hand.
 - A plan may use a connector's last unplugging. A spare at its limit may be fitted, and one past it may not. A part past its limit still works where it is.
 - A chosen unit that isn't reserved may hand a good part to another chosen unit, and take a different revision in its place.
 - If several slots compete for too few parts, `no_part` names as many of them as would go without. It's judged on the last day that the work could be done, or on the date if there's none.
 - `worn_out` names only the outermost worn part, and isn't joined by a `no_part` for that slot. So clearing one obstacle can show another.
 - If tests leave no day for the work, `under_test` names every chosen unit that needs work and has a test by the date. Moving just some of those tests may be enough.
 - A part that goes from one unit to another waits in the bin, so it takes two steps.
+- An engineer may do what a plan may not. A removal from a reserved unit, or one past a limit, has already happened, so it's recorded with a warning.
 - A move is refused while the record has another part in its way. A new part may be entered behind others, since it's already there.
 - A faulty part, or one of the wrong revision, may be installed. One of another kind may not.
 - Reservations of one unit may overlap.
+- Any lead can add an account, take a token for another, or close one, even their own. Two accounts may have one name.
 - Bins, kinds, designs and units aren't renamed or deleted. A kind's limit, a unit's design and a design's slots don't change, apart from their revisions.
 - A name has 1 to 64 ASCII letters, digits, dots, dashes or underscores, and begins with a letter or a digit. Case matters, but two serials can't differ by case alone.
 - The quotas are 100 units, 100 slots in a design, 50 revisions for a slot, 20,000 parts that aren't scrapped, and 50 unfinished reservations for a unit. A count that's sent is at most 1,000,000, a note 2,000 characters, and a body 64 KiB.
