@@ -3,15 +3,18 @@ import sql
 import tasks
 import server/access_test { Customer }
 import server/db { Schema }
-import server/scenarios { Reply, anonymous, day, kill, start, wait }
+import server/scenarios { Reply, anonymous, day, kill, set_peer, start, wait }
 import server/test_db
 import ./drawn
 import ./fleet { Place }
 import ./judge
 import ./name { Name }
 import ./planner
+import ./rehearsal { Step }
 import ./sample { at, bin, march }
-import ./scene { add_catalog, add_engineer, add_part, add_unit, lead, move, reserve }
+import ./scene {
+  add_catalog, add_engineer, add_part, add_unit, lead, moment, move, reserve, set_clock,
+}
 import ./stored
 import ./workshop
 
@@ -523,15 +526,13 @@ test "a plan sees today's tests, the limits and the bins" {
     add_unit("P2")
     _ = reserve(lead(), "P2", "2027-02-20", "2027-03-01")
 
-    no_part =
-      `{"outcome":"impossible","obstacles":[{"reason":"no_part","unit":"P1","slot":"camera"}]}`
-    expect lead().get("/plan?unit=P1&by=2027-03-01&bin=bench").body == no_part
+    expect lead().get("/plan?unit=P1&by=2027-03-01&bin=bench").body == no_camera
 
     ask = "/plan?unit=P1&unit=P1&by=9999-12-31&bin=bench"
     expect lead().get(ask).text_at("day") == "2027-03-02"
     _ = lead().patch("/parts/P2-camera", `{"unplugs":3}`)
     _ = add_part("dead", "camera", :scrap)
-    expect lead().get(ask).body == no_part
+    expect lead().get(ask).body == no_camera
     _ = add_part("spare", "camera", bin("shelf"))
     expect lead().get(ask).text_at("steps.2.move.from.bin") == "shelf"
   })
@@ -615,4 +616,51 @@ test "strangers get nothing, and engineers can't do what's for leads" {
     set_up_engineer,
     [:shared("/*")],
   )
+}
+
+// ## The workshop's days
+
+fn with_two_units(setting: Str, steps: fn()) {
+  test_db.run(main, database.Migrations.steps, settings: [setting], () => {
+    scene.add_two_units()
+    steps()
+  })
+}
+
+fn plan_by(date: Str) -> Reply { lead().get("/plan?unit=P1&by={date}&bin=bench") }
+
+const no_camera: Str =
+  `{"outcome":"impossible","obstacles":[{"reason":"no_part","unit":"P1","slot":"camera"}]}`
+
+test "in California, a test still has its unit on the evening of its last day" {
+  with_two_units("TIME_ZONE=America/Los_Angeles", () => {
+    set_clock(moment("2027-01-09T01:00:00Z"))
+    expect reserve(lead(), "P2", "2027-01-08", "2027-01-08").status() == 201
+    expect lead().get("/reservations").text_at("items.0.last_day") == "2027-01-08"
+    expect lead().get("/units/P2").json_at("is_reserved") == "true"
+    expect plan_by("2027-01-08").body == no_camera
+
+    later = plan_by("2027-01-09")
+    expect later.text_at("day") == "2027-01-09"
+    expect sample.outline(json.decode<List<Step>>(later.json_at("steps")))
+      == ["reach L2", "borrow C2", "put_back L2", "reach L1", "fit C2", "put_back L1"]
+    expect move(lead(), "L2", at("P2", "lid"), bin("bench")).json_at("warnings")
+      == `["reserved_unit"]`
+    expect lead()
+      .get("/parts/L2/history")
+      .text_at("items.1.recorded_at")
+      .starts_with("2027-01-09T01:00")
+  })
+}
+
+test "in Shanghai, an early plan doesn't open a unit whose test has begun" {
+  with_two_units("TIME_ZONE=Asia/Shanghai", () => {
+    set_clock(moment("2027-01-08T23:00:00Z"))
+    expect reserve(lead(), "P1", "2027-01-09", "2027-01-09").status() == 201
+    expect plan_by("2027-01-09").body
+      == `{"outcome":"impossible","obstacles":[{"reason":"under_test","unit":"P1"}]}`
+    expect plan_by("2027-01-08").status() == 400
+    expect plan_by("2027-01-10").text_at("day") == "2027-01-10"
+    expect reserve(lead(), "P2", "2027-01-08", "2027-01-08").status() == 400
+  })
 }

@@ -2,7 +2,8 @@
 // simulated network, with a clock that starts on 2027-03-01.
 import json
 import keys { FakeKeys }
-import server/scenarios { Reply, TestClient, as_user }
+import time
+import server/scenarios { Reply, TestClient, as_user, checkpoint, move_clock }
 import ./fleet { Move, Place }
 import ./name { Name }
 import ./sample { at }
@@ -68,6 +69,30 @@ pub fn add_unit(name: Name, filled: [Name] = ["lid", "board", "camera"]) {
     expect add_part("{name}-{slot}", slot, at(name, slot)).status() == 201
   }
 }
+
+// README.md's two units. Each has a lid, and only P2 has the camera behind it.
+pub fn add_two_units() {
+  slots = `{"name":"lid","kind":"lid","revisions":["A"]},`
+    + `{"name":"camera","kind":"camera","revisions":["B","C"],"behind":["lid"]}`
+  for (path, body) in [
+    ("/bins", `{"name":"bench"}`),
+    ("/kinds", `{"name":"lid"}`),
+    ("/kinds", `{"name":"camera","unplug_limit":10}`),
+    ("/designs", `{"name":"evt","slots":[` + slots + "]}"),
+    ("/units", `{"name":"P1","design":"evt"}`),
+    ("/units", `{"name":"P2","design":"evt"}`),
+  ] {
+    expect lead().post(path, body).status() == 201
+  }
+
+  expect add_part("L1", "lid", at("P1", "lid")).status() == 201
+  expect add_part("L2", "lid", at("P2", "lid")).status() == 201
+  expect add_part("C2", "camera", at("P2", "camera"), unplugs: 4).status() == 201
+}
+
+pub fn moment(timestamp: Str) -> Moment { time.parse(timestamp) else panic("it isn't a timestamp") }
+
+pub fn set_clock(to: Moment) { move_clock(to - Moment.from_ms(checkpoint().at)) }
 
 pub fn move(client: TestClient, part: Name, from: Place, to: Place) -> Reply {
   client.post("/moves", json.encode(Move { part, from, to }))
