@@ -8,3 +8,6 @@ limits src/main.stet
   // One file says which rows a statement can reach.
   only src/access may use server/tables
   nobody may use db.unchecked
+
+  // That gives the date in UTC, and every day here is the workshop's.
+  nobody may use time.date

@@ -1,6 +1,9 @@
 import json
+import random
 import sql
 import tasks
+import time { Date }
+import tzdata
 import server/access_test { Customer }
 import server/db { Schema }
 import server/scenarios { Reply, anonymous, day, kill, set_peer, start, wait }
@@ -663,4 +666,57 @@ test "in Shanghai, an early plan doesn't open a unit whose test has begun" {
     expect plan_by("2027-01-10").text_at("day") == "2027-01-10"
     expect reserve(lead(), "P2", "2027-01-08", "2027-01-08").status() == 400
   })
+}
+
+fn days_after(date: Date, count: Int) -> Date {
+  date.plus_days(count) else panic("it's before 9999")
+}
+
+// Tries every use of today's date in the last second of `last_day`, and again at `midnight`.
+fn expect_day_to_end(last_day: Date, midnight: Moment) {
+  next_day = days_after(last_day, 1)
+  for (now, today) in [(midnight - 1s, last_day), (midnight, next_day)] {
+    set_clock(now)
+    holds = today == last_day
+    expect reserve(lead(), "P2", "{last_day}", "{last_day}").status()
+      == if holds { 201 } else { 400 }
+    expect lead().get("/reservations").int_at("items.size") == if holds { 1 } else { 0 }
+    expect lead().get("/units/P2").json_at("is_reserved") == "{holds}"
+    expect lead().get("/units").json_at("items.1.is_reserved") == "{holds}"
+
+    by_then = plan_by("{last_day}")
+    expect if holds { by_then.body == no_camera } else { by_then.status() == 400 }
+    expect plan_by("{next_day}").text_at("day") == "{next_day}"
+    expect lead().get("/plan?unit=P2&by={next_day}&bin=bench").text_at("day") == "{today}"
+
+    expect move(lead(), "L2", at("P2", "lid"), bin("bench")).contains("reserved_unit") == holds
+    expect move(lead(), "L2", bin("bench"), at("P2", "lid")).status() == 201
+  }
+}
+
+test "a day ends at midnight in the workshop, or in UTC if its zone isn't set" {
+  (setting, last_day, midnight) = each(
+    ("TIME_ZONE=America/Los_Angeles", "2027-01-08", "2027-01-09T08:00:00Z"),
+    ("TIME_ZONE=America/Los_Angeles", "2027-07-08", "2027-07-09T07:00:00Z"),
+    ("TIME_ZONE=America/Los_Angeles", "2027-03-14", "2027-03-15T07:00:00Z"),  // 23 hours long
+    ("TIME_ZONE=America/Los_Angeles", "2027-11-07", "2027-11-08T08:00:00Z"),  // 25 hours long
+    ("TIME_ZONE=America/Santiago", "2027-04-03", "2027-04-04T04:00:00Z"),  // 11 pm comes twice.
+    ("TIME_ZONE=America/Santiago", "2027-09-04", "2027-09-05T04:00:00Z"),  // Midnight is skipped.
+    ("TIME_ZONE=Asia/Kathmandu", "2028-02-29", "2028-02-29T18:15:00Z"),
+    ("TIME_ZONE=Pacific/Kiritimati", "2027-12-31", "2027-12-31T10:00:00Z"),
+    ("TZ=America/Los_Angeles", "2027-01-08", "2027-01-09T00:00:00Z"),
+  )
+  with_two_units(setting, () => {
+    expect_day_to_end(Date.parse(last_day) else panic("it's a date"), moment(midnight))
+  })
+}
+
+test "in any zone and on any day, a test has its unit until the next day begins" (seed: u64) {
+  var rng = random.new(seed)
+  names = tzdata.names()
+  name = names[rng.below(names.size)]
+  local = tzdata.load(name) else panic("it's listed")
+  last_day = days_after(march(1), rng.below(3_650))
+  midnight = local.start_of_day(days_after(last_day, 1))
+  with_two_units("TIME_ZONE={name}", () => expect_day_to_end(last_day, midnight))
 }
