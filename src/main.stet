@@ -10,6 +10,7 @@ import server/db { Db, Tx }
 import server/http
 import ./access { Login, Role }
 import ./accounts
+import ./calendar
 import ./catalog
 import ./database
 import ./history
@@ -44,6 +45,7 @@ fn main() {
   system.private_file_modes()  // so that this machine's other users can't read what it saves
   host = settings.host("HOST") else "127.0.0.1"
   port = settings.port("PORT") else 8080
+  workshop_zone = calendar.zone_from_settings()
   admin_token = Keys.get("ADMIN_TOKEN") else fail config.invalid("ADMIN_TOKEN", "it isn't set")
   if not keys.has_min_size(admin_token, 16) {
     fail config.invalid("ADMIN_TOKEN", "it's under 16 bytes, so it could be guessed")
@@ -60,7 +62,7 @@ fn main() {
   opened.migrate<database.Migrations>()
 
   cores.each(config.core_count(port), _ => {
-    with Db = opened {
+    with Db = opened, settings.Given = settings.give(workshop_zone) {
       http.serve(
         host,
         port,

@@ -6,7 +6,7 @@ import time { Date }
 import tzdata
 import server/access_test { Customer }
 import server/db { Schema }
-import server/scenarios { Reply, anonymous, day, kill, set_peer, start, wait }
+import server/scenarios { Reply, anonymous, day, kill, run_command, set_peer, start, wait }
 import server/test_db
 import ./drawn
 import ./fleet { Place }
@@ -704,6 +704,7 @@ test "a day ends at midnight in the workshop, or in UTC if its zone isn't set" {
     ("TIME_ZONE=America/Santiago", "2027-09-04", "2027-09-05T04:00:00Z"),  // Midnight is skipped.
     ("TIME_ZONE=Asia/Kathmandu", "2028-02-29", "2028-02-29T18:15:00Z"),
     ("TIME_ZONE=Pacific/Kiritimati", "2027-12-31", "2027-12-31T10:00:00Z"),
+    ("TIME_ZONE=", "2027-01-08", "2027-01-09T00:00:00Z"),
     ("TZ=America/Los_Angeles", "2027-01-08", "2027-01-09T00:00:00Z"),
   )
   with_two_units(setting, () => {
@@ -719,4 +720,13 @@ test "in any zone and on any day, a test has its unit until the next day begins"
   last_day = days_after(march(1), rng.below(3_650))
   midnight = local.start_of_day(days_after(last_day, 1))
   with_two_units("TIME_ZONE={name}", () => expect_day_to_end(last_day, midnight))
+}
+
+test "with a name that isn't a zone, the server says so, and leaves an empty database empty" {
+  name = each("Mars/Olympus", "america/los_angeles", "UTC+8", "../UTC")
+  test_db.run(main, [], autostart: false, settings: ["TIME_ZONE={name}"], () => {
+    ended = run_command("")
+    expect ended.exit_code == 2 and ended.stderr.contains("TIME_ZONE")
+    expect test_db.rows("select tablename from pg_tables where schemaname = 'public'") == []
+  })
 }

@@ -6,6 +6,7 @@ import server/http { Created, SignedIn }
 import server/row
 import server/verbs { Verbs }
 import ./access { Login, Writer }
+import ./calendar
 import ./catalog { Paging, UnplugCount }
 import ./fleet { Move, Part, Place, Refusal }
 import ./history { Event, Note }
@@ -197,7 +198,7 @@ fn record_move(user: Writer, edit tx: Tx, new: NewMove) -> Created<Recorded> {
 
   var warnings = List<Warning>()
   if not after.can_unplug(0) { warnings.push(:over_limit) }
-  if new.from is :unit(position) and loaded.units[position.unit].is_reserved(stored.today()) {
+  if new.from is :unit(position) and loaded.units[position.unit].is_reserved(calendar.today()) {
     warnings.push(:reserved_unit)
   }
 

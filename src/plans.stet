@@ -5,6 +5,7 @@ import server/db
 import server/http { SignedIn }
 import server/verbs { Verbs }
 import ./access { Login }
+import ./calendar
 import ./catalog
 import ./name { Name }
 import ./plan { Request }
@@ -22,7 +23,7 @@ data Wish is http.Query { unit: List<Name>, by: Date, bin: Name }
 fn show_plan(caller: SignedIn<Login>, call: http.Request, wish: Wish) -> Answer {
   request = Request {
     units: Set.of(wish.unit).keys().sorted(),
-    today: stored.today(),
+    today: calendar.today(),
     by: wish.by,
     bin: wish.bin,
   }

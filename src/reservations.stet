@@ -8,6 +8,7 @@ import server/http { Created, SignedIn }
 import server/row
 import server/verbs { Verbs }
 import ./access { Login, Writer }
+import ./calendar
 import ./catalog { Paging }
 import ./history { Note }
 import ./name { Name }
@@ -27,7 +28,7 @@ data Added is Json, Row { id: Int }
 
 fn reserve(user: Writer, edit tx: Tx, new: NewReservation) -> Created<Added> {
   caller = user.caller
-  if new.last_day < new.first_day or new.last_day < stored.today() {
+  if new.last_day < new.first_day or new.last_day < calendar.today() {
     fail error.with_field(
       error.bad_request("can't be before first_day, or in the past"),
       "last_day",

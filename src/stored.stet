@@ -4,6 +4,7 @@ import time { Date }
 import server/db { Tx }
 import server/http { SignedIn }
 import ./access { Login }
+import ./calendar
 import ./design { Slot }
 import ./fleet { Fleet, InBin, Part, Place, Position, Reservation, Unit }
 import ./name { Name }
@@ -64,11 +65,9 @@ pub fn find_part(edit tx: Tx, caller: SignedIn<Login>, serial: Name) -> Part? {
   tx.one<PartRow>("select * from {parts(caller)} where serial = {serial}").map(row => row.part())
 }
 
-pub fn today() -> Date { time.date(Clock.now()) }
-
 // Those that haven't ended.
 pub fn open_reservations(caller: SignedIn<Login>) -> sql.Rows<access.Reservations> {
-  access.reservations(caller).where("last_day >= {today()}")
+  access.reservations(caller).where("last_day >= {calendar.today()}")
 }
 
 data UnitReservation is Row { unit: Name, first_day: Date, last_day: Date }

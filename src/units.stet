@@ -7,6 +7,7 @@ import server/http { SignedIn }
 import server/row
 import server/verbs { Verbs }
 import ./access { Lead, Login }
+import ./calendar
 import ./catalog
 import ./design { Slot }
 import ./fleet { Fleet, Part, Position }
@@ -75,7 +76,7 @@ fn view(loaded: Fleet, unit: UnitRow) -> UnitView {
     name: unit.name,
     design: unit.design,
     is_working: loaded.works(unit.name),
-    is_reserved: loaded.units[unit.name].is_reserved(stored.today()),
+    is_reserved: loaded.units[unit.name].is_reserved(calendar.today()),
     slots,
   }
 }
