@@ -730,3 +730,12 @@ test "with a name that isn't a zone, the server says so, and leaves an empty dat
     expect test_db.rows("select tablename from pg_tables where schemaname = 'public'") == []
   })
 }
+
+test "a plan that's asked for just before midnight sees the tests of the day that it's dated" {
+  with_two_units("TIME_ZONE=UTC", () => {
+    expect reserve(lead(), "P2", "2027-03-01", "2027-03-01").status() == 201
+    set_peer("sql", :slow(300ms))
+    set_clock(moment("2027-03-01T23:59:59.900Z"))
+    expect plan_by("2027-03-02").text_at("day") == "2027-03-02"
+  })
+}
