@@ -29,6 +29,17 @@ claim before parts.save(_, _, _, saved, _) inside db.change {
   }
 }
 
+// A handler takes the date once, so that all it does is about one day, even if midnight passes.
+claim before calendar.today() inside parts.add_part,
+    parts.record_move,
+    plans.show_plan,
+    reservations.reserve,
+    reservations.list_reservations,
+    units.list_units,
+    units.show_unit {
+  not calendar.today called
+}
+
 fn add_routes(edit router: http.Router<Login>) {
   accounts.add_routes(edit router)
   catalog.add_routes(edit router)
