@@ -68,7 +68,7 @@ fn add_part(user: Writer, edit tx: Tx, new: NewPart) -> http.Response {
     place,
   }
 
-  var loaded = stored.load_units(edit tx, caller, units_among([place]))
+  var loaded = stored.load_units(edit tx, caller, units_among([place]), calendar.today())
   loaded.add(part) catch e { fail refused(e) }
 
   parts = access.parts_to_change(user)
@@ -187,7 +187,8 @@ fn record_move(user: Writer, edit tx: Tx, new: NewMove) -> Created<Recorded> {
   before = stored.find_part(edit tx, caller, new.part) else fail refused(:unknown_part)
   if new.to is :bin(to) { catalog.check_bin(edit tx, caller, to.bin, "to.bin") }
 
-  var loaded = stored.load_units(edit tx, caller, units_among([before.place, new.to]))
+  today = calendar.today()
+  var loaded = stored.load_units(edit tx, caller, units_among([before.place, new.to]), today)
   if before.place is not :unit(_) { stored.add_parts(edit loaded, [before]) }
   if loaded.parts[new.part] != before { panic("one transaction read a part in two ways") }
   loaded.apply(Move { part: new.part, from: new.from, to: new.to }) catch e { fail refused(e) }
@@ -198,7 +199,7 @@ fn record_move(user: Writer, edit tx: Tx, new: NewMove) -> Created<Recorded> {
 
   var warnings = List<Warning>()
   if not after.can_unplug(0) { warnings.push(:over_limit) }
-  if new.from is :unit(position) and loaded.units[position.unit].is_reserved(calendar.today()) {
+  if new.from is :unit(position) and loaded.units[position.unit].is_reserved(today) {
     warnings.push(:reserved_unit)
   }
 

@@ -38,7 +38,7 @@ fn show_plan(caller: SignedIn<Login>, call: http.Request, wish: Wish) -> Answer 
 
   start = db.snapshot(tx => {
     catalog.check_bin(edit tx, caller, request.bin, "bin")
-    stored.load_fleet(edit tx, caller)
+    stored.load_fleet(edit tx, caller, request.today)
   })
 
   if not request.units.all(unit => start.units.has(unit)) { fail catalog.unknown("unit") }

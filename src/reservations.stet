@@ -28,7 +28,8 @@ data Added is Json, Row { id: Int }
 
 fn reserve(user: Writer, edit tx: Tx, new: NewReservation) -> Created<Added> {
   caller = user.caller
-  if new.last_day < new.first_day or new.last_day < calendar.today() {
+  today = calendar.today()
+  if new.last_day < new.first_day or new.last_day < today {
     fail error.with_field(
       error.bad_request("can't be before first_day, or in the past"),
       "last_day",
@@ -39,8 +40,9 @@ fn reserve(user: Writer, edit tx: Tx, new: NewReservation) -> Created<Added> {
     fail catalog.unknown("unit")
   }
 
-  held =
-    tx.one<Int>("select count(*) from {stored.open_reservations(caller)} where unit = {new.unit}")
+  held = tx.one<Int>(
+    "select count(*) from {stored.open_reservations(caller, today)} where unit = {new.unit}"
+  )
   if row.required(held) >= max_for_a_unit {
     fail error.conflict("a unit can have at most {max_for_a_unit} reservations", code: "over_quota")
   }
@@ -65,7 +67,7 @@ data Listed is Json, Row {
 data Filter is http.Query { unit: Name? = none }
 
 fn list_reservations(caller: SignedIn<Login>, filter: Filter, paging: Paging) -> Page<Listed> {
-  var rows = stored.open_reservations(caller)
+  var rows = stored.open_reservations(caller, calendar.today())
   if filter.unit is some(unit) { rows = rows.where("unit = {unit}") }
   db.page<Listed>(rows, "first_day, id", paging.page())
 }

@@ -4,7 +4,6 @@ import time { Date }
 import server/db { Tx }
 import server/http { SignedIn }
 import ./access { Login }
-import ./calendar
 import ./design { Slot }
 import ./fleet { Fleet, InBin, Part, Place, Position, Reservation, Unit }
 import ./name { Name }
@@ -66,15 +65,15 @@ pub fn find_part(edit tx: Tx, caller: SignedIn<Login>, serial: Name) -> Part? {
 }
 
 // Those that haven't ended.
-pub fn open_reservations(caller: SignedIn<Login>) -> sql.Rows<access.Reservations> {
-  access.reservations(caller).where("last_day >= {calendar.today()}")
+pub fn open_reservations(caller: SignedIn<Login>, today: Date) -> sql.Rows<access.Reservations> {
+  access.reservations(caller).where("last_day >= {today}")
 }
 
 data UnitReservation is Row { unit: Name, first_day: Date, last_day: Date }
 data UnitSlot is Row { unit: Name, slot: Slot }
 
 // The units that have these names, with their reservations and the parts that are in them.
-pub fn load_units(edit tx: Tx, caller: SignedIn<Login>, names: [Name]) -> Fleet {
+pub fn load_units(edit tx: Tx, caller: SignedIn<Login>, names: [Name], today: Date) -> Fleet {
   slots = tx.all<UnitSlot>("""
     select unit.name as unit, slot.*
     from {access.units(caller)} join {access.slots(caller)} on slot.design = unit.design
@@ -87,7 +86,7 @@ pub fn load_units(edit tx: Tx, caller: SignedIn<Login>, names: [Name]) -> Fleet 
   }
 
   for row in tx.all<UnitReservation>(
-    "select * from {open_reservations(caller)} where unit = any({names})"
+    "select * from {open_reservations(caller, today)} where unit = any({names})"
   ) {
     units[row.unit].reservations.push(Reservation {
       first_day: row.first_day,
@@ -102,9 +101,9 @@ pub fn load_units(edit tx: Tx, caller: SignedIn<Login>, names: [Name]) -> Fleet 
 }
 
 // Everything but the scrap.
-pub fn load_fleet(edit tx: Tx, caller: SignedIn<Login>) -> Fleet {
+pub fn load_fleet(edit tx: Tx, caller: SignedIn<Login>, today: Date) -> Fleet {
   names = tx.all<Name>("select name from {access.units(caller)}")
-  var loaded = load_units(edit tx, caller, names)
+  var loaded = load_units(edit tx, caller, names, today)
   spares = tx.all<PartRow>("select * from {parts(caller)} where bin is not null order by serial")
   add_parts(edit loaded, spares.map(row => row.part()))
   loaded

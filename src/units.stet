@@ -2,6 +2,7 @@
 import error
 import json { Json }
 import sql { Row }
+import time { Date }
 import server/db { Tx }
 import server/http { SignedIn }
 import server/row
@@ -66,7 +67,7 @@ fn state_of(slot: Slot, occupant: read Part?) -> SlotState {
   if part.suits(slot) { :good } else if part.is_faulty { :faulty } else { :wrong_revision }
 }
 
-fn view(loaded: Fleet, unit: UnitRow) -> UnitView {
+fn view(loaded: Fleet, unit: UnitRow, today: Date) -> UnitView {
   slots = loaded.units[unit.name].slots.map((name, slot) => {
     part = loaded.part_at(Position { unit: unit.name, slot: name })
     SlotView { slot: name, state: state_of(slot, part), part }
@@ -76,21 +77,23 @@ fn view(loaded: Fleet, unit: UnitRow) -> UnitView {
     name: unit.name,
     design: unit.design,
     is_working: loaded.works(unit.name),
-    is_reserved: loaded.units[unit.name].is_reserved(calendar.today()),
+    is_reserved: loaded.units[unit.name].is_reserved(today),
     slots,
   }
 }
 
 fn list_units(caller: SignedIn<Login>, edit tx: Tx) -> UnitList {
+  today = calendar.today()
   units = tx.all<UnitRow>("select * from {access.units(caller)} order by name")
-  loaded = stored.load_units(edit tx, caller, units.map(unit => copy unit.name))
+  loaded = stored.load_units(edit tx, caller, units.map(unit => copy unit.name), today)
 
-  var items = units.map(unit => view(loaded, unit))
+  var items = units.map(unit => view(loaded, unit, today))
   for edit item in items { item.slots.retain(slot => slot.state != :good) }
   UnitList { items }
 }
 
 fn show_unit(caller: SignedIn<Login>, edit tx: Tx, name: Name) -> UnitView {
+  today = calendar.today()
   unit = error.found(tx.one<UnitRow>("select * from {access.units(caller)} where name = {name}"))
-  view(stored.load_units(edit tx, caller, [name]), unit)
+  view(stored.load_units(edit tx, caller, [name], today), unit, today)
 }
