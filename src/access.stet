@@ -75,14 +75,15 @@ pub Writer is verbs.Caller<Login> {
 }
 
 // The same, if they're a lead.
-pub check Lead { staff: Staff<Login> }
+pub check Lead { pub readonly caller: SignedIn<Login>, staff: Staff<Login> }
 
 pub Lead is verbs.Caller<Login> {
   checks = ["token"]
 
   fn admit(take by: Staff<Login>, _: (), edit tx: Tx) -> Lead {
-    hold_token(edit tx, http.caller_of_staff(by))
-    Lead { staff: by }
+    caller = http.caller_of_staff(by)
+    hold_token(edit tx, caller)
+    Lead { caller, staff: by }
   }
 }
 
@@ -93,13 +94,19 @@ pub type Accounts {}
 Accounts is tables.OfMember {
   name = "account"
   member_column = "id"
+  may_cross = ["added_by"]
 }
 
 pub fn own_account(caller: SignedIn<Login>) -> sql.Rows<Accounts> {
   Accounts.readable(caller.owner())
 }
 
+pub fn accounts(staff: Staff<Login>) -> sql.Rows<Accounts> {
+  Accounts.whole().for_staff(staff).read_only()
+}
+
 pub fn accounts_for_lead(lead: Lead) -> sql.Writable<Accounts, sql.Everyone> {
+  tables.any_owner_references<Accounts>()  // A new account names the lead who added it.
   Accounts.whole().for_staff(lead.staff)
 }
 

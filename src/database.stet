@@ -175,5 +175,9 @@ pub Migrations is db.Schema {
         alter table account add constraint admin_has_no_token check (id <> 1 or token_hash is null)
         """,
     ),
+    db.step(
+      "note_who_added_an_account",
+      "alter table account add column added_by bigint references account",
+    ),
   ]
 }

@@ -116,6 +116,25 @@ test "the database itself stores no token for the admin, and drops one from an o
   })
 }
 
+test "accounts are listed by id, in pages, with who added each and no token" {
+  with_server(() => {
+    zoe = scene.add_account("Zoe", "lead")
+    for _ in 0..9 { _ = zoe.post("/accounts", `{"name":"Bo","role":"engineer"}`) }
+
+    first = zoe.get("/accounts?limit=2")
+    expect first.json_at("items")
+      == `[{"id":1,"name":"admin","role":"lead"},{"id":2,"name":"Zoe","role":"lead","added_by":1}]`
+
+    rest = zoe.get("/accounts?after={first.text_at("next")}")
+    expect rest.int_at("items.size") == 9
+    for i in 0..9 {
+      expect rest.int_at("items.{i}.id") == 3 + i and rest.int_at("items.{i}.added_by") == 2
+    }
+
+    expect scene.with_new_token("Bo", 3).get("/accounts").status() == 403
+  })
+}
+
 test "a bin has a name of its own" {
   with_server(() => {
     ann = add_engineer("ann")
