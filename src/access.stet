@@ -52,13 +52,13 @@ pub fn sign_in(request: http.SignInRequest, admin_token: keys.Key) -> auth.SignI
   )
 }
 
-// A token can be replaced between signing in and saving, so a write looks at it again. The lock
-// makes a replacement wait for the commit.
+// A token can be replaced, or its account closed, between signing in and saving. So a write looks
+// at it again, and the lock makes either of those wait for the commit.
 fn hold_token(edit tx: Tx, caller: SignedIn<Login>) {
   hash = caller.id.token_hash else return
   me = Accounts.writable(caller.owner())
   if tx.one<Int>("select id from {me} where token_hash = {hash} for share") is none {
-    fail error.new(401, "that token has been replaced")
+    fail error.new(401, "that token has been replaced, or its account closed")
   }
 }
 

@@ -179,5 +179,17 @@ pub Migrations is db.Schema {
       "note_who_added_an_account",
       "alter table account add column added_by bigint references account",
     ),
+
+    // Signing in only looks for a token, so a closed account mustn't have one.
+    db.step(
+      "let_an_account_close",
+      """
+        alter table account
+          add column is_closed boolean not null default false,
+          add constraint closed_has_no_token check (not is_closed or token_hash is null),
+          add constraint admin_stays_open check (id <> 1 or not is_closed)
+        """,
+    ),
+    db_rules.on_update("closing_is_final", "account", "new.is_closed or not old.is_closed"),
   ]
 }
