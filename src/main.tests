@@ -102,6 +102,32 @@ test "no write is carried out once its token has ended, even if it began before 
   })
 }
 
+// Each route that reads, for README.md's two units.
+const reads: List<Text> = [
+  "/accounts",
+  "/bins",
+  "/kinds",
+  "/designs",
+  "/designs/evt",
+  "/units",
+  "/units/P1",
+  "/parts",
+  "/parts/L1",
+  "/parts/L1/history",
+  "/reservations",
+  "/plan?unit=P1&by=2027-03-05&bin=bench",
+]
+
+test "nothing is read once its token has ended, even if the request began before that" {
+  ending = each(Ending.all)
+  with_server(() => {
+    scene.add_two_units()
+    lee = scene.add_account("lee", "lead")
+    expect reads.filter(path => lee.get(path).status() != 200) == []
+    expect reads.filter(path => status_of_late("GET", path, `{}`, ending) != 401) == []
+  })
+}
+
 test "when two leads end each other's tokens at once, only one of them does" {
   with_server(() => {
     leads = [scene.add_account("lee", "lead"), scene.add_account("max", "lead")]
