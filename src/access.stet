@@ -12,8 +12,8 @@ import server/tables
 import server/verbs
 
 // ## Callers
-// A handler that reads takes a `SignedIn`. One that writes takes a `Writer`, or a `Lead` if it's
-// only for leads. Nothing else can get a table to change.
+// A handler that reads takes a `Reader`, and one that writes a `Writer`. If it's only for leads, it
+// takes a `LeadReader` or a `Lead`. Nothing else can get a table.
 
 // In order of rank, since the library knows a role by its number.
 pub type Role = engineer | lead
@@ -52,38 +52,72 @@ pub fn sign_in(request: http.SignInRequest, admin_token: keys.Key) -> auth.SignI
   )
 }
 
-// A token can be replaced, or its account closed, between signing in and saving. So a write looks
-// at it again, and the lock makes either of those wait for the commit.
-fn hold_token(edit tx: Tx, caller: SignedIn<Login>) {
-  hash = caller.id.token_hash else return
-  me = Accounts.writable(caller.owner())
-  if tx.one<Int>("select id from {me} where token_hash = {hash} for share") is none {
-    fail error.new(401, "that token has been replaced, or its account closed")
+fn token_ended() -> error.Error {
+  error.new(401, "that token has been replaced, or its account closed")
+}
+
+// Someone whose token is good in the data that this transaction sees. Signing in isn't enough,
+// since a token can end between that and the transaction.
+pub check Reader { signed_in: SignedIn<Login> }
+
+pub fn check_token(edit tx: Tx, take caller: SignedIn<Login>) -> Reader {
+  me = Accounts.readable(caller.owner())
+  if caller.id.token_hash is some(hash)
+      and tx.one<Int>("select id from {me} where token_hash = {hash}") is none {
+    fail token_ended()
+  }
+
+  Reader { signed_in: caller }
+}
+
+pub Reader is verbs.Caller<Login> {
+  checks = ["token"]
+
+  fn admit(take by: SignedIn<Login>, _: (), edit tx: Tx) -> Reader { check_token(edit tx, by) }
+}
+
+// The same, if they're a lead.
+pub check LeadReader { staff: Staff<Login> }
+
+pub LeadReader is verbs.Caller<Login> {
+  checks = ["token"]
+
+  fn admit(take by: Staff<Login>, _: (), edit tx: Tx) -> LeadReader {
+    _ = check_token(edit tx, http.caller_of_staff(by))
+    LeadReader { staff: by }
   }
 }
 
+// Like `check_token`, for a write. The lock makes whatever would end the token wait for the commit.
+fn hold_token(edit tx: Tx, take caller: SignedIn<Login>) -> Reader {
+  me = Accounts.writable(caller.owner())
+  if caller.id.token_hash is some(hash)
+      and tx.one<Int>("select id from {me} where token_hash = {hash} for share") is none {
+    fail token_ended()
+  }
+
+  Reader { signed_in: caller }
+}
+
 // Someone whose token is good until this transaction ends.
-pub check Writer { pub readonly caller: SignedIn<Login>, pub readonly is_lead: Bool }
+pub check Writer { pub readonly caller: Reader, pub readonly is_lead: Bool }
 
 pub Writer is verbs.Caller<Login> {
   checks = ["token"]
 
   fn admit(take by: MaybeStaff<Login>, _: (), edit tx: Tx) -> Writer {
-    hold_token(edit tx, by.caller)
-    Writer { is_lead: by.staff is not none, caller: by.caller }
+    Writer { is_lead: by.staff is not none, caller: hold_token(edit tx, by.caller) }
   }
 }
 
 // The same, if they're a lead.
-pub check Lead { pub readonly caller: SignedIn<Login>, staff: Staff<Login> }
+pub check Lead { pub readonly caller: Reader, staff: Staff<Login> }
 
 pub Lead is verbs.Caller<Login> {
   checks = ["token"]
 
   fn admit(take by: Staff<Login>, _: (), edit tx: Tx) -> Lead {
-    caller = http.caller_of_staff(by)
-    hold_token(edit tx, caller)
-    Lead { caller, staff: by }
+    Lead { caller: hold_token(edit tx, http.caller_of_staff(by)), staff: by }
   }
 }
 
@@ -97,12 +131,12 @@ Accounts is tables.OfMember {
   may_cross = ["added_by"]
 }
 
-pub fn own_account(caller: SignedIn<Login>) -> sql.Rows<Accounts> {
-  Accounts.readable(caller.owner())
+pub fn own_account(caller: Reader) -> sql.Rows<Accounts> {
+  Accounts.readable(caller.signed_in.owner())
 }
 
-pub fn accounts(staff: Staff<Login>) -> sql.Rows<Accounts> {
-  Accounts.whole().for_staff(staff).read_only()
+pub fn accounts(lead: LeadReader) -> sql.Rows<Accounts> {
+  Accounts.whole().for_staff(lead.staff).read_only()
 }
 
 pub fn accounts_for_lead(lead: Lead) -> sql.Writable<Accounts, sql.Everyone> {
@@ -113,31 +147,31 @@ pub fn accounts_for_lead(lead: Lead) -> sql.Writable<Accounts, sql.Everyone> {
 pub type Bins {}
 Bins is tables.Shared { name = "bin" }
 
-pub fn bins(_: SignedIn<Login>) -> sql.Rows<Bins> { Bins.rows().read_only() }
+pub fn bins(_: Reader) -> sql.Rows<Bins> { Bins.rows().read_only() }
 pub fn bins_to_change(_: Writer) -> sql.Writable<Bins, sql.Everyone> { Bins.rows() }
 
 pub type Kinds {}
 Kinds is tables.Shared { name = "kind" }
 
-pub fn kinds(_: SignedIn<Login>) -> sql.Rows<Kinds> { Kinds.rows().read_only() }
+pub fn kinds(_: Reader) -> sql.Rows<Kinds> { Kinds.rows().read_only() }
 pub fn kinds_for_lead(_: Lead) -> sql.Writable<Kinds, sql.Everyone> { Kinds.rows() }
 
 pub type Designs {}
 Designs is tables.Shared { name = "design" }
 
-pub fn designs(_: SignedIn<Login>) -> sql.Rows<Designs> { Designs.rows().read_only() }
+pub fn designs(_: Reader) -> sql.Rows<Designs> { Designs.rows().read_only() }
 pub fn designs_for_lead(_: Lead) -> sql.Writable<Designs, sql.Everyone> { Designs.rows() }
 
 pub type Slots {}
 Slots is tables.Shared { name = "slot" }
 
-pub fn slots(_: SignedIn<Login>) -> sql.Rows<Slots> { Slots.rows().read_only() }
+pub fn slots(_: Reader) -> sql.Rows<Slots> { Slots.rows().read_only() }
 pub fn slots_for_lead(_: Lead) -> sql.Writable<Slots, sql.Everyone> { Slots.rows() }
 
 pub type Units {}
 Units is tables.Shared { name = "unit" }
 
-pub fn units(_: SignedIn<Login>) -> sql.Rows<Units> { Units.rows().read_only() }
+pub fn units(_: Reader) -> sql.Rows<Units> { Units.rows().read_only() }
 pub fn units_for_lead(_: Lead) -> sql.Writable<Units, sql.Everyone> { Units.rows() }
 
 pub type Parts {}
@@ -147,19 +181,19 @@ Parts is tables.Shared {
   fixed = ["serial", "kind"]
 }
 
-pub fn parts(_: SignedIn<Login>) -> sql.Rows<Parts> { Parts.rows().read_only() }
+pub fn parts(_: Reader) -> sql.Rows<Parts> { Parts.rows().read_only() }
 pub fn parts_to_change(_: Writer) -> sql.Writable<Parts, sql.Everyone> { Parts.rows() }
 
 pub type History {}
 History is tables.Shared { name = "history" }
 
-pub fn history(_: SignedIn<Login>) -> sql.Rows<History> { History.rows().read_only() }
+pub fn history(_: Reader) -> sql.Rows<History> { History.rows().read_only() }
 pub fn history_to_change(_: Writer) -> sql.Writable<History, sql.Everyone> { History.rows() }
 
 pub type Reservations {}
 Reservations is tables.Shared { name = "reservation" }
 
-pub fn reservations(_: SignedIn<Login>) -> sql.Rows<Reservations> {
+pub fn reservations(_: Reader) -> sql.Rows<Reservations> {
   Reservations.rows().read_only()
 }
 
@@ -170,5 +204,5 @@ pub fn reservations_to_add(_: Writer) -> sql.Writable<Reservations, sql.Everyone
 // A lead may cancel anyone's, and an engineer only their own.
 pub fn reservations_to_cancel(user: Writer) -> sql.Writable<Reservations, sql.Everyone> {
   if user.is_lead { return Reservations.rows() }
-  Reservations.rows().where("account_id::text = {user.caller.id.account}")
+  Reservations.rows().where("account_id::text = {user.caller.signed_in.id.account}")
 }
