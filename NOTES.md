@@ -10,7 +10,7 @@
 7. A plan doesn't break a working unit when parts from bins and incomplete units would fill the chosen ones.
 8. A plan moves no part for nothing, and each step's reason is true.
 9. Each obstacle is true of the slot, part or unit that it names.
-10. Nothing is saved with a token once it's been replaced. The admin has no token but `ADMIN_TOKEN`.
+10. Nothing is read or saved with a token once it's been replaced. The admin has no token but `ADMIN_TOKEN`.
 11. A test protects its unit until midnight in the workshop at the end of its last day.
 12. Once an account is closed, nothing more is read or saved with any token of its own, and it never gets another.
 13. Closing an account loses no record and frees no reserved unit.

@@ -193,9 +193,7 @@ pub fn history_to_change(_: Writer) -> sql.Writable<History, sql.Everyone> { His
 pub type Reservations {}
 Reservations is tables.Shared { name = "reservation" }
 
-pub fn reservations(_: Reader) -> sql.Rows<Reservations> {
-  Reservations.rows().read_only()
-}
+pub fn reservations(_: Reader) -> sql.Rows<Reservations> { Reservations.rows().read_only() }
 
 pub fn reservations_to_add(_: Writer) -> sql.Writable<Reservations, sql.Everyone> {
   Reservations.rows()

@@ -4,10 +4,10 @@ import json { Json }
 import sql { Row }
 import server/auth
 import server/db { Page, Tx }
-import server/http { Created, Staff }
+import server/http { Created }
 import server/row
 import server/verbs { Verbs }
-import ./access { Lead, Login, Role }
+import ./access { Lead, LeadReader, Login, Role }
 import ./catalog { Paging }
 
 pub fn add_routes(edit router: http.Router<Login>) {
@@ -35,7 +35,7 @@ fn add_account(lead: Lead, edit tx: Tx, new: NewAccount) -> Created<Added> {
 // Nobody added the admin, and the oldest accounts have no record of who added them.
 data Listed is Json, Row { id: Int, name: Text, role: Role, is_closed: Bool, added_by: Int? }
 
-fn list_accounts(lead: Staff<Login>, edit tx: Tx, paging: Paging) -> Page<Listed> {
+fn list_accounts(lead: LeadReader, edit tx: Tx, paging: Paging) -> Page<Listed> {
   tx.page<Listed>(access.accounts(lead), "id", paging.page())
 }
 

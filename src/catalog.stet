@@ -3,20 +3,20 @@ import error
 import json { Json }
 import sql { Row }
 import server/db { Page, Tx }
-import server/http { SignedIn }
+import server/http
 import server/owned
 import server/verbs { Verbs }
-import ./access { Lead, Login, Writer }
+import ./access { Lead, Login, Reader, Writer }
 import ./design { Revisions, Slot }
 import ./name { Name }
 
 pub fn add_routes(edit router: http.Router<Login>) {
   router.change("POST /bins", add_bin)
-  router.read("GET /bins", list_bins)
+  router.query("GET /bins", list_bins)
   router.change("POST /kinds", add_kind)
-  router.read("GET /kinds", list_kinds)
+  router.query("GET /kinds", list_kinds)
   router.change("POST /designs", add_design)
-  router.read("GET /designs", list_designs)
+  router.query("GET /designs", list_designs)
   router.query("GET /designs/:name", show_design)
   router.change("PUT /designs/:name/slots/:slot/revisions", set_revisions)
 }
@@ -49,14 +49,14 @@ fn add_bin(user: Writer, edit tx: Tx, bin: Bin) -> http.Response {
 }
 
 // `field` is where the request names the bin.
-pub fn check_bin(edit tx: Tx, caller: SignedIn<Login>, name: Name, field: Str) {
+pub fn check_bin(edit tx: Tx, caller: Reader, name: Name, field: Str) {
   if tx.one<Bin>("select * from {access.bins(caller)} where name = {name}") is none {
     fail unknown(field)
   }
 }
 
-fn list_bins(caller: SignedIn<Login>, paging: Paging) -> Page<Bin> {
-  db.page<Bin>(access.bins(caller), "name", paging.page())
+fn list_bins(caller: Reader, edit tx: Tx, paging: Paging) -> Page<Bin> {
+  tx.page<Bin>(access.bins(caller), "name", paging.page())
 }
 
 pub type UnplugCount = Int where 0 <= it <= 1_000_000
@@ -71,12 +71,12 @@ fn add_kind(lead: Lead, edit tx: Tx, kind: Kind) -> http.Response {
     """))
 }
 
-pub fn find_kind(edit tx: Tx, caller: SignedIn<Login>, name: Name) -> Kind? {
+pub fn find_kind(edit tx: Tx, caller: Reader, name: Name) -> Kind? {
   tx.one<Kind>("select * from {access.kinds(caller)} where name = {name}")
 }
 
-fn list_kinds(caller: SignedIn<Login>, paging: Paging) -> Page<Kind> {
-  db.page<Kind>(access.kinds(caller), "name", paging.page())
+fn list_kinds(caller: Reader, edit tx: Tx, paging: Paging) -> Page<Kind> {
+  tx.page<Kind>(access.kinds(caller), "name", paging.page())
 }
 
 type DesignSlots = List<Slot> where 1 <= it.size <= 100
@@ -114,11 +114,11 @@ fn add_design(lead: Lead, edit tx: Tx, new: Design) -> http.Response {
   reply
 }
 
-fn list_designs(caller: SignedIn<Login>, paging: Paging) -> Page<DesignName> {
-  db.page<DesignName>(access.designs(caller), "name", paging.page())
+fn list_designs(caller: Reader, edit tx: Tx, paging: Paging) -> Page<DesignName> {
+  tx.page<DesignName>(access.designs(caller), "name", paging.page())
 }
 
-fn show_design(caller: SignedIn<Login>, edit tx: Tx, name: Name) -> Design {
+fn show_design(caller: Reader, edit tx: Tx, name: Name) -> Design {
   slots =
     tx.all<Slot>("select * from {access.slots(caller)} where design = {name} order by position")
   if slots.is_empty() { fail error.not_found() }

@@ -4,9 +4,9 @@ import format
 import json { Json }
 import sql { Row }
 import server/db { Page, Tx }
-import server/http { SignedIn }
+import server/http
 import server/verbs { Verbs }
-import ./access { Login, Writer }
+import ./access { Login, Reader, Writer }
 import ./catalog { Paging }
 import ./fleet { Part, Place }
 import ./name { Name }
@@ -51,7 +51,7 @@ data Facts is Json, Row {
 data EntryRow is Row { facts: Facts, place: PlaceRow }
 data Entry is Json { facts: format.Flat<Facts>, place: Place }
 
-fn list_entries(caller: SignedIn<Login>, edit tx: Tx, serial: Name, paging: Paging) -> Page<Entry> {
+fn list_entries(caller: Reader, edit tx: Tx, serial: Name, paging: Paging) -> Page<Entry> {
   _ = error.found(stored.find_part(edit tx, caller, serial))
   page =
     tx.page<EntryRow>(access.history(caller).where("serial = {serial}"), "number", paging.page())

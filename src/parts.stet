@@ -2,10 +2,10 @@
 import error
 import json { Json }
 import server/db { Page, Tx }
-import server/http { Created, SignedIn }
+import server/http { Created }
 import server/row
 import server/verbs { Verbs }
-import ./access { Login, Writer }
+import ./access { Login, Reader, Writer }
 import ./calendar
 import ./catalog { Paging, UnplugCount }
 import ./fleet { Move, Part, Place, Refusal }
@@ -15,7 +15,7 @@ import ./stored { PartRow, PlaceRow }
 
 pub fn add_routes(edit router: http.Router<Login>) {
   router.change("POST /parts", add_part)
-  router.read("GET /parts", list_parts)
+  router.query("GET /parts", list_parts)
   router.query("GET /parts/:serial", show_part)
   router.change("PATCH /parts/:serial", update_part)
   router.change("POST /moves", record_move)
@@ -96,18 +96,18 @@ data Filter is http.Query {
   is_scrapped: Bool? = none,
 }
 
-fn list_parts(caller: SignedIn<Login>, filter: Filter, paging: Paging) -> Page<Part> {
+fn list_parts(caller: Reader, edit tx: Tx, filter: Filter, paging: Paging) -> Page<Part> {
   var rows = stored.parts(caller)
   if filter.kind is some(kind) { rows = rows.where("kind = {kind}") }
   if filter.unit is some(unit) { rows = rows.where("unit = {unit}") }
   if filter.bin is some(bin) { rows = rows.where("bin = {bin}") }
   if filter.is_scrapped is some(wanted) { rows = rows.where("is_scrapped = {wanted}") }
 
-  page = db.page<PartRow>(rows, "serial", paging.page())
+  page = tx.page<PartRow>(rows, "serial", paging.page())
   Page { items: page.items.map(each => each.part()), next: page.next }
 }
 
-fn show_part(caller: SignedIn<Login>, edit tx: Tx, serial: Name) -> Part {
+fn show_part(caller: Reader, edit tx: Tx, serial: Name) -> Part {
   error.found(stored.find_part(edit tx, caller, serial))
 }
 

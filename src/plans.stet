@@ -20,7 +20,8 @@ pub fn add_routes(edit router: http.Router<Login>) {
 // This reads ?unit=P1&unit=P2&by=2027-03-05&bin=bench.
 data Wish is http.Query { unit: List<Name>, by: Date, bin: Name }
 
-fn show_plan(caller: SignedIn<Login>, call: http.Request, wish: Wish) -> Answer {
+// It opens its own snapshot, so as not to hold a connection while it plans.
+fn show_plan(signed_in: SignedIn<Login>, call: http.Request, wish: Wish) -> Answer {
   request = Request {
     units: Set.of(wish.unit).keys().sorted(),
     today: calendar.today(),
@@ -37,6 +38,7 @@ fn show_plan(caller: SignedIn<Login>, call: http.Request, wish: Wish) -> Answer 
   }
 
   start = db.snapshot(tx => {
+    caller = access.check_token(edit tx, signed_in)
     catalog.check_bin(edit tx, caller, request.bin, "bin")
     stored.load_fleet(edit tx, caller, request.today)
   })

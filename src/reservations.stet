@@ -4,10 +4,10 @@ import json { Json }
 import sql { Row }
 import time { Date }
 import server/db { Page, Tx }
-import server/http { Created, SignedIn }
+import server/http { Created }
 import server/row
 import server/verbs { Verbs }
-import ./access { Login, Writer }
+import ./access { Login, Reader, Writer }
 import ./calendar
 import ./catalog { Paging }
 import ./history { Note }
@@ -16,7 +16,7 @@ import ./stored
 
 pub fn add_routes(edit router: http.Router<Login>) {
   router.change("POST /reservations", reserve)
-  router.read("GET /reservations", list_reservations)
+  router.query("GET /reservations", list_reservations)
   router.change("DELETE /reservations/:id", cancel)
 }
 
@@ -66,10 +66,10 @@ data Listed is Json, Row {
 
 data Filter is http.Query { unit: Name? = none }
 
-fn list_reservations(caller: SignedIn<Login>, filter: Filter, paging: Paging) -> Page<Listed> {
+fn list_reservations(caller: Reader, edit tx: Tx, filter: Filter, paging: Paging) -> Page<Listed> {
   var rows = stored.open_reservations(caller, calendar.today())
   if filter.unit is some(unit) { rows = rows.where("unit = {unit}") }
-  db.page<Listed>(rows, "first_day, id", paging.page())
+  tx.page<Listed>(rows, "first_day, id", paging.page())
 }
 
 // An engineer gets 404 for someone else's.

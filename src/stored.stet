@@ -2,8 +2,7 @@
 import sql { Row }
 import time { Date }
 import server/db { Tx }
-import server/http { SignedIn }
-import ./access { Login }
+import ./access { Reader }
 import ./design { Slot }
 import ./fleet { Fleet, InBin, Part, Place, Position, Reservation, Unit }
 import ./name { Name }
@@ -53,19 +52,19 @@ pub fn PartRow.part(self) -> Part {
 }
 
 // Each part, with its kind's limit.
-pub fn parts(caller: SignedIn<Login>) -> sql.Rows<PartRow> {
+pub fn parts(caller: Reader) -> sql.Rows<PartRow> {
   """
     select part.*, kind.unplug_limit
     from {access.parts(caller)} join {access.kinds(caller)} on kind.name = part.kind
     """
 }
 
-pub fn find_part(edit tx: Tx, caller: SignedIn<Login>, serial: Name) -> Part? {
+pub fn find_part(edit tx: Tx, caller: Reader, serial: Name) -> Part? {
   tx.one<PartRow>("select * from {parts(caller)} where serial = {serial}").map(row => row.part())
 }
 
 // Those that haven't ended.
-pub fn open_reservations(caller: SignedIn<Login>, today: Date) -> sql.Rows<access.Reservations> {
+pub fn open_reservations(caller: Reader, today: Date) -> sql.Rows<access.Reservations> {
   access.reservations(caller).where("last_day >= {today}")
 }
 
@@ -73,7 +72,7 @@ data UnitReservation is Row { unit: Name, first_day: Date, last_day: Date }
 data UnitSlot is Row { unit: Name, slot: Slot }
 
 // The units that have these names, with their reservations and the parts that are in them.
-pub fn load_units(edit tx: Tx, caller: SignedIn<Login>, names: [Name], today: Date) -> Fleet {
+pub fn load_units(edit tx: Tx, caller: Reader, names: [Name], today: Date) -> Fleet {
   slots = tx.all<UnitSlot>("""
     select unit.name as unit, slot.*
     from {access.units(caller)} join {access.slots(caller)} on slot.design = unit.design
@@ -101,7 +100,7 @@ pub fn load_units(edit tx: Tx, caller: SignedIn<Login>, names: [Name], today: Da
 }
 
 // Everything but the scrap.
-pub fn load_fleet(edit tx: Tx, caller: SignedIn<Login>, today: Date) -> Fleet {
+pub fn load_fleet(edit tx: Tx, caller: Reader, today: Date) -> Fleet {
   names = tx.all<Name>("select name from {access.units(caller)}")
   var loaded = load_units(edit tx, caller, names, today)
   spares = tx.all<PartRow>("select * from {parts(caller)} where bin is not null order by serial")

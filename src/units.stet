@@ -4,10 +4,10 @@ import json { Json }
 import sql { Row }
 import time { Date }
 import server/db { Tx }
-import server/http { SignedIn }
+import server/http
 import server/row
 import server/verbs { Verbs }
-import ./access { Lead, Login }
+import ./access { Lead, Login, Reader }
 import ./calendar
 import ./catalog
 import ./design { Slot }
@@ -82,7 +82,7 @@ fn view(loaded: Fleet, unit: UnitRow, today: Date) -> UnitView {
   }
 }
 
-fn list_units(caller: SignedIn<Login>, edit tx: Tx) -> UnitList {
+fn list_units(caller: Reader, edit tx: Tx) -> UnitList {
   today = calendar.today()
   units = tx.all<UnitRow>("select * from {access.units(caller)} order by name")
   loaded = stored.load_units(edit tx, caller, units.map(unit => copy unit.name), today)
@@ -92,7 +92,7 @@ fn list_units(caller: SignedIn<Login>, edit tx: Tx) -> UnitList {
   UnitList { items }
 }
 
-fn show_unit(caller: SignedIn<Login>, edit tx: Tx, name: Name) -> UnitView {
+fn show_unit(caller: Reader, edit tx: Tx, name: Name) -> UnitView {
   today = calendar.today()
   unit = error.found(tx.one<UnitRow>("select * from {access.units(caller)} where name = {name}"))
   view(stored.load_units(edit tx, caller, [name], today), unit, today)
