@@ -1,5 +1,10 @@
 # Notes
 
+## Open questions
+- What should a plan say when a held part has been moved by hand into a free unit, and would have to come out to mend it? The part isn't touched, and the obstacle is `held`, with the `part` as well as the `unit` and the `job`. Other obstacles are listed beside it.
+- Does a done job's hold count as a reservation when another job is judged `stuck`? It does. So a second job for that unit is stuck if the part that it was to replace turns out to be good.
+- What if the date goes back, as when two copies' clocks differ or `TIME_ZONE` is changed? A lapsed job then holds its things again, but it's `stuck` if its remaining steps touch what a later job has taken.
+
 ## Rules that must always hold
 1. Every part is in exactly one unit, bin or scrap record, and no slot holds two parts.
 2. Every removal and installation is on record, and every removal counts against the connector.
@@ -7,23 +12,33 @@
 4. A plan never takes a connector past its unplugging limit.
 5. A plan never reaches through a part. Whatever it removes just to reach another, it puts back.
 6. After a plan's steps every chosen unit works, and the holes are exactly those that it lists.
-7. A plan doesn't break a working unit when parts from bins and incomplete units would fill the chosen ones.
+7. A plan doesn't break a working unit when free parts from bins and incomplete units would fill the chosen ones.
 8. A plan moves no part for nothing, and each step's reason is true.
 9. Each obstacle is true of the slot, part or unit that it names.
 10. Nothing is read or saved with a token once it's been replaced. The admin has no token but `ADMIN_TOKEN`.
 11. A test protects its unit until midnight in the workshop at the end of its last day.
 12. Once an account is closed, nothing more is read or saved with any token of its own, and it never gets another.
 13. Closing an account loses no record and frees no reserved unit.
+14. No plan or job takes what another job holds on its day, even when two leads ask at once.
+15. A job's steps are done once each, in order, and a step is marked done exactly when its move is on record for that job.
+16. An open job's remaining steps make its units work, without robbing a reserved unit or passing an unplugging limit.
+17. A job's saved plan never changes.
 
 ## Other rules
 - A unit works if every slot has a part that isn't faulty, of a revision that the slot accepts.
-- A unit that's only open is incomplete, so it's a preferred donor while its lid is on the bench. A plan that's asked for again halfway through doesn't put back what the first one took off.
+- A unit that's only open is incomplete, so unless it's held, it's a preferred donor while its lid is on the bench. A plan doesn't put back what an earlier plan or job took off.
 - Whoever asks for a plan names the units. There's no "any three units".
-- A plan is for one day's work, on or before the date. It waits for a test to end only if there's no earlier plan, or if waiting breaks fewer working units.
+- A plan is for one day's work, on or before the date. It waits for a test or a done job's hold to end only if there's no earlier plan, or if waiting breaks fewer working units.
 - A unit is reserved before its test begins, even if the test is after the demonstration, since no plan gives the parts back.
 - A chosen unit may be reserved. It isn't opened on a day of its test, and it keeps every part that suits it.
 - A donor isn't given a replacement. If P1 needs P2's revision B camera, and P2 would work with a spare A, the plan still leaves P2 broken. Choosing both units gets the trade.
-- A plan isn't saved and holds nothing. Two plans may count on the same spare, and a later plan may rob a unit that was mended for a demonstration, unless that unit is reserved.
+- A plan holds nothing until it's accepted as a job, so two plans may count on the same spare.
+- A job's `units` are sorted, and listed once each. At the quota, a job is `over_quota` even if it has no plan.
+- An open or stuck job still holds the units and parts of the steps that it has done. A part that's merely in a held unit has an empty `held_by`.
+- A hold doesn't make a unit `is_reserved`, or give the warning `reserved_unit`.
+- A job is stuck once a donor is reserved, even if all that's left there is to put its lid back.
+- A step's move that's sent to `POST /moves` too early, or while its job is stuck, isn't counted later. The part has to go back for the job to go on.
+- A loose end is left out while a done job holds its unit too. One that was put back is listed again if its part returns to the job's bin.
 - A plan needn't be the very best, and a reply doesn't say when it isn't. A donor with two parts that suit can cost 32 steps where 24 would do. With 40 units, the search often stops before it has found the fewest to break.
 - A plan's holes are those that it makes. `GET /units` shows the older ones.
 - The connector is the part's. Each kind of part has at most one limit, and each removal from a unit is one unplugging. Wear on the unit's own socket isn't followed.
@@ -41,4 +56,4 @@
 - Any lead can add an account, take a token for another, or close one, even their own. Two accounts may have one name.
 - Bins, kinds, designs and units aren't renamed or deleted. A kind's limit, a unit's design and a design's slots don't change, apart from their revisions.
 - A name has 1 to 64 ASCII letters, digits, dots, dashes or underscores, and begins with a letter or a digit. Case matters, but two serials can't differ by case alone.
-- The quotas are 100 units, 100 slots in a design, 50 revisions for a slot, 20,000 parts that aren't scrapped, and 50 unfinished reservations for a unit. A count that's sent is at most 1,000,000, a note 2,000 characters, and a body 64 KiB.
+- The quotas are 100 units, 100 slots in a design, 50 revisions for a slot, 20,000 parts that aren't scrapped, 50 unfinished reservations for a unit, and 200 jobs that hold anything. A count that's sent is at most 1,000,000, a note 2,000 characters, and a body 64 KiB.
