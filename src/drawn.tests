@@ -15,6 +15,24 @@ pub fn case(shape: Shape, seed: u64) -> (Sample, Request) {
   }
 }
 
+// The same, with holds. Any part may be held, since it can be moved anywhere by hand.
+pub fn case_with_holds(shape: Shape, seed: u64) -> (Sample, Request) {
+  var (world, request) = case(shape, seed)
+  var rng = random.new(~seed)
+  for job, unit in world.units.keys() {
+    while rng.below(3) == 0 { world.hold(unit, job, 1 + rng.below(5), is_done: true) }
+    if rng.below(10) == 0 { world.hold(unit, 10 + job, 1 + rng.below(5)) }
+  }
+
+  for _, edit part in world.parts {
+    if rng.below(if part.place is :bin(_) { 3 } else { 20 }) == 0 {
+      part.held_by = [20 + rng.below(2)]
+    }
+  }
+
+  (world, request)
+}
+
 // Five units, each with a lid, a camera behind it and a camera outside.
 fn shallow_case(seed: u64) -> (Sample, Request) {
   var rng = random.new(seed), world = Sample {}

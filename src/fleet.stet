@@ -18,6 +18,7 @@ pub data Part is Json {
   unplugs: Int,
   unplug_limit: Int?,
   place: Place,
+  held_by: List<Int> = [],  // The ids of the jobs that hold it, in order.
 }
 
 pub fn Part.suits(self, slot: Slot) -> Bool {
@@ -33,8 +34,15 @@ pub fn Part.can_unplug(self, times: Int) -> Bool {
 // A test has its unit on both of these days, and all between.
 pub data Reservation { first_day: Date, last_day: Date }
 
-// The slots are in their design's order, from the outside in.
-pub data Unit { slots: Map<Name, Slot>, reservations: List<Reservation> = [] }
+// A job's hold on a unit. `last_day` is the day of the demonstration.
+pub data Hold { job: Int, is_done: Bool, last_day: Date }
+
+// The slots are in their design's order, from the outside in, and the holds in their jobs' order.
+pub data Unit {
+  slots: Map<Name, Slot>,
+  reservations: List<Reservation> = [],
+  holds: List<Hold> = [],
+}
 
 // A unit is reserved until its last test is over, even if that test hasn't begun.
 pub fn Unit.is_reserved(self, day: Date) -> Bool { @reservations.any(held => day <= held.last_day) }
@@ -42,6 +50,14 @@ pub fn Unit.is_reserved(self, day: Date) -> Bool { @reservations.any(held => day
 pub fn Unit.is_under_test(self, day: Date) -> Bool {
   @reservations.any(held => held.first_day <= day <= held.last_day)
 }
+
+// Whether plans treat it as reserved, for a test or for a done job's demonstration.
+pub fn Unit.is_kept(self, day: Date) -> Bool {
+  @is_reserved(day) or @holds.any(hold => hold.is_done and day <= hold.last_day)
+}
+
+// Whether an open or stuck job holds it. No plan touches such a unit, or waits for it.
+pub fn Unit.is_busy(self) -> Bool { @holds.any(hold => not hold.is_done) }
 
 // A removal, an installation, both at once, or a trip between bins or to scrap.
 pub data Move is Json { part: Name, from: Place, to: Place }

@@ -8,7 +8,7 @@ import ./plan { Hole, Plan, Request }
 import ./planner { Answer, Obstacle, UnderTest }
 import ./rehearsal { Step }
 import ./sample { Sample, march }
-import ./survey { Stuck }
+import ./survey { Held, Stuck }
 
 // Returns how many more steps the answer has than the shortest plan that does no more harm.
 pub fn expect_best(world: Sample, request: Request, answer: Answer) -> Int {
@@ -26,7 +26,7 @@ pub fn expect_best(world: Sample, request: Request, answer: Answer) -> Int {
   }
 }
 
-// Three counts of broken units, with and without a wait, and the three obstacles.
+// Three counts of broken units, with and without a wait, and the three obstacles that need no job.
 pub const sorts_of_answer = 9
 
 pub fn sort_of(world: Sample, request: Request, answer: Answer) -> Text {
@@ -87,6 +87,16 @@ fn fits_of(world: Sample, done: Sample) -> List<Fit> {
 // ## Obstacles
 
 fn expect_true_obstacles(world: Sample, request: Request, obstacles: [Obstacle]) {
+  taken = request.units.flat_map(unit => {
+    unfinished = world.units[unit].holds.filter(hold => not hold.is_done)
+    unfinished.map(hold => Obstacle.held(Held { unit, job: hold.job }))
+  })
+
+  if not taken.is_empty() {
+    expect obstacles == taken
+    return
+  }
+
   needs = model.needs(world, request)
   needy = request.units.filter(unit => not model.works(world, unit))
   days = request.today.through(request.by)
@@ -94,8 +104,13 @@ fn expect_true_obstacles(world: Sample, request: Request, obstacles: [Obstacle])
 
   var expected = List<Obstacle>(), in_reach = List<Position>()
   for need in needs {
-    match model.worn_parts(world, need).first() {
-      some(part) => expected.push(:worn_out(Stuck { unit: need.unit, slot: need.slot, part }))
+    Position { unit, slot } = need
+    match model.fixed_parts(world, need).first() {
+      some(part) if model.is_worn(part) =>
+        expected.push(:worn_out(Stuck { unit, slot, part: part.serial }))
+      some(part) => {
+        _ = expected.push_unique(:held(Held { unit, job: part.held_by[0], part: part.serial }))
+      }
       none => in_reach.push(need)
     }
   }

@@ -17,6 +17,10 @@ pub data Best { score: Score, steps: Int }
 Best is Ordered
 
 pub fn best(world: Sample, request: Request) -> Best? {
+  if request.units.any(unit => world.units[unit].holds.any(hold => not hold.is_done)) {
+    return none
+  }
+
   var found: Best? = none
   working = world.units.keys().filter(unit => works(world, unit))
   for day in request.today.through(request.by) {
@@ -165,7 +169,7 @@ pub fn works(world: Sample, unit: Name) -> Bool {
   world.units[unit].slots.keys().all(slot => has_good_part(world, Position { unit, slot }))
 }
 
-// Whether the slot can be emptied on that day, without losing anything that a test needs.
+// Whether the slot can be emptied on that day, without losing anything that a test or a job needs.
 fn can_empty(world: Sample, request: Request, day: Date, position: Position) -> Bool {
   Position { unit, slot } = position
   for held in world.units[unit].reservations {
@@ -174,20 +178,27 @@ fn can_empty(world: Sample, request: Request, day: Date, position: Position) -> 
     if occupant(world, unit, slot) is some(part) and is_good(world, part, position) { return false }
   }
 
-  worn_parts(world, position).is_empty()
+  for hold in world.units[unit].holds {
+    if not hold.is_done { return false }
+    if hold.last_day < day { continue }
+    if not request.units.has(unit) or has_good_part(world, position) { return false }
+  }
+
+  fixed_parts(world, position).is_empty()
 }
 
 // The parts that would have to come out to empty the slot and can't, from the outside in.
-pub fn worn_parts(world: Sample, position: Position) -> List<Name> {
+pub fn fixed_parts(world: Sample, position: Position) -> List<Part> {
   Position { unit, slot } = position
   (world.units[unit].slots[slot].behind + [slot])
     .filter_map(name => occupant(world, unit, name))
-    .filter(part => part.unplug_limit is some(limit) and part.unplugs >= limit)
-    .map(part => copy part.serial)
+    .filter(part => is_worn(part) or part.held_by != [])
 }
 
+pub fn is_worn(part: Part) -> Bool { part.unplug_limit is some(limit) and part.unplugs >= limit }
+
 fn may_take(world: Sample, request: Request, day: Date, part: Part) -> Bool {
-  match part.place {
+  part.held_by == [] and match part.place {
     :unit(source) => can_empty(world, request, day, source)
     :bin(_) => part.unplug_limit is not some(limit) or part.unplugs <= limit
     :scrap => false

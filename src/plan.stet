@@ -1,7 +1,7 @@
 // What makes a plan acceptable. The planner only proposes steps, and `check` alone makes a Plan.
 import json { Json }
 import time { Date }
-import ./fleet { Fleet, InBin, Part, Place, Position }
+import ./fleet { Fleet, InBin, Move, Part, Place, Position }
 import ./name { Name }
 import ./reasons { has_true_reason, hides_work }
 import ./rehearsal { Step, can_be_done, place_after, removals }
@@ -24,6 +24,7 @@ pub type Flaw =
   | wrong_day
   | impossible_step
   | reserved_unit
+  | held
   | over_limit
   | stray_part
   | not_working
@@ -50,6 +51,19 @@ spec fn disturbs_no_test(start: Fleet, request: Request, day: Date, place: Place
   every held in unit.reservations {
     held.last_day < day or (request.units.has(position.unit) and day < held.first_day)
   }
+}
+
+// The same, for the demonstrations that done jobs hold units for.
+spec fn disturbs_no_demonstration(start: Fleet, request: Request, day: Date, place: Place) -> Bool {
+  :unit(position) = place else return true
+  unit = start.units.get(position.unit) else return false
+  every hold in unit.holds {
+    if hold.is_done { hold.last_day < day or request.units.has(position.unit) }
+  }
+}
+
+spec fn has_only_done_jobs(start: Fleet, name: Name) -> Bool {
+  start.units.get(name) is some(unit) and every hold in unit.holds { hold.is_done }
 }
 
 spec fn ends_empty(start: Fleet, steps: [Step], position: Position) -> Bool {
@@ -108,15 +122,37 @@ pub fn check(start: Fleet, request: Request, day: Date, take steps: List<Step>) 
     }
   }
 
-  // Even then, it loses no good part.
+  // A unit that a done job holds is only opened if it's a chosen one.
+  claim if succeeds {
+    every step in result.steps {
+      disturbs_no_demonstration(start, request, day, step.move.from)
+        and disturbs_no_demonstration(start, request, day, step.move.to)
+    }
+  }
+
+  // Even then, neither loses a good part.
   claim if succeeds {
     every serial, part in start.parts {
       if part.place is :unit(position)
           and is_right_for(start, part, position)
           and start.units.get(position.unit) is some(unit)
-          and any held in unit.reservations { day <= held.last_day } {
+          and ((any held in unit.reservations { day <= held.last_day })
+            or any hold in unit.holds { hold.is_done and day <= hold.last_day }) {
         end_of(start, result.steps, serial) == some(part.place)
       }
+    }
+  }
+
+  // Nothing that an open or stuck job holds is chosen, opened or moved, on any day.
+  claim if succeeds {
+    every name in request.units { has_only_done_jobs(start, name) }
+  }
+
+  claim if succeeds {
+    every step in result.steps {
+      (if start.parts.get(step.move.part) is some(part) { part.held_by.is_empty() })
+        and (if step.move.from is :unit(from) { has_only_done_jobs(start, from.unit) })
+        and (if step.move.to is :unit(to) { has_only_done_jobs(start, to.unit) })
     }
   }
 
@@ -187,6 +223,7 @@ pub fn check(start: Fleet, request: Request, day: Date, take steps: List<Step>) 
     part = after.parts[step.move.part]
     if not may_open(start, request, day, step.move.from) { fail Flaw.reserved_unit }
     if not may_open(start, request, day, step.move.to) { fail Flaw.reserved_unit }
+    if is_another_jobs(start, step.move) { fail Flaw.held }
     if not part.can_unplug(0) { fail Flaw.over_limit }
     if step.reason == :reach and part.place != step.move.from { fail Flaw.stray_part }
   }
@@ -194,7 +231,7 @@ pub fn check(start: Fleet, request: Request, day: Date, take steps: List<Step>) 
   for serial, part in start.parts {
     end = after.parts[serial].place
     if end == part.place { continue }
-    if is_needed_for_test(start, day, part) { fail Flaw.reserved_unit }
+    if has_to_stay(start, day, part) { fail Flaw.reserved_unit }
     if not may_end_at(start, request, part, end) { fail Flaw.stray_part }
   }
 
@@ -202,6 +239,8 @@ pub fn check(start: Fleet, request: Request, day: Date, take steps: List<Step>) 
   prove every name in request.units { ends_whole(start, steps, name) } by {
     working_unit_ends_whole(start, steps, after, name)
   }
+
+  if request.units.any(unit => start.units[unit].is_busy()) { fail Flaw.held }
 
   if not steps.all(step => reasons.is_truthful(start, request, after, step)) {
     fail Flaw.wrong_reason
@@ -220,16 +259,18 @@ pub fn check(start: Fleet, request: Request, day: Date, take steps: List<Step>) 
 fn may_open(start: Fleet, request: Request, day: Date, place: Place) -> Bool {
   :unit(position) = place else return true
   unit = start.units.get(position.unit) else return false
-  if request.units.has(position.unit) {
-    not unit.is_under_test(day)
-  } else {
-    not unit.is_reserved(day)
-  }
+  if request.units.has(position.unit) { not unit.is_under_test(day) } else { not unit.is_kept(day) }
 }
 
-fn is_needed_for_test(start: Fleet, day: Date, part: Part) -> Bool {
+fn has_to_stay(start: Fleet, day: Date, part: Part) -> Bool {
   :unit(position) = part.place else return false
-  start.is_good_at(part, position) and start.units[position.unit].is_reserved(day)
+  start.is_good_at(part, position) and start.units[position.unit].is_kept(day)
+}
+
+fn is_another_jobs(start: Fleet, move: Move) -> Bool {
+  not start.parts[move.part].held_by.is_empty()
+    or (move.from is :unit(from) and start.units[from.unit].is_busy())
+    or (move.to is :unit(to) and start.units[to.unit].is_busy())
 }
 
 fn may_end_at(start: Fleet, request: Request, part: Part, end: Place) -> Bool {

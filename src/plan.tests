@@ -51,6 +51,26 @@ test "a donor is off limits until its test is over, and a chosen unit while it r
   }
 }
 
+test "what an open job holds is off limits on every day" {
+  var unit = lacking("P1-fan"), part = lacking("P1-fan"), idle = lacking("P2-fan")
+  unit.hold(each("P1", "P2"), 7, 4)
+  part.parts["P2-fan"].held_by = [7]
+  idle.hold("P1", 7, 4)
+
+  day = each(2, 9)
+  expect try_on(unit, day, fan_swap()) fails :held
+  expect try_on(part, day, fan_swap()) fails :held
+  expect try_on(idle, day, []) fails :held
+}
+
+test "a done job's unit may be mended, but isn't a donor until its demonstration is over" {
+  var units = lacking("P1-fan")
+  units.hold("P1", 7, 9, is_done: true)
+  units.hold("P2", 8, 4, is_done: true)
+  expect try_on(units, 4, fan_swap()) fails :reserved_unit
+  expect try_on(units, 5, fan_swap()) succeeds
+}
+
 test "a connector may reach its limit, but not pass it" {
   var units = lacking("P1-fan")
   units.parts["P2-fan"].unplugs = 2

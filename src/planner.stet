@@ -6,7 +6,7 @@ import ./matching { Matching }
 import ./name { Name }
 import ./plan { Plan, Request, is_whole }
 import ./rehearsal { Step }
-import ./survey { Stuck, Survey, is_stuck, needs_work }
+import ./survey { Held, Stuck, Survey, is_held, is_stuck, needs_work }
 import ./swaps
 
 pub data UnderTest is Json { unit: Name }
@@ -15,6 +15,7 @@ pub type Obstacle =
   | no_part(Position)  // There aren't enough parts that suit the slot and may be taken.
   | worn_out(Stuck)
   | under_test(UnderTest)  // It needs work, and tests leave no day for all of the work.
+  | held(Held)
 
 pub Obstacle is Json { tag = :member("reason") }
 
@@ -27,6 +28,7 @@ spec fn is_true_of(start: Fleet, request: Request, obstacle: Obstacle) -> Bool {
   match obstacle {
     :no_part(position) => needs_work(start, request.units, position)
     :worn_out(stuck) => is_stuck(start, request.units, stuck)
+    :held(held) => is_held(start, request.units, held)
     :under_test(named) => request.units.has(named.unit)
       and not is_whole(start, named.unit)
       and start.units.get(named.unit) is some(unit)
@@ -52,6 +54,9 @@ pub fn propose(start: Fleet, request: Request, effort: Int = default_effort) -> 
       and every obstacle in found.obstacles { is_true_of(start, request, obstacle) }
   }
 
+  taken = held_among(start, request)
+  if not taken.is_empty() { return :impossible(Obstacles { obstacles: taken }) }
+
   survey = Survey(start, request.units)
   needy = request.units.filter(unit => not start.works(unit))
   days = days_to_try(start, request, needy)
@@ -59,7 +64,8 @@ pub fn propose(start: Fleet, request: Request, effort: Int = default_effort) -> 
   // Units only come free as the days pass, so what can't be had on the last day can't be had at
   // all.
   var obstacles = survey.stuck.map(stuck => Obstacle.worn_out(stuck))
-  last_chance = matching.match_up(survey, reserved_on(start, days.last() else request.by))
+  for held in survey.held { obstacles.push(:held(held)) }
+  last_chance = matching.match_up(survey, kept_on(start, days.last() else request.by))
   for position in last_chance.unfilled { obstacles.push(:no_part(position)) }
   if days.is_empty() {
     for unit in needy {
@@ -92,18 +98,31 @@ pub fn propose(start: Fleet, request: Request, effort: Int = default_effort) -> 
   })
 }
 
-fn reserved_on(start: Fleet, day: Date) -> Set<Name> {
-  Set.of(start.units.keys().filter(unit => start.units[unit].is_reserved(day)))
+fn held_among(start: Fleet, request: Request) -> List<Obstacle> {
+  claim every obstacle in result { is_true_of(start, request, obstacle) }
+
+  var obstacles = List<Obstacle>()
+  for unit in request.units {
+    hold = start.units[unit].holds.last_where(each => not each.is_done) else continue
+    obstacles.push(:held(Held { unit, job: hold.job }))
+  }
+
+  obstacles
+}
+
+fn kept_on(start: Fleet, day: Date) -> Set<Name> {
+  Set.of(start.units.keys().filter(unit => start.units[unit].is_kept(day)))
 }
 
 // The days on which the `needy` units can all be opened. Of those that have the same units
-// reserved, only the first is of use.
+// kept, only the first is of use.
 fn days_to_try(start: Fleet, request: Request, needy: [Name]) -> List<Date> {
   var days: List<Date> = [request.today]
   for _, unit in start.units {
-    for held in unit.reservations {
-      if request.today <= held.last_day < request.by {
-        days.push(held.last_day.plus_days(1) else panic("it's before another day"))
+    demonstrations = unit.holds.filter(hold => hold.is_done).map(hold => hold.last_day)
+    for last_day in unit.reservations.map(held => held.last_day) + demonstrations {
+      if request.today <= last_day < request.by {
+        days.push(last_day.plus_days(1) else panic("it's before another day"))
       }
     }
   }
@@ -111,7 +130,7 @@ fn days_to_try(start: Fleet, request: Request, needy: [Name]) -> List<Date> {
   days.sort()
   days.dedup()
   days.retain(day => not needy.any(unit => start.units[unit].is_under_test(day)))
-  days.dedup_by(day => start.units.count((_, unit) => unit.is_reserved(day)))
+  days.dedup_by(day => start.units.count((_, unit) => unit.is_kept(day)))
   days
 }
 
@@ -135,7 +154,7 @@ fn best_on(start: Fleet, request: Request, survey: Survey, day: Date, effort: In
   working = Set.of(others.filter(unit => start.works(unit)))
 
   var search = Search { start, request, survey, working, effort_left: effort }
-  search.explore(reserved_on(start, day), Set())
+  search.explore(kept_on(start, day), Set())
   search.best
 }
 

@@ -145,3 +145,55 @@ test "even with no effort to spare, no plan is missed and no working unit is bro
   expect hasty.map(score => score.0 == 0)
     == model.best(world, wanted).map(best => best.score.0 == 0)
 }
+
+// ## Holds
+
+test "a plan may wait for a done job's hold to end, but not for an open job's" {
+  var done = lacking(["P1-fan", "P3-fan"]), open = lacking(["P1-fan", "P3-fan"])
+  done.hold("P2", 7, 4, is_done: true)
+  open.hold("P2", 7, 4)
+
+  no_fan = Obstacle.no_part(Position { unit: "P1", slot: "fan" })
+  expect obstacles_to(done, ["P1"], by: 4) == [no_fan] and obstacles_to(open, ["P1"]) == [no_fan]
+  expect plan_for(done, ["P1"]).day == march(5)
+}
+
+test "a done job's unit can be mended at once, and an open job's gives only held obstacles" {
+  var units = lacking(["P1-fan"])
+  units.hold("P1", 7, 4, is_done: true)
+  expect plan_for(units, ["P1"]).day == march(1)
+
+  units.hold("P1", 8, 9)
+  units.hold("P3", 9, 2)
+  expect obstacles_to(units, ["P1", "P2", "P3"])
+    == [:held(Held { unit: "P1", job: 8 }), :held(Held { unit: "P3", job: 9 })]
+}
+
+test "a held part in a free unit stays there, and so does all that's behind it" {
+  var units = lacking(["P1-board", "P1-camera", "P2-fan"])
+  units.parts["P2-lid"].held_by = [7]
+  expect taken(plan_for(units, ["P1"])) == ["P3-board", "P3-camera"]
+
+  units.parts["P1-lid"].held_by = [7]
+  expect obstacles_to(units, ["P1"]) == [:held(Held { unit: "P1", job: 7, part: "P1-lid" })]
+}
+
+test "among what's free, a plan is found whenever there is one, and none does less harm" (
+  seed: u64,
+) {
+  (world, wanted) = drawn.case_with_holds(each(Shape.all), seed)
+  _ = judge.expect_best(world, wanted, propose(world.fleet(), wanted))
+}
+
+test "the planner agrees with the model on held fleets of every sort" {
+  set_time_limit(480s)
+  var sorts = Set<Text>()
+  for seed in 0..1_000 {
+    (world, wanted) = drawn.case_with_holds(Shape.all[seed % 2], u64(seed))
+    answer = propose(world.fleet(), wanted)
+    _ = judge.expect_best(world, wanted, answer)
+    sorts.add(judge.sort_of(world, wanted, answer))
+  }
+
+  expect sorts.size == judge.sorts_of_answer + 1
+}

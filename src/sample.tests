@@ -2,7 +2,7 @@
 // outside.
 import time { Date }
 import ./design { Slot }
-import ./fleet { Fleet, InBin, Part, Place, Position, Reservation, Unit }
+import ./fleet { Fleet, Hold, InBin, Part, Place, Position, Reservation, Unit }
 import ./name { Name }
 import ./plan { Request }
 import ./rehearsal { Step }
@@ -47,6 +47,10 @@ pub fn Sample.lose(edit self, serials: [Name]) {
 
 pub fn Sample.reserve(edit self, unit: Name, first: Int, last: Int) {
   @units[unit].reservations.push(Reservation { first_day: march(first), last_day: march(last) })
+}
+
+pub fn Sample.hold(edit self, unit: Name, job: Int, last: Int, is_done: Bool = false) {
+  @units[unit].holds.push(Hold { job, is_done, last_day: march(last) })
 }
 
 pub fn Sample.fleet(self) -> Fleet {

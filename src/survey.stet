@@ -1,4 +1,4 @@
-// What a request needs, and which parts could be moved to meet it, leaving reservations aside.
+// What a request needs, and which free parts could be moved to meet it, leaving reservations aside.
 import json { Json }
 import ./design { Slot }
 import ./fleet { Fleet, Part, Position }
@@ -30,10 +30,15 @@ pub data Socket { position: Position, classes: List<Int>, own: Int? }
 // A slot that needs work, but `part` would have to come out, and its connector can't take that.
 pub data Stuck is Json { unit: Name, slot: Name, part: Name }
 
+// An open or stuck job holds a chosen unit. If there's a `part`, it holds just that, which has been
+// put in the unit by hand and would have to come out.
+pub data Held is Json { unit: Name, job: Int, part: Name? = none }
+
 pub data Survey {
   offers: List<Offer> = [],
   sockets: List<Socket> = [],
   stuck: List<Stuck> = [],
+  held: List<Held> = [],
   classes: Map<(Name, Name), Int> = Map(),
   ranked: List<List<Int>> = [],  // Each class's offers from the best on, apart from sockets' own.
 }
@@ -62,10 +67,27 @@ pub spec fn is_stuck(start: Fleet, chosen: [Name], stuck: Stuck) -> Bool {
     and is_worn_in_way(start, stuck.part, stuck.unit, slot)
 }
 
-spec fn Survey.is_true(self, start: Fleet, chosen: [Name]) -> Bool {
-  (every stuck in @stuck { is_stuck(start, chosen, stuck) }) and every socket in @sockets {
-    socket.own is not none or needs_work(start, chosen, socket.position)
+pub spec fn is_held(start: Fleet, chosen: [Name], held: Held) -> Bool {
+  chosen.has(held.unit) and match held.part {
+    none => start.units.get(held.unit) is some(unit)
+      and any hold in unit.holds { hold.job == held.job and not hold.is_done }
+    some(serial) => holds_part_in(start, held.job, serial, held.unit)
   }
+}
+
+spec fn holds_part_in(start: Fleet, job: Int, serial: Name, unit: Name) -> Bool {
+  start.parts.get(serial) is some(part)
+    and part.held_by.has(job)
+    and part.place is :unit(position)
+    and position.unit == unit
+}
+
+spec fn Survey.is_true(self, start: Fleet, chosen: [Name]) -> Bool {
+  (every stuck in @stuck { is_stuck(start, chosen, stuck) })
+    and (every held in @held { is_held(start, chosen, held) })
+    and every socket in @sockets {
+      socket.own is not none or needs_work(start, chosen, socket.position)
+    }
 }
 
 pub fn Survey.new(start: Fleet, chosen: [Name]) -> Survey {
@@ -73,11 +95,12 @@ pub fn Survey.new(start: Fleet, chosen: [Name]) -> Survey {
 
   var survey = Survey {}
   for unit in chosen { survey.add_chosen(start, unit) }
-  for unit, _ in start.units {
-    if not chosen.has(unit) { survey.add_donor(start, unit) }
+  for name, unit in start.units {
+    if not chosen.has(name) and not unit.is_busy() { survey.add_donor(start, name) }
   }
 
   for _, part in start.parts {
+    if not part.held_by.is_empty() { continue }
     if part.place is :bin(_) and part.can_unplug(0) and survey.could_use(part) {
       _ = survey.offer(part, :spare, none, 0)
     }
@@ -106,16 +129,18 @@ fn Survey.offer(edit self, part: Part, source: Source, donor: Name?, steps: Int)
 }
 
 // How many parts have to come out to empty a slot, counting its own, or the first that can't.
-type Access = removals(Int) | worn(Name)
+type Access = removals(Int) | worn(Name) | held(part: Name, job: Int)
 
 fn access_to(start: Fleet, unit: Name, slot: Slot) -> Access {
   claim if result is :worn(serial) { is_worn_in_way(start, serial, unit, slot) }
+  claim if result is :held(serial, job) { holds_part_in(start, job, serial, unit) }
 
   var count = 0
   for name in slot.behind + [slot.name] {
     position = Position { unit, slot: name }
     part = start.part_at(position) else continue
     if not part.can_unplug(1) { return :worn(part.serial) }
+    if part.held_by.first() is some(job) { return :held(part.serial, job) }
     count += 1
   }
 
@@ -145,6 +170,10 @@ fn Survey.add_chosen(edit self, start: Fleet, unit: Name) {
       :removals(needed) => needed
       :worn(serial) => {
         if not is_good { @stuck.push(Stuck { unit, slot: name, part: serial }) }
+        continue
+      }
+      :held(serial, job) => {
+        if not is_good { _ = @held.push_unique(Held { unit, job, part: serial }) }
         continue
       }
     }
