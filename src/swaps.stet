@@ -7,7 +7,7 @@ import ./rehearsal { Reason, Step }
 // The part that each slot is to get, for the chosen units' slots that change.
 pub type Fits = Map<Position, Name>
 
-type Job {
+type Draft {
   start: read Fleet,
   request: read Request,
   fits: read Fits,
@@ -19,25 +19,25 @@ type Job {
 // Each unit is opened once, so no part is unplugged twice. A donor is closed again straight away.
 // The chosen units are all opened before any is closed, since they may trade parts.
 pub fn steps_for(start: Fleet, request: Request, fits: Fits) -> List<Step> {
-  var job = Job { start, request, fits }
+  var draft = Draft { start, request, fits }
   for position, serial in fits {
-    job.change(position)
-    if start.parts[serial].place is :unit(source) { job.change(source) }
+    draft.change(position)
+    if start.parts[serial].place is :unit(source) { draft.change(source) }
   }
 
-  touched = Set.of(job.changed.map(position => copy position.unit)).keys().sorted()
+  touched = Set.of(draft.changed.map(position => copy position.unit)).keys().sorted()
   for donor in touched.filter(unit => not request.units.has(unit)) {
-    job.open(donor)
-    job.close(donor)
+    draft.open(donor)
+    draft.close(donor)
   }
 
   chosen = touched.filter(unit => request.units.has(unit))
-  for unit in chosen { job.open(unit) }
-  for unit in chosen { job.close(unit) }
-  job.steps
+  for unit in chosen { draft.open(unit) }
+  for unit in chosen { draft.close(unit) }
+  draft.steps
 }
 
-fn Job.change(edit self, position: Position) {
+fn Draft.change(edit self, position: Position) {
   @changed.add(position)
   @opened.add(position)
   for cover in @start.units[position.unit].slots[position.slot].behind {
@@ -45,13 +45,13 @@ fn Job.change(edit self, position: Position) {
   }
 }
 
-fn Job.bench(self) -> Place { :bin(InBin { bin: @request.bin }) }
+fn Draft.bench(self) -> Place { :bin(InBin { bin: @request.bin }) }
 
-fn Job.add(edit self, reason: Reason, part: Name, from: Place, to: Place) {
+fn Draft.add(edit self, reason: Reason, part: Name, from: Place, to: Place) {
   @steps.push(Step { reason, move: Move { part, from, to } })
 }
 
-fn Job.open(edit self, unit: Name) {
+fn Draft.open(edit self, unit: Name) {
   for name, slot in @start.units[unit].slots {
     position = Position { unit, slot: name }
     if not @opened.has(position) { continue }
@@ -70,7 +70,7 @@ fn Job.open(edit self, unit: Name) {
   }
 }
 
-fn Job.close(edit self, unit: Name) {
+fn Draft.close(edit self, unit: Name) {
   for slot in reverse @start.units[unit].slots.keys() {
     position = Position { unit, slot }
     if @fits.get(position) is some(serial) {
