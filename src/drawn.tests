@@ -174,3 +174,18 @@ fn damage(edit rng: random.Rng, edit world: Sample, units: [Name]) {
     else => world.lose([serial])
   }
 }
+
+// Something that no plan foresaw happens to a part or a unit.
+pub fn mishap(edit rng: random.Rng, edit world: Sample) {
+  serial = world.parts.keys()[rng.below(world.parts.size)]
+  match rng.below(5) {
+    0 => world.parts[serial].is_faulty = not world.parts[serial].is_faulty
+    1 => world.parts[serial].revision = any_revision(edit rng)
+    2 => world.parts[serial].unplugs += 1
+    3 => world.parts[serial].place = [bin("bench"), bin("shelf"), :scrap][rng.below(3)]
+    else => {
+      first = 1 + rng.below(6)
+      world.reserve(world.units.keys()[rng.below(world.units.size)], first, first + rng.below(2))
+    }
+  }
+}

@@ -51,6 +51,8 @@ pub fn Unit.is_under_test(self, day: Date) -> Bool {
   @reservations.any(held => held.first_day <= day <= held.last_day)
 }
 
+pub fn Unit.held_by(self) -> List<Int> { @holds.map(hold => hold.job) }
+
 // Whether plans treat it as reserved, for a test or for a done job's demonstration.
 pub fn Unit.is_kept(self, day: Date) -> Bool {
   @is_reserved(day) or @holds.any(hold => hold.is_done and day <= hold.last_day)
@@ -112,6 +114,16 @@ pub fn Fleet.works(self, unit: Name) -> Bool {
   found.slots.all(
     (name, slot) => @part_at(Position { unit, slot: name }) is some(part) and part.suits(slot)
   )
+}
+
+// The jobs that hold the move's part, or a unit at either end. One may be listed more than once.
+pub fn Fleet.holders_of(self, move: Move) -> List<Int> {
+  @parts[move.part].held_by + @holders_at(move.from) + @holders_at(move.to)
+}
+
+fn Fleet.holders_at(self, place: Place) -> List<Int> {
+  :unit(position) = place else return []
+  @units[position.unit].held_by()
 }
 
 pub spec fn has_room(fleet: Fleet, kind: Name, place: Place) -> Bool {

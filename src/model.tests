@@ -1,7 +1,7 @@
 // A slow planner that tries every day and every way to fill the chosen units. It's written from the
 // rules, and calls none of the program's functions.
 import time { Date }
-import ./fleet { Part, Place, Position }
+import ./fleet { Move, Part, Place, Position }
 import ./name { Name }
 import ./plan { Request }
 import ./sample { Sample, at }
@@ -237,4 +237,40 @@ pub fn can_move(world: Sample, part: Part, to: Place) -> Bool {
     and has_room(world, part, to)
     and not is_covered(world, part.place)
     and not is_covered(lifted, to)
+}
+
+// ## Jobs
+
+// Whether a job that has these moves left could do them on that day, and so isn't stuck.
+pub fn can_finish(world: Sample, chosen: [Name], day: Date, moves: [Move]) -> Bool {
+  var now = copy world
+  for move in moves {
+    var part = copy now.parts[move.part]
+    if part.place != move.from or not can_move(now, part, move.to) { return false }
+    if not [move.from, move.to].all(place => may_touch(world, chosen, day, place)) { return false }
+
+    if move.from is :unit(_) { part.unplugs += 1 }
+    if part.unplug_limit is some(limit) and part.unplugs > limit { return false }
+    part.place = move.to
+    now.put(part)
+  }
+
+  for serial, part in world.parts {
+    :unit(home) = part.place else continue
+    if now.parts[serial].place == part.place or not is_good(world, part, home) { continue }
+    if is_spoken_for(world, home.unit, day) { return false }
+  }
+
+  chosen.all(unit => works(now, unit))
+}
+
+fn is_spoken_for(world: Sample, unit: Name, day: Date) -> Bool {
+  world.units[unit].reservations.any(held => held.last_day >= day)
+    or world.units[unit].holds.any(hold => hold.is_done and hold.last_day >= day)
+}
+
+fn may_touch(world: Sample, chosen: [Name], day: Date, place: Place) -> Bool {
+  :unit(Position { unit, .. }) = place else return true
+  if not chosen.has(unit) { return not is_spoken_for(world, unit, day) }
+  world.units[unit].reservations.all(held => day < held.first_day or held.last_day < day)
 }

@@ -62,6 +62,44 @@ spec fn disturbs_no_demonstration(start: Fleet, request: Request, day: Date, pla
   }
 }
 
+// A unit that's reserved, or that a done job holds, is only opened if it's a chosen one, and before
+// any test.
+pub spec fn respects_reservations(
+  start: Fleet,
+  request: Request,
+  day: Date,
+  steps: [Step],
+) -> Bool {
+  every step in steps {
+    disturbs_no_test(start, request, day, step.move.from)
+      and disturbs_no_test(start, request, day, step.move.to)
+      and disturbs_no_demonstration(start, request, day, step.move.from)
+      and disturbs_no_demonstration(start, request, day, step.move.to)
+  }
+}
+
+// Even then, it loses no good part.
+pub spec fn robs_no_kept_unit(start: Fleet, day: Date, steps: [Step]) -> Bool {
+  every serial, part in start.parts {
+    if part.place is :unit(position)
+        and is_right_for(start, part, position)
+        and start.units.get(position.unit) is some(unit)
+        and ((any held in unit.reservations { day <= held.last_day })
+          or any hold in unit.holds { hold.is_done and day <= hold.last_day }) {
+      end_of(start, steps, serial) == some(part.place)
+    }
+  }
+}
+
+// No part that's moved ends up past its limit.
+pub spec fn stays_within_limits(start: Fleet, steps: [Step]) -> Bool {
+  every step in steps {
+    if start.parts.get(step.move.part) is some(part) and part.unplug_limit is some(limit) {
+      part.unplugs + removals(steps, step.move.part) <= limit
+    }
+  }
+}
+
 spec fn has_only_done_jobs(start: Fleet, name: Name) -> Bool {
   start.units.get(name) is some(unit) and every hold in unit.holds { hold.is_done }
 }
@@ -70,7 +108,7 @@ spec fn ends_empty(start: Fleet, steps: [Step], position: Position) -> Bool {
   every serial: Name { end_of(start, steps, serial) != some(:unit(position)) }
 }
 
-spec fn ends_whole(start: Fleet, steps: [Step], name: Name) -> Bool {
+pub spec fn ends_whole(start: Fleet, steps: [Step], name: Name) -> Bool {
   start.units.get(name) is some(unit) and every slot, _ in unit.slots {
     any serial, part in start.parts {
       end_of(start, steps, serial) == some(:unit(Position { unit: name, slot }))
@@ -114,34 +152,9 @@ pub fn check(start: Fleet, request: Request, day: Date, take steps: List<Step>) 
     every at in 0..result.steps.size { can_be_done(start, result.steps, at) }
   }
 
-  // A reserved unit is only opened if it's a chosen one, and before its test.
-  claim if succeeds {
-    every step in result.steps {
-      disturbs_no_test(start, request, day, step.move.from)
-        and disturbs_no_test(start, request, day, step.move.to)
-    }
-  }
-
-  // A unit that a done job holds is only opened if it's a chosen one.
-  claim if succeeds {
-    every step in result.steps {
-      disturbs_no_demonstration(start, request, day, step.move.from)
-        and disturbs_no_demonstration(start, request, day, step.move.to)
-    }
-  }
-
-  // Even then, neither loses a good part.
-  claim if succeeds {
-    every serial, part in start.parts {
-      if part.place is :unit(position)
-          and is_right_for(start, part, position)
-          and start.units.get(position.unit) is some(unit)
-          and ((any held in unit.reservations { day <= held.last_day })
-            or any hold in unit.holds { hold.is_done and day <= hold.last_day }) {
-        end_of(start, result.steps, serial) == some(part.place)
-      }
-    }
-  }
+  claim if succeeds { respects_reservations(start, request, day, result.steps) }
+  claim if succeeds { robs_no_kept_unit(start, day, result.steps) }
+  claim if succeeds { stays_within_limits(start, result.steps) }
 
   // Nothing that an open or stuck job holds is chosen, opened or moved, on any day.
   claim if succeeds {
@@ -153,15 +166,6 @@ pub fn check(start: Fleet, request: Request, day: Date, take steps: List<Step>) 
       (if start.parts.get(step.move.part) is some(part) { part.held_by.is_empty() })
         and (if step.move.from is :unit(from) { has_only_done_jobs(start, from.unit) })
         and (if step.move.to is :unit(to) { has_only_done_jobs(start, to.unit) })
-    }
-  }
-
-  // No part that's moved ends up past its limit.
-  claim if succeeds {
-    every step in result.steps {
-      if start.parts.get(step.move.part) is some(part) and part.unplug_limit is some(limit) {
-        part.unplugs + removals(result.steps, step.move.part) <= limit
-      }
     }
   }
 
@@ -256,13 +260,13 @@ pub fn check(start: Fleet, request: Request, day: Date, take steps: List<Step>) 
   Plan { day, steps, holes: holes_between(start, after) }
 }
 
-fn may_open(start: Fleet, request: Request, day: Date, place: Place) -> Bool {
+pub fn may_open(start: Fleet, request: Request, day: Date, place: Place) -> Bool {
   :unit(position) = place else return true
   unit = start.units.get(position.unit) else return false
   if request.units.has(position.unit) { not unit.is_under_test(day) } else { not unit.is_kept(day) }
 }
 
-fn has_to_stay(start: Fleet, day: Date, part: Part) -> Bool {
+pub fn has_to_stay(start: Fleet, day: Date, part: Part) -> Bool {
   :unit(position) = part.place else return false
   start.is_good_at(part, position) and start.units[position.unit].is_kept(day)
 }
@@ -313,7 +317,7 @@ proof fn slots_left_empty(start: Fleet, steps: [Step], after: Fleet) {
   }
 }
 
-proof fn working_unit_ends_whole(start: Fleet, steps: [Step], after: Fleet, name: Name) {
+pub proof fn working_unit_ends_whole(start: Fleet, steps: [Step], after: Fleet, name: Name) {
   require rehearsal.is_outcome(start, steps, steps.size, after), is_whole(after, name)
   claim ends_whole(start, steps, name)
 }

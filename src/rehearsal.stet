@@ -1,6 +1,6 @@
 // Tries a plan's steps on a copy of the fleet.
 import json { Json }
-import ./fleet { Fleet, Move, Part, Place }
+import ./fleet { Fleet, Move, Part, Place, Refusal }
 import ./name { Name }
 
 // The first three are for removals, and the others for installations.
@@ -59,6 +59,8 @@ pub spec fn is_outcome(start: Fleet, steps: [Step], count: Int, after: Fleet) ->
   }
 }
 
+pub data Refused { move: Move, why: Refusal }
+
 // Returns the fleet as the steps would leave it, or fails if one of them can't be done.
 pub fn rehearse(start: Fleet, steps: [Step]) -> Fleet {
   claim if succeeds { is_outcome(start, steps, steps.size, result) }
@@ -71,7 +73,7 @@ pub fn rehearse(start: Fleet, steps: [Step]) -> Fleet {
     invariant is_outcome(start, steps, at, after)
     invariant every done in 0..at { can_be_done(start, steps, done) }
 
-    after.apply(step.move)
+    after.apply(step.move) catch why { fail Refused { move: step.move, why } }
   }
 
   after

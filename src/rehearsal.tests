@@ -9,6 +9,10 @@ test "steps are tried in their order" {
   }
 
   expect rehearse(start, [lid, board]).parts["P1-board"].place == bin("a")
-  expect rehearse(start, [board, lid]) fails :covered
-  expect rehearse(start, [lid, lid]) fails :not_there
+  expect rehearse(start, [board, lid]) fails Refused {
+    why: :covered,
+    move: Move { part: "P1-board", .. },
+  }
+
+  expect rehearse(start, [lid, lid]) fails Refused { why: :not_there, .. }
 }

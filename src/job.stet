@@ -1,0 +1,58 @@
+// A job is a plan that a lead has accepted. Its state isn't stored, but follows from the fleet and
+// the date.
+import sql { Row }
+import time { Date }
+import ./fleet { Fleet }
+import ./name { Name }
+import ./plan { Request }
+import ./problem { Problem }
+import ./rehearsal { Step }
+
+// `units` are the chosen ones, and `donors` the others in its steps. The steps are kept apart,
+// since there can be thousands. The first `steps_done` of them are done.
+pub data Job {
+  id: Int,
+  units: List<Name>,
+  donors: List<Name>,
+  by: Date,
+  bin: Name,
+  day: Date,
+  step_count: Int,
+  steps_done: Int,
+  is_cancelled: Bool,
+}
+
+pub Job is Row { by as "last_day" }
+
+pub type State = cancelled | done | lapsed | stuck(Problem) | open
+
+pub fn Job.request(self, today: Date) -> Request {
+  Request { units: @units, today, by: @by, bin: @bin }
+}
+
+// Its state, if that doesn't depend on the fleet.
+pub fn Job.ending(self, today: Date) -> State? {
+  if @is_cancelled { return :cancelled }
+  if @steps_done == @step_count { return :done }
+  if @by < today { return :lapsed }
+  none
+}
+
+// `steps` are all of the job's.
+pub fn Job.state(self, steps: [Step], now: Fleet, today: Date) -> State {
+  claim if result == :open {
+    not @is_cancelled
+      and today <= @by
+      and problem.is_sound(now, @request(today), max(today, @day), steps[@steps_done..])
+  }
+
+  if @ending(today) is some(ended) { return ended }
+
+  left = steps[@steps_done..]
+  problem.check_steps(now, @request(today), max(today, @day), left) catch found {
+    return :stuck(found)
+  }
+
+  problem.check_not_taken(now, @id, left) catch found { return :stuck(found) }
+  :open
+}

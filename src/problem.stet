@@ -1,0 +1,97 @@
+// What can keep a job's remaining steps from being done, now that the fleet may have changed.
+import time { Date }
+import ./fleet { Fleet, Move, Place, Position, Refusal }
+import ./name { Name }
+import ./plan { Request, ends_whole }
+import ./rehearsal { Refused, Step, can_be_done, removals }
+
+pub type Problem =
+  | refused(Refused)
+  | over_limit(part: Name)
+  | reserved(Place)
+  | not_working(unit: Name, slot: Name, part: Name?)
+  | taken(part: Name, job: Int)
+
+pub fn Problem.in_words(self) -> Text {
+  match self {
+    :refused(Refused { move, why }) => "{move.part} can't go from {place_in_words(move.from)} to {place_in_words(move.to)}: {refusal_in_words(why)}"
+    :over_limit(part) => "{part} would end up past its unplugging limit"
+    :reserved(place) =>
+      "{place_in_words(place)} has to be left as it is, for a test or a demonstration"
+    :not_working(unit, slot, none) => "{unit} wouldn't work: its {slot} would be empty"
+    :not_working(unit, slot, some(part)) =>
+      "{unit} wouldn't work: its {slot}, {part}, is faulty or of the wrong revision"
+    :taken(part, job) => "moving {part} would touch what job {job} has since taken"
+  }
+}
+
+fn place_in_words(place: Place) -> Text {
+  match place {
+    :unit(position) => "{position.unit}'s {position.slot}"
+    :bin(in_bin) => "the bin {in_bin.bin}"
+    :scrap => "scrap"
+  }
+}
+
+// Slots and kinds never change, so any other refusal of a planned move is about where its part is.
+table refusal_in_words(why: Refusal) -> Str {
+  :slot_taken => "that slot has a part in it"
+  :covered    => "another part is in the way"
+  :scrapped   => "it has been scrapped"
+  else        => "it's somewhere else"
+}
+
+// What a plan promises, as far as that's still up to the remaining steps.
+pub spec fn is_sound(now: Fleet, request: Request, day: Date, steps: [Step]) -> Bool {
+  (every at in 0..steps.size { can_be_done(now, steps, at) })
+    and plan.respects_reservations(now, request, day, steps)
+    and plan.robs_no_kept_unit(now, day, steps)
+    and plan.stays_within_limits(now, steps)
+    and every name in request.units { ends_whole(now, steps, name) }
+}
+
+pub fn check_steps(now: Fleet, request: Request, day: Date, steps: [Step]) {
+  claim if succeeds { is_sound(now, request, day, steps) }
+
+  after = rehearsal.rehearse(now, steps) catch refused { fail Problem.refused(refused) }
+
+  for step in steps {
+    Move { part, from, to } = step.move
+    if not after.parts[part].can_unplug(0) { fail Problem.over_limit(part) }
+    if not plan.may_open(now, request, day, from) { fail Problem.reserved(from) }
+    if not plan.may_open(now, request, day, to) { fail Problem.reserved(to) }
+  }
+
+  for serial, part in now.parts {
+    if after.parts[serial].place != part.place and plan.has_to_stay(now, day, part) {
+      fail Problem.reserved(part.place)
+    }
+  }
+
+  for unit in request.units {
+    if not after.works(unit) { fail first_fault(after, unit) }
+  }
+
+  prove every name in request.units { ends_whole(now, steps, name) } by {
+    plan.working_unit_ends_whole(now, steps, after, name)
+  }
+}
+
+fn first_fault(after: Fleet, unit: Name) -> Problem {
+  for name, slot in after.units[unit].slots {
+    part = after.part_at(Position { unit, slot: name }) else return :not_working(unit, name, none)
+    if not part.suits(slot) { return :not_working(unit, name, part.serial) }
+  }
+
+  panic("a unit that doesn't work has a slot that needs work")
+}
+
+// A later job can only have taken this one's things while it had lapsed. So this only fails if the
+// date has gone back, as when two copies of the service disagree about midnight.
+pub fn check_not_taken(now: Fleet, job: Int, steps: [Step]) {
+  for step in steps {
+    if now.holders_of(step.move).max() is some(latest) and latest > job {
+      fail Problem.taken(step.move.part, latest)
+    }
+  }
+}
