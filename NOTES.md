@@ -33,7 +33,8 @@
 - A chosen unit may be reserved. It isn't opened on a day of its test, and it keeps every part that suits it.
 - A donor isn't given a replacement. If P1 needs P2's revision B camera, and P2 would work with a spare A, the plan still leaves P2 broken. Choosing both units gets the trade.
 - A plan holds nothing until it's accepted as a job, so two plans may count on the same spare.
-- A job's `units` are sorted, and listed once each. At the quota, a job is `over_quota` even if it has no plan.
+- A job's `units` are sorted, and listed once each. One that has no plan is `impossible`, even at the quota.
+- A job's plan is for the fleet as it was when the lead asked. It's made again if something spoils it before it's saved, but not if a better one has just become possible.
 - An open or stuck job still holds the units and parts of the steps that it has done. A part that's merely in a held unit has an empty `held_by`.
 - A hold doesn't make a unit `is_reserved`, or give the warning `reserved_unit`.
 - A job is stuck once a donor is reserved, even if all that's left there is to put its lid back.

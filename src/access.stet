@@ -88,6 +88,8 @@ pub LeadReader is verbs.Caller<Login> {
   }
 }
 
+pub fn LeadReader.signed_in(self) -> SignedIn<Login> { http.caller_of_staff(@staff) }
+
 // Like `check_token`, for a write. The lock makes whatever would end the token wait for the commit.
 fn hold_token(edit tx: Tx, take caller: SignedIn<Login>) -> Reader {
   me = Accounts.writable(caller.owner())
@@ -119,6 +121,11 @@ pub Lead is verbs.Caller<Login> {
   fn admit(take by: Staff<Login>, _: (), edit tx: Tx) -> Lead {
     Lead { caller: hold_token(edit tx, http.caller_of_staff(by)), staff: by }
   }
+}
+
+// For a route that's admitted in a snapshot first, where no lock can be taken.
+pub fn LeadReader.to_lead(self, edit tx: Tx) -> Lead {
+  Lead { caller: hold_token(edit tx, @signed_in()), staff: @staff }
 }
 
 // ## Tables
@@ -204,3 +211,21 @@ pub fn reservations_to_cancel(user: Writer) -> sql.Writable<Reservations, sql.Ev
   if user.is_lead { return Reservations.rows() }
   Reservations.rows().where("account_id::text = {user.caller.signed_in.id.account}")
 }
+
+pub type Jobs {}
+Jobs is tables.Shared { name = "job" }
+
+pub fn jobs(_: Reader) -> sql.Rows<Jobs> { Jobs.rows().read_only() }
+pub fn jobs_for_lead(_: Lead) -> sql.Writable<Jobs, sql.Everyone> { Jobs.rows() }
+
+pub type JobSteps {}
+JobSteps is tables.Shared { name = "job_step" }
+
+pub fn job_steps(_: Reader) -> sql.Rows<JobSteps> { JobSteps.rows().read_only() }
+pub fn job_steps_for_lead(_: Lead) -> sql.Writable<JobSteps, sql.Everyone> { JobSteps.rows() }
+
+pub type JobHoles {}
+JobHoles is tables.Shared { name = "job_hole" }
+
+pub fn job_holes(_: Reader) -> sql.Rows<JobHoles> { JobHoles.rows().read_only() }
+pub fn job_holes_for_lead(_: Lead) -> sql.Writable<JobHoles, sql.Everyone> { JobHoles.rows() }

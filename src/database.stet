@@ -191,5 +191,53 @@ pub Migrations is db.Schema {
         """,
     ),
     db_rules.on_update("closing_is_final", "account", "new.is_closed or not old.is_closed"),
+    db.step(
+      "create_job",
+      """
+        create table job (
+          id bigserial primary key,
+          units text[] not null,
+          donors text[] not null,
+          last_day date not null,
+          bin text not null references bin,
+          day date not null check (day <= last_day),
+          step_count bigint not null,
+          steps_done bigint not null default 0 check (steps_done between 0 and step_count),
+          is_cancelled boolean not null default false);
+        create index job_by_last_day on job (last_day) where not is_cancelled;
+        create table job_step (
+          job bigint not null references job,
+          number bigint not null,
+          reason text not null,
+          part text not null references part,
+          from_unit text,
+          from_slot text,
+          from_bin text,
+          to_unit text,
+          to_slot text,
+          to_bin text,
+          primary key (job, number));
+        create table job_hole (
+          job bigint not null references job,
+          number bigint not null,
+          unit text not null,
+          slot text not null,
+          part text not null,
+          was_working boolean not null,
+          primary key (job, number))
+        """,
+    ),
+    db_rules.on_update(
+      "job_keeps_its_plan",
+      "job",
+      """
+        (new.units, new.donors, new.last_day, new.bin, new.day, new.step_count)
+          = (old.units, old.donors, old.last_day, old.bin, old.day, old.step_count)
+        """,
+    ),
+    db_rules.on_update("step_is_never_changed", "job_step", "false"),
+    db_rules.on_delete("step_is_never_deleted", "job_step", "false"),
+    db_rules.on_update("hole_is_never_changed", "job_hole", "false"),
+    db_rules.on_delete("hole_is_never_deleted", "job_hole", "false"),
   ]
 }

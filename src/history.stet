@@ -7,6 +7,7 @@ import server/db { Page, Tx }
 import server/http
 import server/verbs { Verbs }
 import ./access { Login, Reader, Writer }
+import ./calendar
 import ./catalog { Paging }
 import ./fleet { Part, Place }
 import ./name { Name }
@@ -52,7 +53,7 @@ data EntryRow is Row { facts: Facts, place: PlaceRow }
 data Entry is Json { facts: format.Flat<Facts>, place: Place }
 
 fn list_entries(caller: Reader, edit tx: Tx, serial: Name, paging: Paging) -> Page<Entry> {
-  _ = error.found(stored.find_part(edit tx, caller, serial))
+  _ = error.found(stored.find_part(edit tx, caller, serial, calendar.today()))
   page =
     tx.page<EntryRow>(access.history(caller).where("serial = {serial}"), "number", paging.page())
   Page {

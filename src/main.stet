@@ -14,6 +14,7 @@ import ./calendar
 import ./catalog
 import ./database
 import ./history
+import ./jobs
 import ./parts
 import ./plans
 import ./reservations
@@ -22,7 +23,7 @@ import ./units
 
 // Whichever route saves a part has read it in the same transaction, and has counted any removal.
 claim before parts.save(_, _, _, saved, _) inside db.change {
-  any stored.find_part(_, _, _) returned found {
+  any stored.find_part(_, _, _, _) returned found {
     found is some(was)
       and was.serial == saved.serial
       and (was.place is not :unit(_) or saved.place == was.place or saved.unplugs > was.unplugs)
@@ -30,7 +31,13 @@ claim before parts.save(_, _, _, saved, _) inside db.change {
 }
 
 // A handler takes the date once, so that all it does is about one day, even if midnight passes.
-claim before calendar.today() inside parts.add_part,
+claim before calendar.today() inside history.list_entries,
+    jobs.propose_job,
+    jobs.show_job,
+    parts.add_part,
+    parts.list_parts,
+    parts.show_part,
+    parts.update_part,
     parts.record_move,
     plans.show_plan,
     reservations.reserve,
@@ -48,6 +55,7 @@ fn add_routes(edit router: http.Router<Login>) {
   history.add_routes(edit router)
   reservations.add_routes(edit router)
   plans.add_routes(edit router)
+  jobs.add_routes(edit router)
   router.health("/healthz", () => true)
 }
 

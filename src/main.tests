@@ -16,7 +16,8 @@ import ./planner
 import ./rehearsal { Step }
 import ./sample { at, bin, march }
 import ./scene {
-  add_catalog, add_engineer, add_part, add_unit, lead, moment, move, reserve, set_clock,
+  add_catalog, add_engineer, add_part, add_unit, ask_for_job, holds, lead, moment, move, reserve,
+  set_clock,
 }
 import ./stored
 import ./workshop
@@ -347,7 +348,7 @@ test "a unit shows what's in each slot, and whether it works" {
 
     listed = lead().get("/units")
     expect listed.json_at("items.0")
-      == `{"name":"P1","design":"evt","is_working":true,"is_reserved":false,"slots":[]}`
+      == `{"name":"P1","design":"evt","is_working":true,"is_reserved":false,"held_by":[],"slots":[]}`
     expect listed.json_at("items.1.is_working") == "false"
     expect listed.json_at("items.1.slots") == `[{"slot":"camera","state":"empty"}]`
 
@@ -906,5 +907,118 @@ test "a plan that's asked for just before midnight sees the tests of the day tha
     set_peer("sql", :slow(300ms))
     set_clock(moment("2027-03-01T23:59:59.900Z"))
     expect plan_by("2027-03-02").text_at("day") == "2027-03-02"
+  })
+}
+
+// ## Jobs
+
+// README.md's two units, and P3, which has the lid L3 and no camera. Today is 2027-01-08.
+fn with_three_units(steps: fn()) {
+  with_two_units("TIME_ZONE=America/Los_Angeles", () => {
+    set_clock(moment("2027-01-08T20:00:00Z"))
+    add_unit("P3", [])
+    expect add_part("L3", "lid", at("P3", "lid")).status() == 201
+    steps()
+  })
+}
+
+// The same, with job 1, for P1 by the 15th.
+fn with_the_job(steps: fn()) {
+  with_three_units(() => {
+    expect ask_for_job(lead(), ["P1"]).int_at("id") == 1
+    steps()
+  })
+}
+
+fn the_job() -> Reply { lead().get("/jobs/1") }
+
+fn outline_of(reply: Reply) -> Text {
+  sample.outline(json.decode<List<Step>>(reply.json_at("steps"))).join(", ")
+}
+
+const none_for_p3: Str = `[{"reason":"no_part","unit":"P3","slot":"camera"}]`
+
+test "a job saves the plan and holds what it uses, and outlasts a kill" {
+  with_three_units(() => {
+    ann = add_engineer("ann")
+    asked = plan_by("2027-01-15")
+    accepted = ask_for_job(lead(), ["P1", "P1"])
+    expect accepted.status() == 201
+    expect accepted.body.starts_with(
+      `{"id":1,"units":["P1"],"by":"2027-01-15","bin":"bench","state":"open","day":"2027-01-08",`
+    )
+    expect outline_of(accepted) == "reach L2, borrow C2, put_back L2, reach L1, fit C2, put_back L1"
+    expect accepted.json_at("holes")
+      == `[{"unit":"P2","slot":"camera","part":"C2","was_working":true}]`
+    for i in 0..6 {
+      expect accepted.json_at("steps.{i}.move") == asked.json_at("steps.{i}.move")
+      expect accepted.int_at("steps.{i}.number") == i + 1
+      expect accepted.json_at("steps.{i}.is_done") == "false"
+    }
+
+    for _ in 0..2 {
+      expect ann.get("/jobs/1").body == accepted.body
+      expect holds() == "P1:1 P2:1 C2:1 L1:1 L2:1"
+      expect ann.get("/units/P2").json_at("slots.0.part.held_by") == "[1]"
+      expect ann.get("/plan?unit=P3&by=2027-01-31&bin=bench").json_at("obstacles") == none_for_p3
+      expect ann.get("/plan?unit=P2&unit=P3&by=2027-01-31&bin=bench").json_at("obstacles")
+        == `[{"reason":"held","unit":"P2","job":1}]`
+
+      refusal = ask_for_job(lead(), ["P3"], by: 31)
+      expect refusal.status() == 409 and refusal.text_at("code") == "impossible"
+      expect ann.get("/jobs/2").status() == 404
+      expect ask_for_job(ann, ["P1"]).status() == 403
+      kill()
+      start([])
+    }
+  })
+}
+
+test "a job needs known units, a known bin and a date that isn't past" {
+  with_three_units(() => {
+    for (body, status, field) in [
+      (`{"units":[],"by":"2027-01-08","bin":"bench"}`, 400, "units"),
+      (`{"units":["P1","P9"],"by":"2027-01-08","bin":"bench"}`, 422, "units"),
+      (`{"units":["P1"],"by":"2027-01-07","bin":"bench"}`, 400, "by"),
+      (`{"units":["P1"],"by":"2027-01-08","bin":"attic"}`, 422, "bin"),
+    ] {
+      refusal = lead().post("/jobs", body)
+      expect refusal.status() == status and refusal.text_at("field") == field
+    }
+
+    expect lead().post("/jobs", `{"units":["P2"],"by":"9999-12-31","bin":"bench"}`).status() == 201
+    expect plan_by("9999-12-31").body == no_camera
+  })
+}
+
+test "a job that's asked for again is saved once, even if a reply is lost" {
+  with_three_units(() => {
+    client = lead().with_header("idempotency-key", "k")
+    _ = simulate(only: [:lost_reply], () => ask_for_job(client, ["P1"]))
+    again = ask_for_job(client, ["P1"])
+    expect again.status() == 201 and again.body == lead().get("/jobs/{again.int_at("id")}").body
+    expect test_db.rows("select count(*) from job_step") == [["6"]]
+  })
+}
+
+test "when two leads ask at once for jobs that need the same thing, only one gets it" {
+  rival: Name = each("P1", "P2", "P3")
+  with_three_units(() => {
+    leads = [lead(), scene.add_account("lee", "lead")]
+    wanted: List<Name> = ["P1", rival]
+    statuses =
+      simulate(only: [], () => tasks.map_index(2, i => ask_for_job(leads[i], [wanted[i]]).status()))
+    expect statuses.sorted() == [201, 409]
+    expect test_db.rows("select count(*) from job") == [["1"]]
+  })
+}
+
+test "the database itself keeps a job's plan as it was saved" {
+  with_the_job(() => {
+    expect refused_by("update job set donors = array[]::text[]") == "job_keeps_its_plan"
+    expect refused_by("update job_step set to_bin = 'shelf'") == "step_is_never_changed"
+    expect refused_by("delete from job_step where number = 6") == "step_is_never_deleted"
+    expect refused_by("update job_hole set was_working = false") == "hole_is_never_changed"
+    expect refused_by("delete from job_hole") == "hole_is_never_deleted"
   })
 }

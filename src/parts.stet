@@ -11,7 +11,7 @@ import ./catalog { Paging, UnplugCount }
 import ./fleet { Move, Part, Place, Refusal }
 import ./history { Event, Note }
 import ./name { Name }
-import ./stored { PartRow, PlaceRow }
+import ./stored { PartRow, PlaceRow, units_among }
 
 pub fn add_routes(edit router: http.Router<Login>) {
   router.change("POST /parts", add_part)
@@ -36,10 +36,6 @@ fn refused(refusal: Refusal) -> error.Error {
     :scrapped => error.conflict("the part has been scrapped", code: "scrapped")
     :covered => error.conflict("another part is in the way", code: "covered")
   }
-}
-
-fn units_among(places: [Place]) -> List<Name> {
-  places.filter_map(place => PlaceRow.of(place).unit)
 }
 
 data NewPart is Json {
@@ -97,7 +93,7 @@ data Filter is http.Query {
 }
 
 fn list_parts(caller: Reader, edit tx: Tx, filter: Filter, paging: Paging) -> Page<Part> {
-  var rows = stored.parts(caller)
+  var rows = stored.parts(caller, calendar.today())
   if filter.kind is some(kind) { rows = rows.where("kind = {kind}") }
   if filter.unit is some(unit) { rows = rows.where("unit = {unit}") }
   if filter.bin is some(bin) { rows = rows.where("bin = {bin}") }
@@ -108,7 +104,7 @@ fn list_parts(caller: Reader, edit tx: Tx, filter: Filter, paging: Paging) -> Pa
 }
 
 fn show_part(caller: Reader, edit tx: Tx, serial: Name) -> Part {
-  error.found(stored.find_part(edit tx, caller, serial))
+  error.found(stored.find_part(edit tx, caller, serial, calendar.today()))
 }
 
 fn save(edit tx: Tx, user: Writer, event: Event, part: Part, note: Note) {
@@ -135,7 +131,7 @@ data Update {
 Update is Json { null_is_none = false }
 
 fn update_part(user: Writer, edit tx: Tx, serial: Name, update: Update) {
-  before = error.found(stored.find_part(edit tx, user.caller, serial))
+  before = error.found(stored.find_part(edit tx, user.caller, serial, calendar.today()))
   if before.place == :scrap { fail refused(:scrapped) }
 
   after = Part {
@@ -169,7 +165,7 @@ data Recorded is Json { unplugs: Int, warnings: List<Warning> }
 fn record_move(user: Writer, edit tx: Tx, new: NewMove) -> Created<Recorded> {
   // What's saved is the stored part in its new place, with every unplugging added to its count.
   claim before save(_, _, event, saved, _) {
-    any stored.find_part(_, _, serial) returned found {
+    any stored.find_part(_, _, serial, _) returned found {
       serial == new.part
         and event == :moved
         and found is some(was)
@@ -184,10 +180,10 @@ fn record_move(user: Writer, edit tx: Tx, new: NewMove) -> Created<Recorded> {
   claim save.calls.size <= 1
 
   caller = user.caller
-  before = stored.find_part(edit tx, caller, new.part) else fail refused(:unknown_part)
+  today = calendar.today()
+  before = stored.find_part(edit tx, caller, new.part, today) else fail refused(:unknown_part)
   if new.to is :bin(to) { catalog.check_bin(edit tx, caller, to.bin, "to.bin") }
 
-  today = calendar.today()
   var loaded = stored.load_units(edit tx, caller, units_among([before.place, new.to]), today)
   if before.place is not :unit(_) { stored.add_parts(edit loaded, [before]) }
   if loaded.parts[new.part] != before { panic("one transaction read a part in two ways") }

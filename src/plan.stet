@@ -1,5 +1,6 @@
 // What makes a plan acceptable. The planner only proposes steps, and `check` alone makes a Plan.
 import json { Json }
+import sql { Row }
 import time { Date }
 import ./fleet { Fleet, InBin, Move, Part, Place, Position }
 import ./name { Name }
@@ -10,7 +11,7 @@ import ./rehearsal { Step, can_be_done, place_after, removals }
 pub data Request { units: List<Name>, today: Date, by: Date, bin: Name }
 
 // A slot that the plan empties. `was_working` is about its unit, before the plan.
-pub data Hole is Json { unit: Name, slot: Name, part: Name, was_working: Bool }
+pub data Hole is Json, Row { unit: Name, slot: Name, part: Name, was_working: Bool }
 
 pub type Plan {
   pub readonly day: Date,

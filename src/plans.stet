@@ -1,4 +1,4 @@
-// The route that asks for a plan. It changes nothing, and engineers record each step as they do it.
+// The route that asks for a plan. It changes nothing, and holds nothing.
 import error
 import time { Date }
 import server/db
@@ -18,10 +18,20 @@ pub fn add_routes(edit router: http.Router<Login>) {
 }
 
 // This reads ?unit=P1&unit=P2&by=2027-03-05&bin=bench.
-data Wish is http.Query { unit: List<Name>, by: Date, bin: Name }
+pub data Wish is http.Query { unit: List<Name>, by: Date, bin: Name }
 
-// It opens its own snapshot, so as not to hold a connection while it plans.
 fn show_plan(signed_in: SignedIn<Login>, call: http.Request, wish: Wish) -> Answer {
+  answer(signed_in, call, wish, "unit").1
+}
+
+// It opens its own snapshot, so as not to hold a connection while it plans. `field` is where the
+// caller named the units.
+pub fn answer(
+  signed_in: SignedIn<Login>,
+  call: http.Request,
+  wish: Wish,
+  field: Str,
+) -> (Request, Answer) {
   request = Request {
     units: Set.of(wish.unit).keys().sorted(),
     today: calendar.today(),
@@ -29,9 +39,7 @@ fn show_plan(signed_in: SignedIn<Login>, call: http.Request, wish: Wish) -> Answ
     bin: wish.bin,
   }
 
-  if request.units.is_empty() {
-    fail error.with_field(error.bad_request("is needed"), "unit")
-  }
+  if request.units.is_empty() { fail error.with_field(error.bad_request("is needed"), field) }
 
   if request.by < request.today {
     fail error.with_field(error.bad_request("is in the past"), "by")
@@ -43,7 +51,7 @@ fn show_plan(signed_in: SignedIn<Login>, call: http.Request, wish: Wish) -> Answ
     stored.load_fleet(edit tx, caller, request.today)
   })
 
-  if not request.units.all(unit => start.units.has(unit)) { fail catalog.unknown("unit") }
+  if not request.units.all(unit => start.units.has(unit)) { fail catalog.unknown(field) }
 
-  call.compute(() => planner.propose(start, request))
+  (request, call.compute(() => planner.propose(start, request)))
 }

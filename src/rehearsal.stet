@@ -1,5 +1,6 @@
 // Tries a plan's steps on a copy of the fleet.
 import json { Json }
+import sql { Row }
 import ./fleet { Fleet, Move, Part, Place, Refusal }
 import ./name { Name }
 
@@ -10,6 +11,8 @@ pub type Reason =
   | replace   // It's faulty or of the wrong revision, and its unit is a chosen one.
   | fit       // It goes into a chosen unit.
   | put_back  // It was only in the way.
+
+pub Reason is Row
 
 pub data Step is Json { reason: Reason, move: Move }
 

@@ -102,3 +102,26 @@ pub fn reserve(client: TestClient, unit: Str, first_day: Str, last_day: Str) -> 
   body = json.object().put("unit", unit).put("first_day", first_day).put("last_day", last_day)
   client.post("/reservations", body.finish())
 }
+
+// Asks for a job by that day of January 2027.
+pub fn ask_for_job(client: TestClient, units: List<Name>, by: Int = 15) -> Reply {
+  body = json.object().put("units", units).put("by", "2027-01-{by.zero_pad(2)}").put("bin", "bench")
+  client.post("/jobs", body.finish())
+}
+
+data Holdable { name: Name?, serial: Name?, held_by: List<Int> }
+data Holdables is json.Json { items: List<Holdable> }
+
+// Each hold on a unit or a part, with its job, as in "P1:1 P1:2 C2:2".
+pub fn holds() -> Text {
+  var found = List<Text>()
+  for path in ["/units", "/parts"] {
+    for item in json.decode<Holdables>(lead().get(path).body).items {
+      name = item.name else item.serial else panic("it's a unit or a part")
+      expect lead().get("{path}/{name}").json_at("held_by") == json.encode(item.held_by)
+      for job in item.held_by { found.push("{name}:{job}") }
+    }
+  }
+
+  found.join(" ")
+}

@@ -57,6 +57,7 @@ data UnitView is Json {
   design: Name,
   is_working: Bool,
   is_reserved: Bool,
+  held_by: List<Int>,
   slots: List<SlotView>,
 }
 
@@ -78,6 +79,7 @@ fn view(loaded: Fleet, unit: UnitRow, today: Date) -> UnitView {
     design: unit.design,
     is_working: loaded.works(unit.name),
     is_reserved: loaded.units[unit.name].is_reserved(today),
+    held_by: loaded.units[unit.name].held_by(),
     slots,
   }
 }

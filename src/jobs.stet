@@ -1,0 +1,127 @@
+// The routes that accept a plan as a job, and follow it.
+import error
+import format
+import json { Json }
+import time { Date }
+import server/db { Tx }
+import server/http { Created }
+import server/row_ids
+import server/verbs { Verbs }
+import ./access { LeadReader, Login, Reader }
+import ./calendar
+import ./fleet { Fleet, Move }
+import ./job { Job, State }
+import ./name { Name }
+import ./plan { Hole, Plan, Request }
+import ./planner { Answer }
+import ./plans
+import ./rehearsal { Reason, Step }
+import ./stored
+import ./stored_jobs
+import ./units
+
+pub fn add_routes(edit router: http.Router<Login>) {
+  router.with(units.reading_the_fleet, group => {
+    group.change_after("POST /jobs", propose_job, accept_job)
+    group.query("GET /jobs/:id", show_job)
+  })
+}
+
+data Summary is Json {
+  id: Int,
+  units: List<Name>,
+  by: Date,
+  bin: Name,
+  state: Text,
+  problem: Text?,
+  day: Date,
+}
+
+fn Summary.of(job: Job, state: State) -> Summary {
+  Job { id, units: chosen, by, bin, day, .. } = job
+  problem: Text? = if state is :stuck(found) { found.in_words() } else { none }
+  Summary { id, units: chosen, by, bin, state: name_of(state), problem, day }
+}
+
+table name_of(state: State) -> Str {
+  :cancelled => "cancelled"
+  :done      => "done"
+  :lapsed    => "lapsed"
+  :stuck(_)  => "stuck"
+  :open      => "open"
+}
+
+data StepView is Json { number: Int, reason: Reason, move: Move, is_done: Bool }
+data JobView is Json { summary: format.Flat<Summary>, steps: List<StepView>, holes: List<Hole> }
+
+// Nothing that a job names is ever deleted, so a repeat can always be sent the first reply.
+JobView is row_ids.Searchable {
+  skip summary
+  skip steps
+  skip holes
+}
+
+fn view(job: Job, steps: [Step], holes: [Hole], now: Fleet, today: Date) -> JobView {
+  JobView {
+    summary: format.Flat(Summary.of(job, job.state(steps, now, today))),
+    steps: List.filled_by(steps.size, at => StepView {
+      number: at + 1,
+      reason: steps[at].reason,
+      move: steps[at].move,
+      is_done: at < job.steps_done,
+    }),
+    holes,
+  }
+}
+
+data NewJob is Json { units: List<Name>, by: Date, bin: Name }
+
+data Proposal { request: Request, plan: Plan }
+
+fn plan_in(take answer: Answer) -> Plan {
+  :possible(proposed) = answer
+    else fail error.conflict("there's no plan for that, and GET /plan says why", code: "impossible")
+
+  proposed
+}
+
+// A large fleet's plan takes seconds, so it's made before the transaction begins.
+fn propose_job(
+  lead: LeadReader,
+  take _: http.CallKey,
+  call: http.Request,
+  new: NewJob,
+) -> Proposal {
+  wish = plans.Wish { unit: new.units, by: new.by, bin: new.bin }
+  (request, answer) = plans.answer(lead.signed_in(), call, wish, "units")
+  Proposal { request, plan: plan_in(answer) }
+}
+
+fn accept_job(reader: LeadReader, edit tx: Tx, proposal: Proposal) -> Created<JobView> {
+  lead = reader.to_lead(edit tx)
+  request = proposal.request
+  now = stored.load_fleet(edit tx, lead.caller, request.today)
+  accepted = up_to_date(edit tx, now, proposal)
+  added = stored_jobs.add(edit tx, lead, request, accepted)
+  Created(view(added, accepted.steps, accepted.holes, now, request.today))
+}
+
+// Plans again if another job or a move has spoiled the proposal since it was made.
+fn up_to_date(edit tx: Tx, now: Fleet, proposal: Proposal) -> Plan {
+  Proposal { request, plan: proposed } = proposal
+  if (plan.check(now, request, proposed.day, proposed.steps) == proposed) catch _ { false } {
+    return proposed
+  }
+
+  // The database would otherwise end a transaction that's silent for 3 s.
+  _ = tx.one<Text>("select set_config('idle_in_transaction_session_timeout', '20s', true)")
+  plan_in(planner.propose(now, request))
+}
+
+fn show_job(caller: Reader, edit tx: Tx, id: Int) -> JobView {
+  job = error.found(stored_jobs.find(edit tx, caller, id))
+  today = calendar.today()
+  steps = stored_jobs.steps(edit tx, caller, job)
+  now = stored_jobs.load_fleet(edit tx, caller, job, steps, today)
+  view(job, steps, stored_jobs.holes(edit tx, caller, job), now, today)
+}
