@@ -239,5 +239,6 @@ pub Migrations is db.Schema {
     db_rules.on_delete("step_is_never_deleted", "job_step", "false"),
     db_rules.on_update("hole_is_never_changed", "job_hole", "false"),
     db_rules.on_delete("hole_is_never_deleted", "job_hole", "false"),
+    db_rules.on_update("cancelling_is_final", "job", "new.is_cancelled or not old.is_cancelled"),
   ]
 }

@@ -3,12 +3,14 @@ import error
 import format
 import json { Json }
 import time { Date }
-import server/db { Tx }
+import server/db { Page, Tx }
 import server/http { Created }
+import server/row
 import server/row_ids
 import server/verbs { Verbs }
-import ./access { LeadReader, Login, Reader }
+import ./access { Lead, LeadReader, Login, Reader }
 import ./calendar
+import ./catalog { Paging }
 import ./fleet { Fleet, Move }
 import ./job { Job, State }
 import ./name { Name }
@@ -23,9 +25,15 @@ import ./units
 pub fn add_routes(edit router: http.Router<Login>) {
   router.with(units.reading_the_fleet, group => {
     group.change_after("POST /jobs", propose_job, accept_job)
+    group.query("GET /jobs", list_jobs)
     group.query("GET /jobs/:id", show_job)
   })
+
+  router.change("DELETE /jobs/:id", cancel_job)
 }
+
+// A plan reads every hold.
+const max_holding = 200
 
 data Summary is Json {
   id: Int,
@@ -100,6 +108,11 @@ fn propose_job(
 fn accept_job(reader: LeadReader, edit tx: Tx, proposal: Proposal) -> Created<JobView> {
   lead = reader.to_lead(edit tx)
   request = proposal.request
+  holding = tx.one<Int>("select count(*) from {stored.holding_jobs(lead.caller, request.today)}")
+  if row.required(holding) >= max_holding {
+    fail error.conflict("at most {max_holding} jobs can hold anything at once", code: "over_quota")
+  }
+
   now = stored.load_fleet(edit tx, lead.caller, request.today)
   accepted = up_to_date(edit tx, now, proposal)
   added = stored_jobs.add(edit tx, lead, request, accepted)
@@ -118,10 +131,31 @@ fn up_to_date(edit tx: Tx, now: Fleet, proposal: Proposal) -> Plan {
   plan_in(planner.propose(now, request))
 }
 
+fn list_jobs(caller: Reader, edit tx: Tx, paging: Paging) -> Page<Summary> {
+  page = tx.page<Job>(access.jobs(caller), "id", paging.page())
+  today = calendar.today()
+
+  var items = List<Summary>()
+  for job in page.items {
+    state = job.ending(today) else {
+      steps = stored_jobs.steps(edit tx, caller, job)
+      job.state(steps, stored_jobs.load_fleet(edit tx, caller, job, steps, today), today)
+    }
+
+    items.push(Summary.of(job, state))
+  }
+
+  Page { items, next: page.next }
+}
+
 fn show_job(caller: Reader, edit tx: Tx, id: Int) -> JobView {
   job = error.found(stored_jobs.find(edit tx, caller, id))
   today = calendar.today()
   steps = stored_jobs.steps(edit tx, caller, job)
   now = stored_jobs.load_fleet(edit tx, caller, job, steps, today)
   view(job, steps, stored_jobs.holes(edit tx, caller, job), now, today)
+}
+
+fn cancel_job(lead: Lead, edit tx: Tx, id: Int) {
+  tx.must_change("update {access.jobs_for_lead(lead)} set is_cancelled = true where id = {id}")
 }

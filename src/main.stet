@@ -32,6 +32,7 @@ claim before parts.save(_, _, _, saved, _) inside db.change {
 
 // A handler takes the date once, so that all it does is about one day, even if midnight passes.
 claim before calendar.today() inside history.list_entries,
+    jobs.list_jobs,
     jobs.propose_job,
     jobs.show_job,
     parts.add_part,

@@ -966,8 +966,8 @@ test "a job saves the plan and holds what it uses, and outlasts a kill" {
 
       refusal = ask_for_job(lead(), ["P3"], by: 31)
       expect refusal.status() == 409 and refusal.text_at("code") == "impossible"
-      expect ann.get("/jobs/2").status() == 404
-      expect ask_for_job(ann, ["P1"]).status() == 403
+      expect ann.get("/jobs/2").status() == 404 and ann.get("/jobs").int_at("items.size") == 1
+      expect ask_for_job(ann, ["P1"]).status() == 403 and ann.delete("/jobs/1").status() == 403
       kill()
       start([])
     }
@@ -1020,5 +1020,68 @@ test "the database itself keeps a job's plan as it was saved" {
     expect refused_by("delete from job_step where number = 6") == "step_is_never_deleted"
     expect refused_by("update job_hole set was_working = false") == "hole_is_never_changed"
     expect refused_by("delete from job_hole") == "hole_is_never_deleted"
+  })
+}
+
+test "a job with no steps is done at once, and holds its unit until it's cancelled" {
+  with_three_units(() => {
+    idle = ask_for_job(lead(), ["P2"])
+    expect idle.text_at("state") == "done" and idle.json_at("steps") == "[]"
+    expect holds() == "P2:1" and lead().get("/units/P2").json_at("is_reserved") == "false"
+    expect ask_for_job(lead(), ["P1"]).text_at("code") == "impossible"
+
+    for _ in 0..2 { expect lead().delete("/jobs/1").status() == 204 }
+    expect lead().delete("/jobs/2").status() == 404
+    expect the_job().text_at("state") == "cancelled" and holds() == ""
+    expect refused_by("update job set is_cancelled = false") == "cancelling_is_final"
+    expect ask_for_job(lead(), ["P1"]).text_at("state") == "open"
+  })
+}
+
+test "jobs are listed by id, in pages, each with its state" {
+  with_the_job(() => {
+    _ = lead().delete("/jobs/1")
+    _ = ask_for_job(lead(), ["P2"], by: 8)
+    _ = ask_for_job(lead(), ["P1"], by: 9)
+    set_clock(moment("2027-01-10T20:00:00Z"))
+    _ = ask_for_job(lead(), ["P1"])
+    _ = add_part("C3", "camera", bin("bench"))
+    _ = ask_for_job(lead(), ["P3"])
+    _ = lead().patch("/parts/C3", `{"unplugs":11}`)
+
+    first = lead().get("/jobs?limit=4")
+    for i, state in ["cancelled", "done", "lapsed", "open"] {
+      expect first.int_at("items.{i}.id") == i + 1 and first.text_at("items.{i}.state") == state
+    }
+
+    expect lead().get("/jobs?after={first.text_at("next")}").json_at("items")
+      == `[{"id":5,"units":["P3"],"by":"2027-01-15","bin":"bench","state":"stuck",`
+        + `"problem":"C3 would end up past its unplugging limit","day":"2027-01-10"}]`
+  })
+}
+
+test "at most 200 jobs hold anything, even when several are asked for at once" {
+  with_three_units(() => {
+    expect ask_for_job(lead(), ["P2"], by: 8).status() == 201
+    for _ in 0..198 { expect ask_for_job(lead(), ["P2"]).status() == 201 }
+    expect tasks.map_index(3, _ => ask_for_job(lead(), ["P2"]).status()).sorted() == [201, 409, 409]
+
+    // One is cancelled, and another's date passes.
+    _ = lead().delete("/jobs/2")
+    set_clock(moment("2027-01-09T08:00:00Z"))
+    for _ in 0..2 { expect ask_for_job(lead(), ["P2"]).status() == 201 }
+    refusal = ask_for_job(lead(), ["P2"])
+    expect refusal.status() == 409 and refusal.text_at("code") == "over_quota"
+  })
+}
+
+test "if the date goes back, a lapsed job doesn't get back what a later one has taken" {
+  later: Name = each("P2", "P3")
+  with_the_job(() => {
+    set_clock(moment("2027-01-16T08:00:00Z"))
+    expect ask_for_job(lead(), [later], by: 20).status() == 201
+    set_clock(moment("2027-01-16T07:59:00Z"))
+    expect the_job().text_at("state") == "stuck"
+      and lead().get("/jobs/2").text_at("state") != "stuck"
   })
 }
