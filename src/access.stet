@@ -216,6 +216,7 @@ pub type Jobs {}
 Jobs is tables.Shared { name = "job" }
 
 pub fn jobs(_: Reader) -> sql.Rows<Jobs> { Jobs.rows().read_only() }
+pub fn jobs_to_advance(_: Writer) -> sql.Writable<Jobs, sql.Everyone> { Jobs.rows() }
 pub fn jobs_for_lead(_: Lead) -> sql.Writable<Jobs, sql.Everyone> { Jobs.rows() }
 
 pub type JobSteps {}

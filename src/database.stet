@@ -240,5 +240,42 @@ pub Migrations is db.Schema {
     db_rules.on_update("hole_is_never_changed", "job_hole", "false"),
     db_rules.on_delete("hole_is_never_deleted", "job_hole", "false"),
     db_rules.on_update("cancelling_is_final", "job", "new.is_cancelled or not old.is_cancelled"),
+    db.step(
+      "let_an_entry_be_a_step",
+      """
+        alter table history
+          add column job bigint,
+          add column step bigint,
+          add foreign key (job, step) references job_step match full;
+        create unique index step_is_done_once on history (job, step) where job is not null
+        """,
+    ),
+    db_rules.on_insert(
+      "entry_is_its_steps_move",
+      "history",
+      """
+        new.job is null or exists (
+          select 1 from job_step planned join history earlier on earlier.serial = planned.part
+          where planned.job = new.job and planned.number = new.step
+            and earlier.serial = new.serial and earlier.number = new.number - 1
+            and (earlier.unit, earlier.slot, earlier.bin)
+              is not distinct from (planned.from_unit, planned.from_slot, planned.from_bin)
+            and (new.unit, new.slot, new.bin)
+              is not distinct from (planned.to_unit, planned.to_slot, planned.to_bin))
+        """,
+    ),
+    db_rules.on_insert(
+      "steps_are_done_in_order",
+      "history",
+      """
+        new.job is null or new.step = 1 or exists (
+          select 1 from history earlier where earlier.job = new.job and earlier.step = new.step - 1)
+        """,
+    ),
+    db_rules.always(
+      "done_steps_are_on_record",
+      "job",
+      "steps_done = (select coalesce(max(entry.step), 0) from history entry where entry.job = job.id)",
+    ),
   ]
 }

@@ -2,7 +2,7 @@
 // the date.
 import sql { Row }
 import time { Date }
-import ./fleet { Fleet }
+import ./fleet { Fleet, Move }
 import ./name { Name }
 import ./plan { Request }
 import ./problem { Problem }
@@ -55,4 +55,27 @@ pub fn Job.state(self, steps: [Step], now: Fleet, today: Date) -> State {
 
   problem.check_not_taken(now, @id, left) catch found { return :stuck(found) }
   :open
+}
+
+// A step that may be done now. Only `Job.turn` makes one.
+pub type Turn { pub readonly job: Int, pub readonly number: Int, pub readonly move: Move }
+
+pub type OutOfTurn = not_open | too_early | out_of_order
+
+pub fn Job.turn(self, number: Int, steps: [Step], now: Fleet, today: Date) -> Turn {
+  claim if succeeds {
+    not @is_cancelled
+      and @day <= today <= @by
+      and number == @steps_done + 1
+      and problem.is_sound(now, @request(today), today, steps[@steps_done..])
+  }
+
+  claim if succeeds {
+    result == Turn { job: @id, number, move: steps[number - 1].move }
+  }
+
+  if @state(steps, now, today) != :open { fail OutOfTurn.not_open }
+  if today < @day { fail OutOfTurn.too_early }
+  if number != @steps_done + 1 { fail OutOfTurn.out_of_order }
+  Turn { job: @id, number, move: steps[number - 1].move }
 }

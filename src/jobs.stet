@@ -8,12 +8,14 @@ import server/http { Created }
 import server/row
 import server/row_ids
 import server/verbs { Verbs }
-import ./access { Lead, LeadReader, Login, Reader }
+import ./access { Lead, LeadReader, Login, Reader, Writer }
 import ./calendar
-import ./catalog { Paging }
+import ./catalog { Paging, UnplugCount }
 import ./fleet { Fleet, Move }
-import ./job { Job, State }
+import ./history { Note }
+import ./job { Job, OutOfTurn, State }
 import ./name { Name }
+import ./parts { NewMove, Recorded }
 import ./plan { Hole, Plan, Request }
 import ./planner { Answer }
 import ./plans
@@ -27,6 +29,7 @@ pub fn add_routes(edit router: http.Router<Login>) {
     group.change_after("POST /jobs", propose_job, accept_job)
     group.query("GET /jobs", list_jobs)
     group.query("GET /jobs/:id", show_job)
+    group.change("POST /jobs/:id/steps/:number", do_step)
   })
 
   router.change("DELETE /jobs/:id", cancel_job)
@@ -154,6 +157,38 @@ fn show_job(caller: Reader, edit tx: Tx, id: Int) -> JobView {
   steps = stored_jobs.steps(edit tx, caller, job)
   now = stored_jobs.load_fleet(edit tx, caller, job, steps, today)
   view(job, steps, stored_jobs.holes(edit tx, caller, job), now, today)
+}
+
+data Remarks is Json { extra_unplugs: UnplugCount = 0, note: Note = "" }
+
+fn do_step(
+  user: Writer,
+  edit tx: Tx,
+  id: Int,
+  number: Int,
+  body: http.Later<http.Body>,
+  sent: http.Later<Remarks>,
+) -> Created<Recorded> {
+  job = error.found(stored_jobs.find(edit tx, user.caller, id))
+  if not 1 <= number <= job.step_count { fail error.not_found() }
+  remarks = if body.read().bytes.is_empty() { Remarks {} } else { sent.read() }
+
+  today = calendar.today()
+  steps = stored_jobs.steps(edit tx, user.caller, job)
+  now = stored_jobs.load_fleet(edit tx, user.caller, job, steps, today)
+  turn = job.turn(number, steps, now, today) catch e { fail refused(e) }
+
+  Move { part, from, to } = turn.move
+  new = NewMove { part, from, to, extra_unplugs: remarks.extra_unplugs, note: remarks.note }
+  parts.record_move(edit tx, user, new, turn, today)
+}
+
+fn refused(why: OutOfTurn) -> error.Error {
+  match why {
+    :not_open => error.conflict("the job isn't open", code: "not_open")
+    :too_early => error.conflict("the job is for a later day", code: "too_early")
+    :out_of_order => error.conflict("that isn't the job's next step", code: "out_of_order")
+  }
 }
 
 fn cancel_job(lead: Lead, edit tx: Tx, id: Int) {

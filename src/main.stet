@@ -22,7 +22,7 @@ import ./stored
 import ./units
 
 // Whichever route saves a part has read it in the same transaction, and has counted any removal.
-claim before parts.save(_, _, _, saved, _) inside db.change {
+claim before parts.save(_, _, _, saved, _, _) inside db.change {
   any stored.find_part(_, _, _, _) returned found {
     found is some(was)
       and was.serial == saved.serial
@@ -32,14 +32,15 @@ claim before parts.save(_, _, _, saved, _) inside db.change {
 
 // A handler takes the date once, so that all it does is about one day, even if midnight passes.
 claim before calendar.today() inside history.list_entries,
+    jobs.do_step,
     jobs.list_jobs,
     jobs.propose_job,
     jobs.show_job,
+    parts.add_move,
     parts.add_part,
     parts.list_parts,
     parts.show_part,
     parts.update_part,
-    parts.record_move,
     plans.show_plan,
     reservations.reserve,
     reservations.list_reservations,

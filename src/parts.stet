@@ -1,6 +1,7 @@
 // The routes for parts.
 import error
 import json { Json }
+import time { Date }
 import server/db { Page, Tx }
 import server/http { Created }
 import server/row
@@ -10,15 +11,20 @@ import ./calendar
 import ./catalog { Paging, UnplugCount }
 import ./fleet { Move, Part, Place, Refusal }
 import ./history { Event, Note }
+import ./job { Turn }
 import ./name { Name }
 import ./stored { PartRow, PlaceRow, units_among }
+import ./stored_jobs
+import ./units
 
 pub fn add_routes(edit router: http.Router<Login>) {
   router.change("POST /parts", add_part)
   router.query("GET /parts", list_parts)
   router.query("GET /parts/:serial", show_part)
   router.change("PATCH /parts/:serial", update_part)
-  router.change("POST /moves", record_move)
+
+  // A move that's a job's next step reads all of that job's units.
+  router.with(units.reading_the_fleet, group => group.change("POST /moves", add_move))
 }
 
 // A plan reads every part that isn't scrapped.
@@ -107,8 +113,10 @@ fn show_part(caller: Reader, edit tx: Tx, serial: Name) -> Part {
   error.found(stored.find_part(edit tx, caller, serial, calendar.today()))
 }
 
-fn save(edit tx: Tx, user: Writer, event: Event, part: Part, note: Note) {
-  claim if succeeds { history.record(event: event, part: part) returned _ }
+fn save(edit tx: Tx, user: Writer, event: Event, part: Part, note: Note, turn: Turn?) {
+  claim if succeeds {
+    history.record(event: event, part: part, turn: turn) returned _
+  }
 
   at = PlaceRow.of(part.place)
   tx.must_change("""
@@ -117,7 +125,7 @@ fn save(edit tx: Tx, user: Writer, event: Event, part: Part, note: Note) {
       unit = {at.unit}, slot = {at.slot}, bin = {at.bin}, is_scrapped = {at.is_scrapped}
     where serial = {part.serial}
     """)
-  history.record(edit tx, user, event, part, note)
+  history.record(edit tx, user, event, part, note, turn)
 }
 
 // What can happen to a part where it is: a rework, a fault, a repair or a recount.
@@ -146,12 +154,12 @@ fn update_part(user: Writer, edit tx: Tx, serial: Name, update: Update) {
     fail error.forbidden("only a lead can lower a count")
   }
 
-  save(edit tx, user, :updated, after, update.note)
+  save(edit tx, user, :updated, after, update.note, none)
 }
 
 // `from` has to be given, so that an engineer whose idea of the part is out of date is told so.
 // `extra_unplugs` are those beyond the one that a removal takes, as when a cable is reseated.
-data NewMove is Json {
+pub data NewMove is Json {
   part: Name,
   from: Place,
   to: Place,
@@ -159,12 +167,31 @@ data NewMove is Json {
   note: Note = "",
 }
 
-type Warning = over_limit | reserved_unit
-data Recorded is Json { unplugs: Int, warnings: List<Warning> }
+pub fn NewMove.move(self) -> Move { Move { part: @part, from: @from, to: @to } }
 
-fn record_move(user: Writer, edit tx: Tx, new: NewMove) -> Created<Recorded> {
+pub type Warning = over_limit | reserved_unit | held
+pub data Recorded is Json { unplugs: Int, warnings: List<Warning> }
+
+fn add_move(user: Writer, edit tx: Tx, new: NewMove) -> Created<Recorded> {
+  claim if succeeds { record_move(new: new) returned _ }
+  claim record_move.calls.size <= 1
+
+  today = calendar.today()
+  turn = stored_jobs.turn_for(edit tx, user.caller, new.move(), today)
+  record_move(edit tx, user, new, turn, today)
+}
+
+pub fn record_move(
+  edit tx: Tx,
+  user: Writer,
+  new: NewMove,
+  turn: Turn?,
+  today: Date,
+) -> Created<Recorded> {
+  proved require turn is not some(step) or step.move == new.move()
+
   // What's saved is the stored part in its new place, with every unplugging added to its count.
-  claim before save(_, _, event, saved, _) {
+  claim before save(_, _, event, saved, _, _) {
     any stored.find_part(_, _, serial, _) returned found {
       serial == new.part
         and event == :moved
@@ -176,28 +203,29 @@ fn record_move(user: Writer, edit tx: Tx, new: NewMove) -> Created<Recorded> {
     }
   }
 
-  claim if succeeds { save returned _ }
+  claim if succeeds { save(turn: turn) returned _ }
   claim save.calls.size <= 1
 
   caller = user.caller
-  today = calendar.today()
   before = stored.find_part(edit tx, caller, new.part, today) else fail refused(:unknown_part)
   if new.to is :bin(to) { catalog.check_bin(edit tx, caller, to.bin, "to.bin") }
 
   var loaded = stored.load_units(edit tx, caller, units_among([before.place, new.to]), today)
   if before.place is not :unit(_) { stored.add_parts(edit loaded, [before]) }
   if loaded.parts[new.part] != before { panic("one transaction read a part in two ways") }
-  loaded.apply(Move { part: new.part, from: new.from, to: new.to }) catch e { fail refused(e) }
+  loaded.apply(new.move()) catch e { fail refused(e) }
 
   var after = copy loaded.parts[new.part]
   after.unplugs += new.extra_unplugs
-  save(edit tx, user, :moved, after, new.note)
+  save(edit tx, user, :moved, after, new.note, turn)
 
   var warnings = List<Warning>()
   if not after.can_unplug(0) { warnings.push(:over_limit) }
   if new.from is :unit(position) and loaded.units[position.unit].is_reserved(today) {
     warnings.push(:reserved_unit)
   }
+
+  if turn is none and not loaded.holders_of(new.move()).is_empty() { warnings.push(:held) }
 
   Created(Recorded { unplugs: after.unplugs, warnings })
 }

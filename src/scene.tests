@@ -109,6 +109,10 @@ pub fn ask_for_job(client: TestClient, units: List<Name>, by: Int = 15) -> Reply
   client.post("/jobs", body.finish())
 }
 
+pub fn do_step(client: TestClient, job: Int, number: Int, body: Str = "") -> Reply {
+  client.post("/jobs/{job}/steps/{number}", body)
+}
+
 data Holdable { name: Name?, serial: Name?, held_by: List<Int> }
 data Holdables is json.Json { items: List<Holdable> }
 

@@ -5,7 +5,7 @@ import server/db { Tx }
 import server/row
 import ./access { Lead, Reader }
 import ./fleet { Fleet, Move }
-import ./job { Job }
+import ./job { Job, Turn }
 import ./name { Name }
 import ./plan { Hole, Plan, Request }
 import ./rehearsal { Reason, Step }
@@ -92,4 +92,23 @@ pub fn load_fleet(edit tx: Tx, caller: Reader, job: Job, steps: [Step], today: D
     """)
   stored.add_parts(edit loaded, loose.map(each => each.part()))
   loaded
+}
+
+// The step that this move is, if it would be accepted now.
+pub fn turn_for(edit tx: Tx, caller: Reader, move: Move, today: Date) -> Turn? {
+  waiting = tx.all<Job>("""
+    select job.* from {stored.holding_jobs(caller, today)} join {access.job_steps(caller)}
+      on job_step.job = job.id and job_step.number = job.steps_done + 1
+    where job_step.part = {move.part}
+    """)
+
+  for job in waiting {
+    all = steps(edit tx, caller, job)
+    if all[job.steps_done].move != move { continue }
+
+    now = load_fleet(edit tx, caller, job, all, today)
+    return job.turn(job.steps_done + 1, all, now, today) catch _ { continue }
+  }
+
+  none
 }
