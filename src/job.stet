@@ -38,7 +38,8 @@ pub fn Job.ending(self, today: Date) -> State? {
   none
 }
 
-// `steps` are all of the job's.
+// Here and below, `steps` are all of the job's, and `now` may lack a part that's in none of its
+// units.
 pub fn Job.state(self, steps: [Step], now: Fleet, today: Date) -> State {
   claim if result == :open {
     not @is_cancelled
@@ -78,4 +79,23 @@ pub fn Job.turn(self, number: Int, steps: [Step], now: Fleet, today: Date) -> Tu
   if today < @day { fail OutOfTurn.too_early }
   if number != @steps_done + 1 { fail OutOfTurn.out_of_order }
   Turn { job: @id, number, move: steps[number - 1].move }
+}
+
+// The covers that a cancelled or lapsed job took off, and that can now be put back.
+pub fn Job.loose_ends(self, steps: [Step], now: Fleet, today: Date) -> List<Move> {
+  if @ending(today) is not some(:cancelled | :lapsed) { return [] }
+
+  reaches = steps[..@steps_done].filter(step => step.reason == :reach)
+  taken_off = Set.of(reaches.map(step => copy step.move.part))
+
+  var after = copy now, moves = List<Move>()
+  for Step { reason, move } in steps[@steps_done..] {
+    if reason != :put_back or not taken_off.has(move.part) { continue }
+    if not now.parts.has(move.part) or not now.holders_of(move).is_empty() { continue }
+
+    after.apply(move) catch _ { continue }
+    moves.push(move)
+  }
+
+  moves
 }

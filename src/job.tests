@@ -115,3 +115,25 @@ test "a job is stuck just when the model says, whatever happens partway through 
 
   expect sorts.size == 4
 }
+
+// P2's lid and board are off, to get at its camera, when the job lapses.
+fn loose_ends_after(change: fn(edit Sample)) -> List<Name> {
+  var first = Sample(["P1", "P2"])
+  first.lose(["P1-camera"])
+  (job, steps) = accept(first, sample.request(["P1"])) else panic("P2 has a camera")
+
+  var world = judge.after(first, steps[..2])
+  change(edit world)
+  Job { ..job, steps_done: 2 }.loose_ends(steps, world.fleet(), march(10))
+    .map(move => copy move.part)
+}
+
+test "loose ends are in order, without those that are held or would be refused" {
+  expect loose_ends_after(_ => {}) == ["P2-board", "P2-lid"]
+  expect loose_ends_after(world => world.reserve("P2", 10, 10)) == ["P2-board", "P2-lid"]
+  expect loose_ends_after(world => world.parts["P2-lid"].held_by = [7]) == ["P2-board"]
+  expect loose_ends_after(world => world.parts["P2-board"].place = bin("shelf")) == ["P2-lid"]
+  expect loose_ends_after(world => world.lose(["P2-board"])) == ["P2-lid"]
+  expect loose_ends_after(world => world.parts["P2-lid"].place = at("P2", "lid")) == []
+  expect loose_ends_after(world => world.hold("P2", 7, 12, is_done: each(true, false))) == []
+}

@@ -63,13 +63,20 @@ table name_of(state: State) -> Str {
 }
 
 data StepView is Json { number: Int, reason: Reason, move: Move, is_done: Bool }
-data JobView is Json { summary: format.Flat<Summary>, steps: List<StepView>, holes: List<Hole> }
+
+data JobView is Json {
+  summary: format.Flat<Summary>,
+  steps: List<StepView>,
+  holes: List<Hole>,
+  loose_ends: List<Move>,
+}
 
 // Nothing that a job names is ever deleted, so a repeat can always be sent the first reply.
 JobView is row_ids.Searchable {
   skip summary
   skip steps
   skip holes
+  skip loose_ends
 }
 
 fn view(job: Job, steps: [Step], holes: [Hole], now: Fleet, today: Date) -> JobView {
@@ -82,6 +89,7 @@ fn view(job: Job, steps: [Step], holes: [Hole], now: Fleet, today: Date) -> JobV
       is_done: at < job.steps_done,
     }),
     holes,
+    loose_ends: job.loose_ends(steps, now, today),
   }
 }
 

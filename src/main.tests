@@ -1296,3 +1296,53 @@ test "the database itself keeps a job's steps and their entries together" {
     expect refused_by("update job set steps_done = 0") == "done_steps_are_on_record"
   })
 }
+
+// ## Loose ends
+
+const lid_to_put_back: Str = `[{"part":"L2","from":{"type":"bin","bin":"bench"},"to":{"type":"unit","unit":"P2","slot":"lid"}}]`
+
+test "a cancelled job holds nothing, and lists the lid that it left off" {
+  with_the_job(() => {
+    _ = do_step(lead(), 1, 1)
+    expect reserve(lead(), "P2", "2027-01-20", "2027-01-20").status() == 201
+    expect the_job().text_at("state") == "stuck" and the_job().json_at("loose_ends") == "[]"
+
+    for _ in 0..2 { expect lead().delete("/jobs/1").status() == 204 }
+    expect the_job().text_at("state") == "cancelled" and steps_done() == [1] and holds() == ""
+    expect the_job().json_at("loose_ends") == lid_to_put_back
+
+    expect lead().post("/moves", the_job().json_at("loose_ends.0")).json_at("warnings") == "[]"
+    expect the_job().json_at("loose_ends") == "[]" and steps_done() == [1]
+  })
+}
+
+test "a job begins and lapses at midnight in the workshop" {
+  with_three_units(() => {
+    _ = reserve(lead(), "P2", "2027-01-08", "2027-01-10")
+    accepted = ask_for_job(lead(), ["P1"])
+    expect accepted.text_at("state") == "open" and accepted.text_at("day") == "2027-01-11"
+
+    set_clock(moment("2027-01-11T07:59:59Z"))
+    for number in [1, 2] {
+      expect do_step(lead(), 1, number).text_at("code") == "too_early"
+    }
+
+    expect move(lead(), "L2", at("P2", "lid"), bin("bench")).contains("held")
+    expect do_step(lead(), 1, 2).text_at("code") == "not_open"
+    _ = move(lead(), "L2", bin("bench"), at("P2", "lid"))
+
+    set_clock(moment("2027-01-11T08:00:00Z"))
+    expect do_step(lead(), 1, 1).status() == 201
+    set_clock(moment("2027-01-16T07:59:59Z"))
+    expect do_step(lead(), 1, 2).status() == 201 and holds() == "P1:1 P2:1 C2:1 L1:1 L2:1"
+
+    set_clock(moment("2027-01-16T08:00:00Z"))
+    expect the_job().text_at("state") == "lapsed" and holds() == ""
+    expect do_step(lead(), 1, 3).text_at("code") == "not_open"
+    expect the_job().json_at("loose_ends") == lid_to_put_back
+
+    // Another job now has P2, and so the lid isn't this one's to put back.
+    expect ask_for_job(lead(), ["P2"], by: 20).status() == 201
+    expect the_job().json_at("loose_ends") == "[]"
+  })
+}
