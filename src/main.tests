@@ -20,6 +20,7 @@ import ./scene {
   reserve, set_clock,
 }
 import ./stored
+import ./week
 import ./workshop
 
 with scenarios
@@ -1345,4 +1346,23 @@ test "a job begins and lapses at midnight in the workshop" {
     expect ask_for_job(lead(), ["P2"], by: 20).status() == 201
     expect the_job().json_at("loose_ends") == "[]"
   })
+}
+
+// ## Jobs at random
+
+test "jobs that are accepted, done, upset and cancelled at random are as in the model" (seed: u64) {
+  with_server(() => { _ = week.live_through(drawn.case(:deep, seed).0, seed, 40) })
+}
+
+test "jobs come to every state and refusal, as in the model" {
+  set_time_limit(480s)
+  var seen = Set<Text>()
+  for seed in 0..12 {
+    with_server(
+      () => seen.add_all(week.live_through(drawn.case(:deep, u64(seed)).0, u64(seed), 50))
+    )
+  }
+
+  expect seen.keys().sorted().join(" ")
+    == "cancelled done lapsed loose_ends not_open open out_of_order stuck too_early"
 }

@@ -52,22 +52,23 @@ fn with_nearest_covers(slot: Slot, slots: Map<Name, Slot>) -> Slot {
 }
 
 data Listed is Json { items: List<Part> }
-data UnitState { name: Name, is_working: Bool, is_reserved: Bool }
+data UnitState { name: Name, is_working: Bool, is_reserved: Bool, held_by: List<Int> }
 data Units is Json { items: List<UnitState> }
 
 fn is_reserved(world: Sample, unit: Name, today: Date) -> Bool {
   world.units[unit].reservations.any(held => held.last_day >= today)
 }
 
-fn expect_stored(world: Sample, today: Date) {
+pub fn expect_stored(world: Sample, today: Date) {
   parts = json.decode<Listed>(lead().get("/parts").body).items
   expect parts.size == world.parts.size
   expect Map.of(parts, part => (copy part.serial, copy part)) == world.parts
-  expect json.decode<Units>(lead().get("/units").body).items == world.units.map((name, _) => {
+  expect json.decode<Units>(lead().get("/units").body).items == world.units.map((name, unit) => {
     UnitState {
       name,
       is_working: model.works(world, name),
       is_reserved: is_reserved(world, name, today),
+      held_by: unit.holds.map(hold => hold.job),
     }
   })
 }

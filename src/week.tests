@@ -1,0 +1,231 @@
+// Some days in the workshop, at random: jobs are accepted, worked on, upset and cancelled through
+// the routes. It keeps its own record of them, from the rules, and holds every reply up to that.
+import json { Json }
+import random
+import time { Date }
+import server/scenarios { Reply, day, move_clock }
+import ./fleet { Hold, Move, Place }
+import ./judge
+import ./model
+import ./name { Name }
+import ./plan { Plan, Request }
+import ./planner { Answer }
+import ./sample { Sample, at, bin, march }
+import ./scene { lead }
+import ./workshop
+
+data Job { id: Int, request: Request, plan: Plan, done: Int = 0, is_cancelled: Bool = false }
+
+// The world's holds are brought up to date after each event. `seen` has what has come about.
+data Week { world: Sample, today: Date, jobs: List<Job> = [], seen: Set<Text> = Set() }
+
+pub fn live_through(first: Sample, seed: u64, events: Int) -> Set<Text> {
+  workshop.enter(first)
+  var rng = random.new(seed), week = Week { world: first, today: march(1) }
+  for _ in 0..events {
+    match rng.below(20) {
+      0..=4 => week.accept(edit rng)
+      5..=13 => week.work(edit rng)
+      14 | 15 => week.move_by_hand(edit rng)
+      16 => week.change_fault(edit rng)
+      17 => week.reserve(edit rng)
+      18 => week.cancel(edit rng)
+      else => week.sleep()
+    }
+
+    week.update_holds()
+    week.compare()
+  }
+
+  week.seen
+}
+
+// ## The rules
+
+fn Job.is_finished(self) -> Bool { @done == @plan.steps.size }
+
+fn Job.moves_left(self) -> List<Move> { @plan.steps[@done..].map(step => copy step.move) }
+
+fn is_at(move: Move, unit: Name) -> Bool {
+  [move.from, move.to].any(place => place is :unit(position) and position.unit == unit)
+}
+
+fn Week.state(self, job: Job) -> Text {
+  if job.is_cancelled { return "cancelled" }
+  if job.is_finished() { return "done" }
+  if job.request.by < @today { return "lapsed" }
+
+  when = max(@today, job.plan.day)
+  if model.can_finish(@world, job.request.units, when, job.moves_left()) { "open" } else { "stuck" }
+}
+
+fn Week.refusal(self, job: Job, number: Int) -> Text? {
+  if @state(job) != "open" { return "not_open" }
+  if @today < job.plan.day { return "too_early" }
+  if number != job.done + 1 { return "out_of_order" }
+  none
+}
+
+fn Week.update_holds(edit self) {
+  holding = @jobs.filter(job => not job.is_cancelled and @today <= job.request.by)
+  for name, edit unit in @world.units {
+    unit.holds = holding
+      .filter(
+        job => job.request.units.has(name)
+          or (not job.is_finished() and job.plan.steps.any(step => is_at(step.move, name)))
+      )
+      .map(job => Hold { job: job.id, is_done: job.is_finished(), last_day: job.request.by })
+    expect unit.holds.count(hold => not hold.is_done) <= 1
+  }
+
+  for serial, edit part in @world.parts {
+    part.held_by = holding
+      .filter(job => not job.is_finished() and job.plan.steps.any(step => step.move.part == serial))
+      .map(job => job.id)
+    expect part.held_by.size <= 1
+  }
+}
+
+fn Week.is_held(self, move: Move) -> Bool {
+  @world.parts[move.part].held_by != []
+    or @world.units.any((name, unit) => is_at(move, name) and unit.holds != [])
+}
+
+fn is_possible(world: Sample, move: Move) -> Bool {
+  part = world.parts[move.part]
+  part.place == move.from and model.can_move(world, part, move.to)
+}
+
+fn Week.loose_ends(self, job: Job) -> List<Move> {
+  if @state(job) is not "cancelled" | "lapsed" { return [] }
+
+  var after = copy @world, listed = List<Move>()
+  for step in job.plan.steps[job.done..].filter(step => step.reason == :put_back) {
+    was_reached = job.plan.steps[..job.done].any(
+      earlier => earlier.reason == :reach and earlier.move.from == step.move.to
+    )
+    if not was_reached or @is_held(step.move) or not is_possible(after, step.move) { continue }
+    after = judge.after(after, [step])
+    listed.push(step.move)
+  }
+
+  listed
+}
+
+data Entry { job: Int? }
+data History is Json { items: List<Entry> }
+
+fn Week.compare(edit self) {
+  workshop.expect_stored(@world, @today)
+  listed = lead().get("/jobs")
+  expect listed.int_at("items.size") == @jobs.size
+  for i, job in @jobs {
+    (shown, state, loose_ends) = (lead().get("/jobs/{job.id}"), @state(job), @loose_ends(job))
+    expect shown.text_at("state") == state and listed.text_at("items.{i}.state") == state
+    expect shown.contains("problem") == (state == "stuck")
+    expect json.decode<Plan>(shown.body) == job.plan
+    expect shown.body.count(`"is_done":true`) == job.done
+    expect shown.json_at("loose_ends") == json.encode(loose_ends)
+
+    @seen.add(state)
+    if not loose_ends.is_empty() { @seen.add("loose_ends") }
+  }
+}
+
+// ## The events
+
+fn any_of<T: Copy>(edit rng: random.Rng, items: [T]) -> T { items[rng.below(items.size)] }
+
+fn Week.in_days(self, count: Int) -> Date { @today.plus_days(count) else panic("it's before 9999") }
+
+fn Week.accept(edit self, edit rng: random.Rng) {
+  units = rng.sample(@world.units.keys(), 1 + rng.below(2)).sorted()
+  request = Request { units, today: @today, by: @in_days(rng.below(4)), bin: "bench" }
+  query = units.map(unit => "unit={unit}").join("&")
+  answer = json.decode<Answer>(lead().get("/plan?{query}&by={request.by}&bin=bench").body)
+  _ = judge.expect_best(@world, request, answer)
+
+  body = json.object().put("units", units).put("by", request.by).put("bin", "bench")
+  reply = lead().post("/jobs", body.finish())
+  match answer {
+    :possible(proposed) => @jobs.push(Job { id: reply.int_at("id"), request, plan: proposed })
+    :impossible(_) => expect reply.text_at("code") == "impossible"
+  }
+}
+
+// Most often, it's the latest job that has steps left.
+fn Week.pick_job(self, edit rng: random.Rng) -> Int? {
+  if @jobs.is_empty() { return none }
+  if rng.below(4) == 0 { return rng.below(@jobs.size) }
+  @jobs.find_last_where(job => not job.is_finished())
+}
+
+fn Week.work(edit self, edit rng: random.Rng) {
+  job = copy @jobs[@pick_job(edit rng) else return]
+  if job.is_finished() { return }
+
+  number = 1 + if rng.below(6) == 0 { rng.below(job.plan.steps.size) } else { job.done }
+  move = job.plan.steps[number - 1].move
+  if rng.below(3) == 0 { return @send(move) }
+
+  reply = scene.do_step(lead(), job.id, number)
+  code = @refusal(job, number) else return @expect_recorded(move, reply)
+  expect reply.status() == 409 and reply.text_at("code") == code
+  @seen.add(code)
+}
+
+fn Week.move_by_hand(edit self, edit rng: random.Rng) {
+  part = any_of(edit rng, @world.parts.values())
+  var places: List<Place> = [bin("shelf"), bin("bench")]
+  for name, unit in @world.units { places.append(unit.slots.map((slot, _) => at(name, slot))) }
+  to = any_of(edit rng, places.filter(place => model.has_room(@world, part, place)))
+  @send(Move { part: part.serial, from: part.place, to })
+}
+
+fn Week.send(edit self, move: Move) {
+  reply = lead().post("/moves", json.encode(move))
+  if is_possible(@world, move) { return @expect_recorded(move, reply) }
+  expect 400 <= reply.status() < 500
+}
+
+fn Week.expect_recorded(edit self, move: Move, reply: Reply) {
+  owner =
+    @jobs.find_where(job => @refusal(job, job.done + 1) is none and job.moves_left()[0] == move)
+  expect reply.status() == 201
+  expect reply.json_at("warnings").ends_with(`"held"]`) == (owner is none and @is_held(move))
+
+  entries = json.decode<History>(lead().get("/parts/{move.part}/history").body).items
+  expect entries[entries.size - 1].job == owner.map(i => @jobs[i].id)
+
+  if owner is some(i) { @jobs[i].done += 1 }
+  edit part = @world.parts[move.part]
+  if move.from is :unit(_) { part.unplugs += 1 }
+  part.place = move.to
+}
+
+fn Week.change_fault(edit self, edit rng: random.Rng) {
+  serial = any_of(edit rng, @world.parts.keys())
+  edit part = @world.parts[serial]
+  if part.place == :scrap { return }
+
+  part.is_faulty = not part.is_faulty
+  body = json.object().put("is_faulty", part.is_faulty).finish()
+  expect lead().patch("/parts/{serial}", body).status() == 204
+}
+
+fn Week.reserve(edit self, edit rng: random.Rng) {
+  (unit, date) = (any_of(edit rng, @world.units.keys()), @in_days(rng.below(3)))
+  expect scene.reserve(lead(), unit, "{date}", "{date}").status() == 201
+  @world.units[unit].reservations.push(fleet.Reservation { first_day: date, last_day: date })
+}
+
+fn Week.cancel(edit self, edit rng: random.Rng) {
+  i = @pick_job(edit rng) else return
+  expect lead().delete("/jobs/{@jobs[i].id}").status() == 204
+  @jobs[i].is_cancelled = true
+}
+
+fn Week.sleep(edit self) {
+  move_clock(day)
+  @today = @in_days(1)
+}
