@@ -1,14 +1,15 @@
 #!/usr/bin/env python3
-"""Runs the built server on twelve prototypes, and then on the largest fleet that its quotas allow."""
+"""Runs two copies of the built server on twelve prototypes, and then on the largest fleet that its quotas allow."""
 import concurrent.futures, datetime, itertools, json, os, random, subprocess, time, urllib.error, urllib.request
 
 TOKEN = "a token for this script alone"
 TODAY = datetime.datetime.now(datetime.timezone.utc).date()
+PORTS = [int(os.environ["PORT"]) + n for n in range(2)]
 
 
-def call(method, path, body=None, status=200):
+def call(method, path, body=None, status=200, copy=0):
     request = urllib.request.Request(
-        os.environ["URL"] + path,
+        f"http://127.0.0.1:{PORTS[copy]}{path}",
         data=None if body is None else json.dumps(body).encode(),
         headers={"Authorization": f"Bearer {TOKEN}", "Content-Type": "application/json"},
         method=method,
@@ -24,10 +25,15 @@ def call(method, path, body=None, status=200):
     return json.loads(text) if text else None
 
 
+def sql(script):
+    psql = ["psql", "-q", "-v", "ON_ERROR_STOP=1", os.environ["DATABASE_URL"]]
+    subprocess.run(psql, input=script, text=True, check=True)
+
+
 def stock(parts):
     """Adds (serial, kind, revision, unplugs, unit, slot, bin) rows, faster than a request each."""
     rows = "".join(",".join(str(cell or "") for cell in part) + "\n" for part in parts)
-    script = f"""
+    sql(f"""
         begin;
         create temp table new (
           serial text, kind text, revision text, unplugs int, unit text, slot text, bin text);
@@ -37,9 +43,7 @@ def stock(parts):
           select serial, 1, 'added', revision, false, coalesce(unplugs, 0), unit, slot, bin, false, '', 1, 'admin' from new;
         analyze;
         commit;
-    """
-    psql = ["psql", "-q", "-v", "ON_ERROR_STOP=1", os.environ["DATABASE_URL"]]
-    subprocess.run(psql, input=script, text=True, check=True)
+    """)
 
 
 def day(offset):
@@ -48,6 +52,26 @@ def day(offset):
 
 def plan(units, days=400):
     return call("GET", f"/plan?by={day(days)}&bin=bench&" + "&".join(f"unit={unit}" for unit in units))
+
+
+def job(units, status=201, copy=0):
+    return call("POST", "/jobs", {"units": units, "by": day(400), "bin": "bench"}, status, copy)
+
+
+def cancel(jobs):
+    for each in jobs:
+        call("DELETE", f"/jobs/{each['id']}", status=204)
+
+
+def race_for_jobs(wishes):
+    """Asks for them all at once, on both copies. No two may get the same part or unit."""
+    with concurrent.futures.ThreadPoolExecutor(len(wishes)) as pool:
+        jobs = list(pool.map(lambda n: job(wishes[n], copy=n % 2), range(len(wishes))))
+
+    moves = [[step["move"] for step in each["steps"]] for each in jobs]
+    used = [{name for m in each for name in (m["part"], m["from"].get("unit"), m["to"].get("unit")) if name} for each in moves]
+    assert all(a.isdisjoint(b) for a, b in itertools.combinations(used, 2))
+    return jobs
 
 
 def add_design(name, slots, units):
@@ -68,6 +92,9 @@ def twelve_prototypes():
     ]
     add_design("evt", slots, units)
     stock([(f"{u}-{n}", f"k{n}", "A", rng.randrange(20), u, f"s{n}", None) for u in units[3:] for n in range(40)])
+
+    for _ in range(5):
+        cancel(race_for_jobs([[unit] for unit in units[:3]]))
 
     answer = plan(units[:3])
     assert len({hole["unit"] for hole in answer["holes"]}) == 3 and len(answer["steps"]) == 240
@@ -129,8 +156,39 @@ def largest_fleet():
     assert len(plan(units[:20] + units[60:])["holes"]) == 2_000
     assert len(plan(units)["obstacles"]) == 4_000
 
+    largest_jobs(units)
+
     move = {"part": "U40-0", "from": {"type": "unit", "unit": "U40", "slot": "s0"}, "to": {"type": "scrap"}}
     assert call("POST", "/moves", move, 201)["warnings"] == ["reserved_unit"]
+
+
+def largest_jobs(units):
+    """The first 40 of the units are empty, and the others are reserved, at first."""
+    largest = job(units[:40])
+    assert len(largest["steps"]) == 8_000 and call("GET", f"/jobs/{largest['id']}") == largest
+    assert call("POST", f"/jobs/{largest['id']}/steps/1", status=409)["code"] == "too_early"
+    assert sum(len(unit["held_by"]) for unit in call("GET", "/units")["items"]) == 80
+    assert all(part["held_by"] for part in call("GET", "/parts?unit=U40")["items"])
+    assert len(plan(units)["obstacles"]) == 80
+    cancel([largest])
+
+    for held in call("GET", "/reservations")["items"]:
+        if held["unit"] != "U40":
+            call("DELETE", f"/reservations/{held['id']}", status=204)
+
+    jobs = race_for_jobs([units[:20], units[20:40]])
+    for each in jobs:
+        assert call("POST", f"/jobs/{each['id']}/steps/1", status=201)["warnings"] == []
+        assert call("POST", "/moves", each["steps"][1]["move"], 201, copy=1)["warnings"] == []
+
+    sql(f"""
+        insert into job (units, donors, last_day, bin, day, step_count)
+        select array['P0', 'P1', 'P2'], '{{}}', '{day(400)}', 'bench', '{day(0)}', 0 from generate_series(1, 197);
+    """)
+    job(["P0"])
+    assert job(["P0"], 409)["code"] == "over_quota"
+    assert [each["state"] for each in call("GET", "/jobs")["items"]].count("open") == 2
+    cancel(jobs)
 
 
 def at_the_quota():
@@ -154,14 +212,22 @@ def at_the_quota():
         call("POST", "/moves", {"part": last, "from": there, "to": scrap}, 201)
 
 
-server = subprocess.Popen([os.environ["PROGRAM"]], env={**os.environ, "ADMIN_TOKEN": TOKEN})
-try:
+def wait_for(port):
     for _ in range(300):
         try:
-            urllib.request.urlopen(os.environ["URL"] + "/healthz", timeout=5)
+            urllib.request.urlopen(f"http://127.0.0.1:{port}/healthz", timeout=5)
             break
         except OSError:
             time.sleep(0.1)
+
+
+servers = [
+    subprocess.Popen([os.environ["PROGRAM"]], env={**os.environ, "ADMIN_TOKEN": TOKEN, "PORT": str(port)})
+    for port in PORTS
+]
+try:
+    for port in PORTS:
+        wait_for(port)
 
     call("POST", "/bins", {"name": "bench"}, 201)
     twelve_prototypes()
@@ -169,5 +235,6 @@ try:
     largest_fleet()
     at_the_quota()
 finally:
-    server.terminate()
-    server.wait()
+    for server in servers:
+        server.terminate()
+        server.wait()
