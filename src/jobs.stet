@@ -117,6 +117,13 @@ fn propose_job(
 }
 
 fn accept_job(reader: LeadReader, edit tx: Tx, proposal: Proposal) -> Created<JobView> {
+  // What's saved has passed the check against the fleet and the holds that this transaction read.
+  claim before stored_jobs.add(_, _, wanted, saved) {
+    any stored.load_fleet(_, _, _) returned loaded {
+      plan.check(loaded, wanted, saved.day, saved.steps) returns checked and checked == saved
+    }
+  }
+
   lead = reader.to_lead(edit tx)
   request = proposal.request
   holding = tx.one<Int>("select count(*) from {stored.holding_jobs(lead.caller, request.today)}")

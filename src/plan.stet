@@ -46,7 +46,7 @@ pub spec fn is_right_for(start: Fleet, part: Part, position: Position) -> Bool {
 }
 
 // Whether the work may be done at this place on this day, for all the tests that are booked.
-spec fn disturbs_no_test(start: Fleet, request: Request, day: Date, place: Place) -> Bool {
+pub spec fn disturbs_no_test(start: Fleet, request: Request, day: Date, place: Place) -> Bool {
   :unit(position) = place else return true
   unit = start.units.get(position.unit) else return false
   every held in unit.reservations {
@@ -55,7 +55,12 @@ spec fn disturbs_no_test(start: Fleet, request: Request, day: Date, place: Place
 }
 
 // The same, for the demonstrations that done jobs hold units for.
-spec fn disturbs_no_demonstration(start: Fleet, request: Request, day: Date, place: Place) -> Bool {
+pub spec fn disturbs_no_demonstration(
+  start: Fleet,
+  request: Request,
+  day: Date,
+  place: Place,
+) -> Bool {
   :unit(position) = place else return true
   unit = start.units.get(position.unit) else return false
   every hold in unit.holds {
@@ -262,6 +267,10 @@ pub fn check(start: Fleet, request: Request, day: Date, take steps: List<Step>) 
 }
 
 pub fn may_open(start: Fleet, request: Request, day: Date, place: Place) -> Bool {
+  claim result
+    == (disturbs_no_test(start, request, day, place)
+      and disturbs_no_demonstration(start, request, day, place))
+
   :unit(position) = place else return true
   unit = start.units.get(position.unit) else return false
   if request.units.has(position.unit) { not unit.is_under_test(day) } else { not unit.is_kept(day) }

@@ -3,7 +3,7 @@ import time { Date }
 import ./fleet { Fleet, Move, Place, Position, Refusal }
 import ./name { Name }
 import ./plan { Request, ends_whole }
-import ./rehearsal { Refused, Step, can_be_done, removals }
+import ./rehearsal { Refused, Step, can_be_done, is_outcome }
 
 pub type Problem =
   | refused(Refused)
@@ -54,19 +54,9 @@ pub fn check_steps(now: Fleet, request: Request, day: Date, steps: [Step]) {
   claim if succeeds { is_sound(now, request, day, steps) }
 
   after = rehearsal.rehearse(now, steps) catch refused { fail Problem.refused(refused) }
-
-  for step in steps {
-    Move { part, from, to } = step.move
-    if not after.parts[part].can_unplug(0) { fail Problem.over_limit(part) }
-    if not plan.may_open(now, request, day, from) { fail Problem.reserved(from) }
-    if not plan.may_open(now, request, day, to) { fail Problem.reserved(to) }
-  }
-
-  for serial, part in now.parts {
-    if after.parts[serial].place != part.place and plan.has_to_stay(now, day, part) {
-      fail Problem.reserved(part.place)
-    }
-  }
+  check_limits(now, steps, after)
+  check_reservations(now, request, day, steps)
+  check_kept_parts(now, day, steps, after)
 
   for unit in request.units {
     if not after.works(unit) { fail first_fault(after, unit) }
@@ -74,6 +64,36 @@ pub fn check_steps(now: Fleet, request: Request, day: Date, steps: [Step]) {
 
   prove every name in request.units { ends_whole(now, steps, name) } by {
     plan.working_unit_ends_whole(now, steps, after, name)
+  }
+}
+
+fn check_limits(now: Fleet, steps: [Step], after: Fleet) {
+  proved require is_outcome(now, steps, steps.size, after)
+  claim if succeeds { plan.stays_within_limits(now, steps) }
+
+  for step in steps {
+    if not after.parts[step.move.part].can_unplug(0) { fail Problem.over_limit(step.move.part) }
+  }
+}
+
+fn check_reservations(now: Fleet, request: Request, day: Date, steps: [Step]) {
+  claim if succeeds { plan.respects_reservations(now, request, day, steps) }
+
+  for step in steps {
+    Move { from, to, .. } = step.move
+    if not plan.may_open(now, request, day, from) { fail Problem.reserved(from) }
+    if not plan.may_open(now, request, day, to) { fail Problem.reserved(to) }
+  }
+}
+
+fn check_kept_parts(now: Fleet, day: Date, steps: [Step], after: Fleet) {
+  proved require is_outcome(now, steps, steps.size, after)
+  claim if succeeds { plan.robs_no_kept_unit(now, day, steps) }
+
+  for serial, part in now.parts {
+    if after.parts[serial].place != part.place and plan.has_to_stay(now, day, part) {
+      fail Problem.reserved(part.place)
+    }
   }
 }
 
