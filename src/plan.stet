@@ -238,6 +238,9 @@ pub fn check(start: Fleet, request: Request, day: Date, take steps: List<Step>) 
     if step.reason == :reach and part.place != step.move.from { fail Flaw.stray_part }
   }
 
+  // This is much quicker to prove here than at the end.
+  prove stays_within_limits(start, steps)
+
   for serial, part in start.parts {
     end = after.parts[serial].place
     if end == part.place { continue }
