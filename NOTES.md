@@ -1,6 +1,10 @@
 # Notes
 
 ## Open questions
+- What if a later date would give a job something that another job has? The ticket lists no such refusal, but rule 14 outranks it. So after the ticket's own three codes, it's 409 `held`, with words that name the other job and the unit or part. The lead can pick an earlier date, or cancel the other job. That happens when:
+  - A lapsed job would hold a unit or a part that an open or stuck job now holds, even for a step that's already done.
+  - A lapsed job's remaining steps would open a donor, or borrow from a chosen unit, that a done job holds.
+  - A done job would hold a unit on or after the `day` of an open or stuck job whose remaining steps do that to it.
 - What should a plan say when a held part has been moved by hand into a free unit, and would have to come out to mend it? The part isn't touched, and the obstacle is `held`, with the `part` as well as the `unit` and the `job`. Other obstacles are listed beside it.
 - Does a done job's hold count as a reservation when another job is judged `stuck`? It does. So a second job for that unit is stuck if the part that it was to replace turns out to be good.
 - What if the date goes back, as when two copies' clocks differ or `TIME_ZONE` is changed? A lapsed job then holds its things again, but it's `stuck` if its remaining steps touch what a later job has taken.
@@ -19,10 +23,12 @@
 11. A test protects its unit until midnight in the workshop at the end of its last day.
 12. Once an account is closed, nothing more is read or saved with any token of its own, and it never gets another.
 13. Closing an account loses no record and frees no reserved unit.
-14. No plan or job takes what another job holds on its day, even when two leads ask at once.
+14. No plan or job takes what another job holds on its day, even when two leads ask at once, or a date is changed.
 15. A job's steps are done once each, in order, and a step is marked done exactly when its move is on record for that job.
 16. An open job's remaining steps make its units work, without robbing a reserved unit or passing an unplugging limit.
-17. A job's saved plan never changes.
+17. A job's saved plan never changes. The demonstration's date is no part of that plan.
+18. Changing a date moves no part, and never changes a job's steps or which of them are done.
+19. A change of date that's refused leaves everything as it was.
 
 ## Other rules
 - A unit works if every slot has a part that isn't faulty, of a revision that the slot accepts.
@@ -36,6 +42,8 @@
 - A job's `units` are sorted, and listed once each. One that has no plan is `impossible`, even at the quota.
 - A job's plan is for the fleet as it was when the lead asked. It's made again if something spoils it before it's saved, but not if a better one has just become possible.
 - An open or stuck job still holds the units and parts of the steps that it has done. A part that's merely in a held unit has an empty `held_by`.
+- A date that's past is 400, even for a cancelled job. One that's no later than the old date is never refused as `held`.
+- A change of date doesn't look at tests, or at where the parts now are. So a lapsed job may come back `stuck`, and a done job may hold a unit that has since been robbed.
 - A hold doesn't make a unit `is_reserved`, or give the warning `reserved_unit`.
 - A job is stuck once a donor is reserved, even if all that's left there is to put its lid back.
 - A step's move that's sent to `POST /moves` too early, or while its job is stuck, isn't counted later. The part has to go back for the job to go on.
