@@ -277,5 +277,21 @@ pub Migrations is db.Schema {
       "job",
       "steps_done = (select coalesce(max(entry.step), 0) from history entry where entry.job = job.id)",
     ),
+
+    // `last_day` is the demonstration's date, which is no part of the plan.
+    db_rules.on_update(
+      "job_keeps_all_but_its_date",
+      "job",
+      """
+        (new.units, new.donors, new.bin, new.day, new.step_count)
+          = (old.units, old.donors, old.bin, old.day, old.step_count)
+        """,
+    ),
+    db_rules.on_update(
+      "cancelled_job_keeps_its_date",
+      "job",
+      "new.last_day = old.last_day or not old.is_cancelled",
+    ),
+    db_rules.drop("job_keeps_its_plan"),
   ]
 }

@@ -29,6 +29,7 @@ pub fn add_routes(edit router: http.Router<Login>) {
     group.change_after("POST /jobs", propose_job, accept_job)
     group.query("GET /jobs", list_jobs)
     group.query("GET /jobs/:id", show_job)
+    group.change("PATCH /jobs/:id", change_date)
     group.change("POST /jobs/:id/steps/:number", do_step)
   })
 
@@ -37,6 +38,13 @@ pub fn add_routes(edit router: http.Router<Login>) {
 
 // A plan reads every hold.
 const max_holding = 200
+
+// `others` is how many jobs hold anything, apart from the one that's to.
+fn check_quota(others: Int) {
+  if others >= max_holding {
+    fail error.conflict("at most {max_holding} jobs can hold anything at once", code: "over_quota")
+  }
+}
 
 data Summary is Json {
   id: Int,
@@ -127,9 +135,7 @@ fn accept_job(reader: LeadReader, edit tx: Tx, proposal: Proposal) -> Created<Jo
   lead = reader.to_lead(edit tx)
   request = proposal.request
   holding = tx.one<Int>("select count(*) from {stored.holding_jobs(lead.caller, request.today)}")
-  if row.required(holding) >= max_holding {
-    fail error.conflict("at most {max_holding} jobs can hold anything at once", code: "over_quota")
-  }
+  check_quota(row.required(holding))
 
   now = stored.load_fleet(edit tx, lead.caller, request.today)
   accepted = up_to_date(edit tx, now, proposal)
@@ -168,10 +174,36 @@ fn list_jobs(caller: Reader, edit tx: Tx, paging: Paging) -> Page<Summary> {
 
 fn show_job(caller: Reader, edit tx: Tx, id: Int) -> JobView {
   job = error.found(stored_jobs.find(edit tx, caller, id))
-  today = calendar.today()
+  load_view(edit tx, caller, job, calendar.today())
+}
+
+fn load_view(edit tx: Tx, caller: Reader, job: Job, today: Date) -> JobView {
   steps = stored_jobs.steps(edit tx, caller, job)
   now = stored_jobs.load_fleet(edit tx, caller, job, steps, today)
   view(job, steps, stored_jobs.holes(edit tx, caller, job), now, today)
+}
+
+data NewDate is Json { by: Date }
+
+fn change_date(lead: Lead, edit tx: Tx, id: Int, new: NewDate) -> JobView {
+  caller = lead.caller
+  job = error.found(stored_jobs.find(edit tx, caller, id))
+  today = calendar.today()
+  plans.check_date(new.by, today)
+
+  if job.is_cancelled {
+    fail error.conflict("the job has been cancelled", code: "cancelled")
+  }
+
+  if new.by < job.day {
+    fail error.conflict("the job's work is for a later day", code: "too_early")
+  }
+
+  others = stored_jobs.others_holding(edit tx, caller, job, today)
+  check_quota(others.size)
+
+  stored_jobs.set_date(edit tx, lead, job, new.by)
+  load_view(edit tx, caller, Job { ..job, by: new.by }, today)
 }
 
 data Remarks is Json { extra_unplugs: UnplugCount = 0, note: Note = "" }

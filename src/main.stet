@@ -32,6 +32,7 @@ claim before parts.save(_, _, _, saved, _, _) inside db.change {
 
 // A handler takes the date once, so that all it does is about one day, even if midnight passes.
 claim before calendar.today() inside history.list_entries,
+    jobs.change_date,
     jobs.do_step,
     jobs.list_jobs,
     jobs.propose_job,

@@ -16,8 +16,8 @@ import ./planner
 import ./rehearsal { Step }
 import ./sample { at, bin, march }
 import ./scene {
-  add_catalog, add_engineer, add_part, add_unit, ask_for_job, do_step, holds, lead, moment, move,
-  reserve, set_clock,
+  add_catalog, add_engineer, add_part, add_unit, ask_for_job, change_date, do_step, holds, lead,
+  moment, move, reserve, set_clock,
 }
 import ./stored
 import ./week
@@ -790,7 +790,7 @@ fn set_up_engineer(name: Str) -> Customer {
     staff: [lead()],
     staff_only: [
       "/accounts/*", "POST /kinds", "POST /designs", "PUT /designs/*", "POST /units", "POST /jobs",
-      "DELETE /jobs/*",
+      "PATCH /jobs/*", "DELETE /jobs/*",
     ],
   }
 }
@@ -1038,7 +1038,17 @@ test "when two leads ask at once for jobs that need the same thing, only one get
 
 test "the database itself keeps a job's plan as it was saved" {
   with_the_job(() => {
-    expect refused_by("update job set donors = array[]::text[]") == "job_keeps_its_plan"
+    expect lead().post("/bins", `{"name":"shelf"}`).status() == 201
+    for refusal in [
+      refused_by("update job set units = array[]::text[]"),
+      refused_by("update job set donors = array[]::text[]"),
+      refused_by("update job set bin = 'shelf'"),
+      refused_by("update job set day = day + 1"),
+      refused_by("update job set step_count = 5"),
+    ] {
+      expect refusal == "job_keeps_all_but_its_date"
+    }
+
     expect refused_by("update job_step set to_bin = 'shelf'") == "step_is_never_changed"
     expect refused_by("delete from job_step where number = 6") == "step_is_never_deleted"
     expect refused_by("update job_hole set was_working = false") == "hole_is_never_changed"
@@ -1345,6 +1355,204 @@ test "a job begins and lapses at midnight in the workshop" {
     // Another job now has P2, and so the lid isn't this one's to put back.
     expect ask_for_job(lead(), ["P2"], by: 20).status() == 201
     expect the_job().json_at("loose_ends") == "[]"
+  })
+}
+
+// ## Changing the date
+
+// Noon in the workshop, on that day of January.
+fn go_to(date: Int) { set_clock(moment("2027-01-{date.zero_pad(2)}T20:00:00Z")) }
+
+fn do_steps(job: Int, first: Int, last: Int) {
+  for number in first..=last { expect do_step(lead(), job, number).status() == 201 }
+}
+
+// All that's stored of parts and jobs, apart from the jobs' dates.
+fn all_but_dates() -> List<List<Text?>> {
+  test_db.rows("""
+    select part::text from part union all select history::text from history
+    union all select job_step::text from job_step union all select job_hole::text from job_hole
+    union all select (to_jsonb(job) - 'last_day')::text from job order by 1
+    """)
+}
+
+// Returns the job's new state. Only its date may change.
+fn state_when_moved(job: Int, by: Int) -> Text {
+  before = all_but_dates()
+  reply = change_date(lead(), job, by)
+  expect reply.status() == 200 and reply.text_at("by") == "2027-01-{by.zero_pad(2)}"
+  expect reply.body == lead().get("/jobs/{job}").body and all_but_dates() == before
+  reply.text_at("state")
+}
+
+// Nothing may change.
+fn refusal_when_moved(job: Int, by: Int) -> Reply {
+  (before, listed) = (all_but_dates(), lead().get("/jobs").body)
+  reply = change_date(lead(), job, by)
+  expect reply.status() == 409
+  expect all_but_dates() == before and lead().get("/jobs").body == listed
+  reply
+}
+
+test "a job that's put off keeps its place and its holds, and outlasts a kill" {
+  with_the_job(() => {
+    do_steps(1, 1, 1)
+    before = the_job().body
+    expect state_when_moved(1, by: 22) == "open"
+    expect the_job().body == before.replace("2027-01-15", "2027-01-22") and steps_done() == [1]
+    for _ in 0..2 {
+      expect lead().get("/jobs").text_at("items.0.by") == "2027-01-22"
+      kill()
+      start([])
+    }
+
+    go_to(16)
+    expect the_job().text_at("state") == "open" and holds() == "P1:1 P2:1 C2:1 L1:1 L2:1"
+    do_steps(1, 2, 2)
+    go_to(23)
+    expect the_job().text_at("state") == "lapsed"
+  })
+}
+
+test "a lapsed job picks up at its next step" {
+  with_the_job(() => {
+    do_steps(1, 1, 2)
+    go_to(16)
+    expect the_job().text_at("state") == "lapsed"
+    expect the_job().json_at("loose_ends") == lid_to_put_back
+
+    expect state_when_moved(1, by: 20) == "open"
+    expect the_job().json_at("loose_ends") == "[]" and holds() == "P1:1 P2:1 C2:1 L1:1 L2:1"
+    do_steps(1, 3, 6)
+    expect the_job().text_at("state") == "done"
+    expect lead().get("/units/P1").json_at("is_working") == "true"
+    expect lead().get("/parts/C2").int_at("unplugs") == 5
+  })
+}
+
+fn plan_for_p3(by: Int) -> Reply { lead().get("/plan?unit=P3&by=2027-01-{by}&bin=bench") }
+
+test "a done job holds its unit through the new date, later or earlier" {
+  with_the_job(() => {
+    do_steps(1, 1, 6)
+    expect state_when_moved(1, by: 20) == "done" and holds() == "P1:1"
+    expect plan_for_p3(by: 20).json_at("obstacles") == none_for_p3
+    expect plan_for_p3(by: 21).text_at("day") == "2027-01-21"
+    expect state_when_moved(1, by: 10) == "done"
+    expect plan_for_p3(by: 21).text_at("day") == "2027-01-11"
+  })
+}
+
+test "a date can be brought forward as far as the job's day" {
+  with_three_units(() => {
+    _ = reserve(lead(), "P2", "2027-01-08", "2027-01-10")
+    expect ask_for_job(lead(), ["P1"]).text_at("day") == "2027-01-11"
+    expect refusal_when_moved(1, by: 10).text_at("code") == "too_early"
+    for _ in 0..2 { expect state_when_moved(1, by: 11) == "open" }
+  })
+}
+
+test "a lapsed job comes back stuck if its lid was put back" {
+  with_the_job(() => {
+    do_steps(1, 1, 1)
+    go_to(16)
+    expect move(lead(), "L2", bin("bench"), at("P2", "lid")).status() == 201
+    expect state_when_moved(1, by: 20) == "stuck" and the_job().text_at("problem").contains("C2")
+    expect move(lead(), "L2", at("P2", "lid"), bin("bench")).json_at("warnings") == `["held"]`
+    expect the_job().text_at("state") == "open" and steps_done() == [1]
+  })
+}
+
+test "only a lead changes a date, to a real one that isn't past, for a job that isn't cancelled" {
+  with_the_job(() => {
+    expect change_date(add_engineer("ann"), 1, 20).status() == 403
+    expect change_date(lead(), 999, 20).status() == 404
+    expect change_date(lead(), 1, 7).text_at("field") == "by"
+    for body in [
+      `{"by":"2027-01-07"}`,
+      `{"by":"2027-02-30"}`,
+      `{"by":null}`,
+      "\{}",
+      `{"by":"2027-01-20","units":["P1"]}`,
+    ] {
+      expect lead().patch("/jobs/1", body).status() == 400
+    }
+
+    expect lead().delete("/jobs/1").status() == 204
+    expect refusal_when_moved(1, by: 20).text_at("code") == "cancelled"
+    expect change_date(lead(), 1, 7).status() == 400
+    expect refused_by("update job set last_day = last_day + 1") == "cancelled_job_keeps_its_date"
+    expect the_job().text_at("by") == "2027-01-15"
+  })
+}
+
+test "a change of date keeps to the quota, even when several are asked for at once" {
+  with_three_units(() => {
+    for _ in 0..2 {
+      expect ask_for_job(lead(), ["P2"], by: 8).text_at("state") == "done"
+    }
+
+    go_to(9)
+    for _ in 0..200 { expect ask_for_job(lead(), ["P2"]).status() == 201 }
+    expect refusal_when_moved(1, by: 15).text_at("code") == "over_quota"
+    expect lead().get("/units/P2").int_at("held_by.0") == 3
+    expect state_when_moved(3, by: 16) == "done"
+
+    _ = lead().delete("/jobs/3")
+    replies = tasks.map_index(3, i => match i {
+      0 => ask_for_job(lead(), ["P2"])
+      else => change_date(lead(), i, 15)
+    })
+
+    expect replies.count(reply => reply.contains("over_quota")) == 2
+    expect lead().get("/units/P2").int_at("held_by.size") == 200
+  })
+}
+
+test "a date can be changed to today until midnight in the workshop" {
+  with_the_job(() => {
+    expect state_when_moved(1, by: 20) == "open"
+    set_clock(moment("2027-01-16T07:59:59Z"))
+    expect change_date(lead(), 1, 15).text_at("state") == "open"
+    set_clock(moment("2027-01-16T08:00:00Z"))
+    expect the_job().text_at("state") == "lapsed" and change_date(lead(), 1, 15).status() == 400
+    expect lead().patch("/jobs/1", `{"by":"9999-12-31"}`).text_at("state") == "open"
+  })
+}
+
+test "a change of date that's sent again doesn't undo a later one" {
+  with_the_job(() => {
+    client = lead().with_header("idempotency-key", "k")
+    first = change_date(client, 1, 20)
+    expect state_when_moved(1, by: 22) == "open"
+    expect change_date(client, 1, 20).body == first.body and the_job().text_at("by") == "2027-01-22"
+  })
+}
+
+test "when a date is changed during a step and a cancel, neither is lost" {
+  with_the_job(() => {
+    replies = simulate(only: [], () => tasks.map_index(3, i => match i {
+      0 => change_date(lead(), 1, 20)
+      1 => do_step(lead(), 1, 1)
+      else => lead().delete("/jobs/1")
+    }))
+
+    is_moved = replies[0].status() == 200
+    expect is_moved or replies[0].text_at("code") == "cancelled"
+    expect the_job().text_at("by") == if is_moved { "2027-01-20" } else { "2027-01-15" }
+    expect steps_done().size == if replies[1].status() == 201 { 1 } else { 0 }
+    expect the_job().text_at("state") == "cancelled"
+  })
+}
+
+test "a job from before dates could be changed can have its date changed" {
+  old_job: Sql = """
+    insert into bin values ('bench');
+    insert into job (units, donors, last_day, bin, day, step_count)
+    values (array[]::text[], array[]::text[], '2027-01-15', 'bench', '2027-01-08', 0)
+    """
+  test_db.run(main, database.Migrations.steps[..33], inserts: [old_job], () => {
+    expect lead().patch("/jobs/1", `{"by":"2027-03-05"}`).text_at("by") == "2027-03-05"
   })
 }
 

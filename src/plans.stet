@@ -41,9 +41,7 @@ pub fn answer(
 
   if request.units.is_empty() { fail error.with_field(error.bad_request("is needed"), field) }
 
-  if request.by < request.today {
-    fail error.with_field(error.bad_request("is in the past"), "by")
-  }
+  check_date(request.by, request.today)
 
   start = db.snapshot(tx => {
     caller = access.check_token(edit tx, signed_in)
@@ -54,4 +52,10 @@ pub fn answer(
   if not request.units.all(unit => start.units.has(unit)) { fail catalog.unknown(field) }
 
   (request, call.compute(() => planner.propose(start, request)))
+}
+
+pub fn check_date(by: Date, today: Date) {
+  if by < today {
+    fail error.with_field(error.bad_request("is in the past"), "by")
+  }
 }

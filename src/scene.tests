@@ -109,6 +109,11 @@ pub fn ask_for_job(client: TestClient, units: List<Name>, by: Int = 15) -> Reply
   client.post("/jobs", body.finish())
 }
 
+// Changes a job's date to that day of January 2027.
+pub fn change_date(client: TestClient, job: Int, by: Int) -> Reply {
+  client.patch("/jobs/{job}", json.object().put("by", "2027-01-{by.zero_pad(2)}").finish())
+}
+
 pub fn do_step(client: TestClient, job: Int, number: Int, body: Str = "") -> Reply {
   client.post("/jobs/{job}/steps/{number}", body)
 }

@@ -70,7 +70,15 @@ pub fn add(edit tx: Tx, lead: Lead, request: Request, accepted: Plan) -> Job {
   added
 }
 
+pub fn set_date(edit tx: Tx, lead: Lead, job: Job, by: Date) {
+  tx.must_change("update {access.jobs_for_lead(lead)} set last_day = {by} where id = {job.id}")
+}
+
 pub fn find(edit tx: Tx, caller: Reader, id: Int) -> Job? { tx.find<Job>(access.jobs(caller), id) }
+
+pub fn others_holding(edit tx: Tx, caller: Reader, job: Job, today: Date) -> List<Job> {
+  tx.all<Job>("select * from {stored.holding_jobs(caller, today)} where id <> {job.id} order by id")
+}
 
 pub fn steps(edit tx: Tx, caller: Reader, job: Job) -> List<Step> {
   tx.all<StepRow>("select * from {access.job_steps(caller)} where job = {job.id} order by number")
