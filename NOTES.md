@@ -1,7 +1,7 @@
 # Notes
 
 ## Open questions
-- What if a later date would give a job something that another job has? The ticket lists no such refusal, but rule 14 outranks it. So after the ticket's own three codes, it's 409 `held`, with words that name the other job and the unit or part. The lead can pick an earlier date, or cancel the other job. That happens when:
+- What if a later date would give a job something that another job has? The ticket lists no such refusal, but rule 14 outranks it. So after the ticket's own three codes, it's 409 `held`, with words that name the other job. The lead can pick an earlier date, or cancel the other job. That happens when:
   - A lapsed job would hold a unit or a part that an open or stuck job now holds, even for a step that's already done.
   - A lapsed job's remaining steps would open a donor, or borrow from a chosen unit, that a done job holds.
   - A done job would hold a unit on or after the `day` of an open or stuck job whose remaining steps do that to it.

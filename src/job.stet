@@ -30,10 +30,12 @@ pub fn Job.request(self, today: Date) -> Request {
   Request { units: @units, today, by: @by, bin: @bin }
 }
 
+pub fn Job.is_done(self) -> Bool { @steps_done == @step_count }
+
 // Its state, if that doesn't depend on the fleet.
 pub fn Job.ending(self, today: Date) -> State? {
   if @is_cancelled { return :cancelled }
-  if @steps_done == @step_count { return :done }
+  if @is_done() { return :done }
   if @by < today { return :lapsed }
   none
 }

@@ -11,6 +11,7 @@ import server/verbs { Verbs }
 import ./access { Lead, LeadReader, Login, Reader, Writer }
 import ./calendar
 import ./catalog { Paging, UnplugCount }
+import ./clash { Work }
 import ./fleet { Fleet, Move }
 import ./history { Note }
 import ./job { Job, OutOfTurn, State }
@@ -174,11 +175,11 @@ fn list_jobs(caller: Reader, edit tx: Tx, paging: Paging) -> Page<Summary> {
 
 fn show_job(caller: Reader, edit tx: Tx, id: Int) -> JobView {
   job = error.found(stored_jobs.find(edit tx, caller, id))
-  load_view(edit tx, caller, job, calendar.today())
+  today = calendar.today()
+  load_view(edit tx, caller, job, stored_jobs.steps(edit tx, caller, job), today)
 }
 
-fn load_view(edit tx: Tx, caller: Reader, job: Job, today: Date) -> JobView {
-  steps = stored_jobs.steps(edit tx, caller, job)
+fn load_view(edit tx: Tx, caller: Reader, job: Job, steps: [Step], today: Date) -> JobView {
   now = stored_jobs.load_fleet(edit tx, caller, job, steps, today)
   view(job, steps, stored_jobs.holes(edit tx, caller, job), now, today)
 }
@@ -202,8 +203,15 @@ fn change_date(lead: Lead, edit tx: Tx, id: Int, new: NewDate) -> JobView {
   others = stored_jobs.others_holding(edit tx, caller, job, today)
   check_quota(others.size)
 
+  // A job that hasn't lapsed is checked too, since it may have for whoever accepted another just
+  // now.
+  steps = stored_jobs.steps(edit tx, caller, job)
+  if clash.first_in_the_way(Work { job, steps }, new.by, others) is some(other) {
+    fail error.conflict("that would take a unit or a part that job {other} holds", code: "held")
+  }
+
   stored_jobs.set_date(edit tx, lead, job, new.by)
-  load_view(edit tx, caller, Job { ..job, by: new.by }, today)
+  load_view(edit tx, caller, Job { ..job, by: new.by }, steps, today)
 }
 
 data Remarks is Json { extra_unplugs: UnplugCount = 0, note: Note = "" }

@@ -1556,6 +1556,145 @@ test "a job from before dates could be changed can have its date changed" {
   })
 }
 
+// ## Dates that clash
+
+fn expect_held(job: Int, by: Int, other: Int) {
+  refusal = refusal_when_moved(job, by)
+  expect refusal.text_at("code") == "held" and refusal.text_at("error").contains("job {other} ")
+}
+
+test "a lapsed job doesn't get back what another has taken, whichever is the older" {
+  with_the_job(() => {
+    go_to(16)
+    expect ask_for_job(lead(), ["P3"], by: 17).status() == 201
+    expect_held(1, by: 20, other: 2)
+
+    go_to(18)
+    expect state_when_moved(1, by: 20) == "open"
+    expect_held(2, by: 18, other: 1)
+    expect lead().delete("/jobs/1").status() == 204
+    expect state_when_moved(2, by: 18) == "open"
+  })
+}
+
+test "a lapsed job doesn't get back a spare that another has taken" {
+  with_three_units(() => {
+    _ = add_part("C3", "camera", bin("bench"))
+    expect outline_of(ask_for_job(lead(), ["P1"])).contains("fit C3")
+    go_to(16)
+    expect outline_of(ask_for_job(lead(), ["P3"], by: 20)).contains("fit C3")
+    expect_held(1, by: 20, other: 2)
+
+    // A done job holds no part, and this one's spare has gone.
+    do_steps(2, 1, 3)
+    expect state_when_moved(1, by: 20) == "stuck" and the_job().text_at("problem").contains("C3")
+  })
+}
+
+test "a donor that a lapsed job has closed may be a done job's, but not an open one's" {
+  with_the_job(() => {
+    do_steps(1, 1, 3)
+    go_to(16)
+    _ = lead().patch("/parts/C2", `{"is_faulty":true}`)
+    _ = add_part("C3", "camera", bin("bench"))
+    expect outline_of(ask_for_job(lead(), ["P2"], by: 20)).contains("fit C3")
+    _ = lead().patch("/parts/C2", `{"is_faulty":false}`)
+    expect_held(1, by: 20, other: 2)
+    do_steps(2, 1, 3)
+    expect state_when_moved(1, by: 20) == "open"
+  })
+}
+
+test "a lapsed job doesn't come back to rob a done job's unit" {
+  with_the_job(() => {
+    go_to(16)
+    expect ask_for_job(lead(), ["P2"], by: 17).text_at("state") == "done"
+    expect_held(1, by: 20, other: 2)
+    go_to(18)
+    expect state_when_moved(1, by: 20) == "open"
+    expect_held(2, by: 18, other: 1)
+  })
+}
+
+test "a done job's date can't reach the day of a job that's waiting for its unit" {
+  with_the_job(() => {
+    do_steps(1, 1, 6)
+    expect ask_for_job(lead(), ["P3"], by: 20).text_at("day") == "2027-01-16"
+    for by in [16, 20, 31] { expect_held(1, by, other: 2) }
+    for by in [15, 10, 15] { expect state_when_moved(1, by) == "done" }
+    for by in [16, 25] { expect state_when_moved(2, by) == "open" }
+
+    // Only P1's lid is left to put back, and then nothing in P1.
+    go_to(16)
+    do_steps(2, 1, 2)
+    expect_held(1, by: 16, other: 2)
+    do_steps(2, 3, 3)
+    expect state_when_moved(1, by: 16) == "done"
+      and lead().get("/jobs/2").text_at("state") == "open"
+  })
+}
+
+test "a done job and one that mends its unit can both be put off" {
+  with_the_job(() => {
+    do_steps(1, 1, 6)
+    _ = lead().patch("/parts/C2", `{"is_faulty":true}`)
+    _ = add_part("C3", "camera", bin("bench"))
+    expect ask_for_job(lead(), ["P1"], by: 18).status() == 201
+    expect state_when_moved(1, by: 20) == "done"
+    go_to(19)
+    expect state_when_moved(2, by: 20) == "open"
+  })
+}
+
+test "a done job's date isn't put off if another job is to trade a good part out of its unit" {
+  with_the_job(() => {
+    do_steps(1, 1, 6)
+    slots = `[{"name":"camera","kind":"camera","revisions":["B"]}]`
+    _ = lead().post("/designs", `{"name":"dvt","slots":` + slots + "}")
+    _ = lead().post("/units", `{"name":"P4","design":"dvt"}`)
+    _ = add_part("C3", "camera", bin("bench"))
+    _ = lead().patch("/parts/C3", `{"revision":"C"}`)
+
+    trade = ask_for_job(lead(), ["P1", "P4"], by: 20)
+    expect trade.text_at("day") == "2027-01-16" and outline_of(trade).contains("borrow C2")
+    expect_held(1, by: 16, other: 2)
+  })
+}
+
+test "a job isn't put off just before midnight if another has taken its things just after" {
+  with_the_job(() => {
+    set_clock(moment("2027-01-16T08:00:00Z"))
+    expect ask_for_job(lead(), ["P3"], by: 20).status() == 201
+    set_clock(moment("2027-01-16T07:59:00Z"))
+    expect_held(1, by: 16, other: 2)
+    expect state_when_moved(1, by: 15) == "stuck" and state_when_moved(2, by: 22) == "open"
+  })
+}
+
+test "when a job is put off while another asks for its things, only one gets them" {
+  (is_done, is_rival_new) = (each(true, false), each(true, false))
+  with_the_job(() => {
+    if is_done { do_steps(1, 1, 6) }
+    go_to(16)
+    if not is_rival_new { expect ask_for_job(lead(), ["P3"], by: 16).status() == 201 }
+    go_to(17)
+
+    lee = scene.add_account("lee", "lead")
+    statuses = simulate(only: [], () => tasks.map_index(2, i => {
+      if i == 0 { return change_date(lead(), 1, 20).status() }
+      (if is_rival_new {
+        ask_for_job(lee, ["P3"], by: 20)
+      } else {
+        change_date(lee, 2, 20)
+      }).status()
+    }))
+
+    expect statuses == [200, 409] or statuses == [409, if is_rival_new { 201 } else { 200 }]
+    expect holds().contains(":1") == (statuses[0] == 200)
+    expect holds().contains(":2") == (statuses[0] == 409)
+  })
+}
+
 // ## Jobs at random
 
 test "jobs that are accepted, done, upset and cancelled at random are as in the model" (seed: u64) {

@@ -4,6 +4,7 @@ import time { Date }
 import server/db { Tx }
 import server/row
 import ./access { Lead, Reader }
+import ./clash { Work }
 import ./fleet { Fleet, Move }
 import ./job { Job, Turn }
 import ./name { Name }
@@ -76,8 +77,12 @@ pub fn set_date(edit tx: Tx, lead: Lead, job: Job, by: Date) {
 
 pub fn find(edit tx: Tx, caller: Reader, id: Int) -> Job? { tx.find<Job>(access.jobs(caller), id) }
 
-pub fn others_holding(edit tx: Tx, caller: Reader, job: Job, today: Date) -> List<Job> {
+pub fn others_holding(edit tx: Tx, caller: Reader, job: Job, today: Date) -> List<Work> {
   tx.all<Job>("select * from {stored.holding_jobs(caller, today)} where id <> {job.id} order by id")
+    .map(other => Work {
+      job: other,
+      steps: if other.is_done() { [] } else { steps(edit tx, caller, other) },
+    })
 }
 
 pub fn steps(edit tx: Tx, caller: Reader, job: Job) -> List<Step> {
