@@ -34,8 +34,8 @@ pub fn Part.can_unplug(self, times: Int) -> Bool {
 // A test has its unit on both of these days, and all between.
 pub data Reservation { first_day: Date, last_day: Date }
 
-// A job's hold on a unit. `last_day` is the day of the demonstration.
-pub data Hold { job: Int, is_done: Bool, last_day: Date }
+// A job's hold on a unit. `day` is its plan's, and `last_day` is the day of the demonstration.
+pub data Hold { job: Int, is_done: Bool, day: Date, last_day: Date }
 
 // The slots are in their design's order, from the outside in, and the holds in their jobs' order.
 pub data Unit {

@@ -56,7 +56,7 @@ pub fn Job.state(self, steps: [Step], now: Fleet, today: Date) -> State {
     return :stuck(found)
   }
 
-  problem.check_not_taken(now, @id, left) catch found { return :stuck(found) }
+  problem.check_not_taken(now, @id, @by, left) catch found { return :stuck(found) }
   :open
 }
 

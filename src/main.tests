@@ -1646,6 +1646,25 @@ test "a done job and one that mends its unit can both be put off" {
   })
 }
 
+test "a lapsed job can come back to mend a unit that a later job holds for its demonstration" {
+  with_the_job(() => {
+    go_to(16)
+    _ = add_part("C3", "camera", at("P1", "camera"))
+    expect ask_for_job(lead(), ["P1"], by: 18).text_at("state") == "done"
+    _ = move(lead(), "L1", at("P1", "lid"), bin("bench"))
+    _ = move(lead(), "C3", at("P1", "camera"), :scrap)
+    _ = move(lead(), "L1", bin("bench"), at("P1", "lid"))
+
+    // It isn't enough for the date to go back.
+    go_to(15)
+    expect the_job().text_at("problem") == "moving L1 would touch what job 2 has since taken"
+
+    go_to(16)
+    expect state_when_moved(1, by: 16) == "open" and state_when_moved(2, by: 20) == "done"
+    do_steps(1, 1, 6)
+  })
+}
+
 test "a done job's date isn't put off if another job is to trade a good part out of its unit" {
   with_the_job(() => {
     do_steps(1, 1, 6)

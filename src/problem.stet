@@ -106,12 +106,20 @@ fn first_fault(after: Fleet, unit: Name) -> Problem {
   panic("a unit that doesn't work has a slot that needs work")
 }
 
-// A later job can only have taken this one's things while it had lapsed. So this only fails if the
-// date has gone back, as when two copies of the service disagree about midnight.
-pub fn check_not_taken(now: Fleet, job: Int, steps: [Step]) {
+// A later job can only have taken this one's things while it had lapsed, and a change of date
+// doesn't get them back. So this only fails if today's date has gone back, as when two copies of
+// the service disagree about midnight.
+pub fn check_not_taken(now: Fleet, job: Int, by: Date, steps: [Step]) {
+  // If `by` has been put off to a done job's day or past it, that one's hold is just a reservation.
+  var reserving = Set<Int>()
+  for _, unit in now.units {
+    reserving.extend(
+      unit.holds.filter(hold => hold.is_done and hold.day <= by).map(hold => hold.job)
+    )
+  }
+
   for step in steps {
-    if now.holders_of(step.move).max() is some(latest) and latest > job {
-      fail Problem.taken(step.move.part, latest)
-    }
+    holders = now.holders_of(step.move).filter(holder => not reserving.has(holder))
+    if holders.max() is some(latest) and latest > job { fail Problem.taken(step.move.part, latest) }
   }
 }

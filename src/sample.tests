@@ -50,7 +50,7 @@ pub fn Sample.reserve(edit self, unit: Name, first: Int, last: Int) {
 }
 
 pub fn Sample.hold(edit self, unit: Name, job: Int, last: Int, is_done: Bool = false) {
-  @units[unit].holds.push(Hold { job, is_done, last_day: march(last) })
+  @units[unit].holds.push(Hold { job, is_done, day: march(1), last_day: march(last) })
 }
 
 pub fn Sample.fleet(self) -> Fleet {

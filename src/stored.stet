@@ -87,13 +87,14 @@ pub fn open_reservations(caller: Reader, today: Date) -> sql.Rows<access.Reserva
 }
 
 data UnitReservation is Row { unit: Name, first_day: Date, last_day: Date }
-data UnitHold is Row { unit: Name, job: Int, is_done: Bool, last_day: Date }
+data UnitHold is Row { unit: Name, job: Int, is_done: Bool, day: Date, last_day: Date }
 data UnitSlot is Row { unit: Name, slot: Slot }
 
 // A done job holds just its chosen units.
 fn holds_on(edit tx: Tx, caller: Reader, names: [Name], today: Date) -> List<UnitHold> {
   tx.all<UnitHold>("""
-    select held.name as unit, job.id as job, job.steps_done = job.step_count as is_done, job.last_day
+    select held.name as unit, job.id as job, job.steps_done = job.step_count as is_done,
+      job.day, job.last_day
     from {holding_jobs(caller, today)} cross join unnest(job.units || job.donors) as held (name)
     where held.name = any({names}) and (job.steps_done < job.step_count or held.name = any(job.units))
     order by job.id
@@ -122,8 +123,8 @@ pub fn load_units(edit tx: Tx, caller: Reader, names: [Name], today: Date) -> Fl
     })
   }
 
-  for UnitHold { unit, job, is_done, last_day } in holds_on(edit tx, caller, names, today) {
-    units[unit].holds.push(Hold { job, is_done, last_day })
+  for UnitHold { unit, job, is_done, day, last_day } in holds_on(edit tx, caller, names, today) {
+    units[unit].holds.push(Hold { job, is_done, day, last_day })
   }
 
   rows = tx.all<PartRow>(

@@ -74,7 +74,13 @@ fn Week.update_holds(edit self) {
         job => job.request.units.has(name)
           or (not job.is_finished() and job.plan.steps.any(step => is_at(step.move, name)))
       )
-      .map(job => Hold { job: job.id, is_done: job.is_finished(), last_day: job.request.by })
+      .map(job => Hold {
+        job: job.id,
+        is_done: job.is_finished(),
+        day: job.plan.day,
+        last_day: job.request.by,
+      })
+
     expect unit.holds.count(hold => not hold.is_done) <= 1
   }
 
