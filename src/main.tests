@@ -1717,7 +1717,7 @@ test "when a job is put off while another asks for its things, only one gets the
 // ## Jobs at random
 
 test "jobs that are accepted, done, upset and cancelled at random are as in the model" (seed: u64) {
-  with_server(() => { _ = week.live_through(drawn.case(:deep, seed).0, seed, 40) })
+  with_server(() => { _ = week.live_through(drawn.case(:deep, seed).0, seed, 50) })
 }
 
 test "jobs come to every state and refusal, as in the model" {
@@ -1725,10 +1725,11 @@ test "jobs come to every state and refusal, as in the model" {
   var seen = Set<Text>()
   for seed in 0..12 {
     with_server(
-      () => seen.add_all(week.live_through(drawn.case(:deep, u64(seed)).0, u64(seed), 50))
+      () => seen.add_all(week.live_through(drawn.case(:deep, u64(seed)).0, u64(seed), 62))
     )
   }
 
   expect seen.keys().sorted().join(" ")
-    == "cancelled done lapsed loose_ends not_open open out_of_order stuck too_early"
+    == "cancelled date_cancelled date_held date_too_early done lapsed loose_ends not_open open "
+      + "out_of_order revived stuck too_early"
 }

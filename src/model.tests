@@ -161,7 +161,7 @@ fn occupant(world: Sample, unit: Name, slot: Name) -> Part? {
   none
 }
 
-fn has_good_part(world: Sample, position: Position) -> Bool {
+pub fn has_good_part(world: Sample, position: Position) -> Bool {
   occupant(world, position.unit, position.slot) is some(part) and is_good(world, part, position)
 }
 

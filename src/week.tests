@@ -1,5 +1,6 @@
-// Some days in the workshop, at random: jobs are accepted, worked on, upset and cancelled through
-// the routes. It keeps its own record of them, from the rules, and holds every reply up to that.
+// Some days in the workshop, at random: jobs are accepted, worked on, upset, put off and cancelled
+// through the routes. It keeps its own record of them, from the rules, and holds every reply up to
+// that.
 import json { Json }
 import random
 import time { Date }
@@ -23,17 +24,19 @@ pub fn live_through(first: Sample, seed: u64, events: Int) -> Set<Text> {
   workshop.enter(first)
   var rng = random.new(seed), week = Week { world: first, today: march(1) }
   for _ in 0..events {
-    match rng.below(20) {
+    match rng.below(25) {
       0..=4 => week.accept(edit rng)
       5..=13 => week.work(edit rng)
       14 | 15 => week.move_by_hand(edit rng)
       16 => week.change_fault(edit rng)
       17 => week.reserve(edit rng)
       18 => week.cancel(edit rng)
+      19..=22 => week.change_date(edit rng)
       else => week.sleep()
     }
 
     week.update_holds()
+    expect not week.has_clash()
     week.compare()
   }
 
@@ -80,16 +83,30 @@ fn Week.update_holds(edit self) {
         day: job.plan.day,
         last_day: job.request.by,
       })
-
-    expect unit.holds.count(hold => not hold.is_done) <= 1
   }
 
   for serial, edit part in @world.parts {
     part.held_by = holding
       .filter(job => not job.is_finished() and job.plan.steps.any(step => step.move.part == serial))
       .map(job => job.id)
-    expect part.held_by.size <= 1
   }
+}
+
+// Whether any job takes what another holds on its day.
+fn Week.has_clash(self) -> Bool {
+  if @world.parts.any((_, part) => part.held_by.size > 1) { return true }
+  if @world.units.any((_, unit) => unit.holds.count(hold => not hold.is_done) > 1) { return true }
+
+  for job in @jobs.filter(job => @state(job) is "open" | "stuck") {
+    for name, unit in @world.units {
+      if not unit.holds.any(hold => hold.is_done and job.plan.day <= hold.last_day) { continue }
+      there = job.plan.steps[job.done..].filter(step => is_at(step.move, name))
+      is_mending = job.request.units.has(name) and there.all(step => step.reason != :borrow)
+      if not there.is_empty() and not is_mending { return true }
+    }
+  }
+
+  false
 }
 
 fn Week.is_held(self, move: Move) -> Bool {
@@ -128,6 +145,7 @@ fn Week.compare(edit self) {
   for i, job in @jobs {
     (shown, state, loose_ends) = (lead().get("/jobs/{job.id}"), @state(job), @loose_ends(job))
     expect shown.text_at("state") == state and listed.text_at("items.{i}.state") == state
+    expect shown.text_at("by") == "{job.request.by}"
     expect shown.contains("problem") == (state == "stuck")
     expect json.decode<Plan>(shown.body) == job.plan
     expect shown.body.count(`"is_done":true`) == job.done
@@ -229,6 +247,53 @@ fn Week.cancel(edit self, edit rng: random.Rng) {
   i = @pick_job(edit rng) else return
   expect lead().delete("/jobs/{@jobs[i].id}").status() == 204
   @jobs[i].is_cancelled = true
+}
+
+// Most often, it's a job whose date has passed.
+fn Week.change_date(edit self, edit rng: random.Rng) {
+  if @jobs.is_empty() { return }
+  past = List.filled_by(@jobs.size, i => i).filter(i => @jobs[i].request.by < @today)
+  i = if past.is_empty() or rng.below(3) == 0 {
+    rng.below(@jobs.size)
+  } else {
+    any_of(edit rng, past)
+  }
+
+  (job, by) = (copy @jobs[i], @in_days(rng.below(4)))
+  reply = lead().patch("/jobs/{job.id}", json.object().put("by", by).finish())
+
+  var after = copy self
+  after.jobs[i].request.by = by
+  after.update_holds()
+  code: Text? = if job.is_cancelled {
+    "cancelled"
+  } else if by < job.plan.day {
+    "too_early"
+  } else if after.has_clash() {
+    "held"
+  } else {
+    none
+  }
+
+  if code is some(expected) {
+    expect reply.status() == 409 and reply.text_at("code") == expected
+    @seen.add("date_{expected}")
+    return
+  }
+
+  expect reply.status() == 200 and reply.body == lead().get("/jobs/{job.id}").body
+  if @state(job) == "lapsed" { @seen.add("revived") }
+
+  // No other job is spoiled, unless it was to replace a part that has turned out to be good.
+  for other in @jobs.filter(each => @state(each) == "open" and each.id != job.id) {
+    expect after.state(other) == "open" or other.plan.steps[other.done..].any(step => {
+      step.reason == :replace
+        and step.move.from is :unit(position)
+        and model.has_good_part(@world, position)
+    })
+  }
+
+  @jobs[i].request.by = by
 }
 
 fn Week.sleep(edit self) {
