@@ -7,7 +7,7 @@ TODAY = datetime.datetime.now(datetime.timezone.utc).date()
 PORTS = [int(os.environ["PORT"]) + n for n in range(2)]
 
 
-def call(method, path, body=None, status=200, copy=0):
+def send(method, path, body=None, copy=0):
     request = urllib.request.Request(
         f"http://127.0.0.1:{PORTS[copy]}{path}",
         data=None if body is None else json.dumps(body).encode(),
@@ -21,8 +21,13 @@ def call(method, path, body=None, status=200, copy=0):
         reply = refusal
     text = reply.read()
     print(f"{time.monotonic() - began:6.2f}s {reply.status} {method} {path[:50]}", flush=True)
-    assert reply.status == status, text
-    return json.loads(text) if text else None
+    return reply.status, json.loads(text) if text else None
+
+
+def call(method, path, body=None, status=200, copy=0):
+    answered, reply = send(method, path, body, copy)
+    assert answered == status, reply
+    return reply
 
 
 def sql(script):
@@ -58,6 +63,10 @@ def job(units, status=201, copy=0):
     return call("POST", "/jobs", {"units": units, "by": day(400), "bin": "bench"}, status, copy)
 
 
+def change_date(of_job, days, status=200):
+    return call("PATCH", f"/jobs/{of_job['id']}", {"by": day(days)}, status)
+
+
 def cancel(jobs):
     for each in jobs:
         call("DELETE", f"/jobs/{each['id']}", status=204)
@@ -72,6 +81,17 @@ def race_for_jobs(wishes):
     used = [{name for m in each for name in (m["part"], m["from"].get("unit"), m["to"].get("unit")) if name} for each in moves]
     assert all(a.isdisjoint(b) for a, b in itertools.combinations(used, 2))
     return jobs
+
+
+def race_for_donors(unit, donors):
+    """One copy puts off the donors' demonstration, as the other accepts a job that waits for it."""
+    shown = change_date(job(donors), 1)
+    with concurrent.futures.ThreadPoolExecutor(2) as pool:
+        put_off = pool.submit(send, "PATCH", f"/jobs/{shown['id']}", {"by": day(400)})
+        status, waiting = pool.submit(send, "POST", "/jobs", {"units": [unit], "by": day(400), "bin": "bench"}, 1).result()
+
+    assert (put_off.result()[0], status) in [(200, 409), (409, 201)]
+    cancel([shown, waiting] if status == 201 else [shown])
 
 
 def add_design(name, slots, units):
@@ -95,6 +115,7 @@ def twelve_prototypes():
 
     for _ in range(5):
         cancel(race_for_jobs([[unit] for unit in units[:3]]))
+        race_for_donors(units[0], units[3:])
 
     answer = plan(units[:3])
     assert len({hole["unit"] for hole in answer["holes"]}) == 3 and len(answer["steps"]) == 240
@@ -170,6 +191,8 @@ def largest_jobs(units):
     assert sum(len(unit["held_by"]) for unit in call("GET", "/units")["items"]) == 80
     assert all(part["held_by"] for part in call("GET", "/parts?unit=U40")["items"])
     assert len(plan(units)["obstacles"]) == 80
+    assert change_date(largest, 401) == {**largest, "by": day(401)}
+    assert change_date(largest, 1, 409)["code"] == "too_early"
     cancel([largest])
 
     for held in call("GET", "/reservations")["items"]:
@@ -187,6 +210,8 @@ def largest_jobs(units):
     """)
     job(["P0"])
     assert job(["P0"], 409)["code"] == "over_quota"
+    for n, each in enumerate(jobs):
+        assert change_date(each, 401 + n)["state"] == "open"
     assert [each["state"] for each in call("GET", "/jobs")["items"]].count("open") == 2
     cancel(jobs)
 
