@@ -187,6 +187,23 @@ fn load_view(edit tx: Tx, caller: Reader, job: Job, steps: [Step], today: Date) 
 data NewDate is Json { by: Date }
 
 fn change_date(lead: Lead, edit tx: Tx, id: Int, new: NewDate) -> JobView {
+  // What's saved is the date that was sent, and it's clear of the jobs that this transaction read.
+  claim before stored_jobs.set_date(_, _, saved, by) {
+    by == new.by
+      and saved.day <= by
+      and not saved.is_cancelled
+      and any stored_jobs.steps(_, _, of_job) returned steps {
+        of_job == saved and any stored_jobs.others_holding(_, _, apart_from, _) returned others {
+          apart_from == saved
+            and others.size < 200
+            and every other in others { clash.keeps_clear(Work { job: saved, steps }, by, other) }
+        }
+      }
+  }
+
+  // It writes nothing but the date.
+  claim never uses db.Db.write except [stored_jobs.set_date]
+
   caller = lead.caller
   job = error.found(stored_jobs.find(edit tx, caller, id))
   today = calendar.today()
