@@ -44,6 +44,7 @@
 - An open or stuck job still holds the units and parts of the steps that it has done. A part that's merely in a held unit has an empty `held_by`.
 - A date that's past is 400, even for a cancelled job. One that's no later than the old date is never refused as `held`.
 - A change of date doesn't look at tests, or at where the parts now are. So a lapsed job may come back `stuck`, and a done job may hold a unit that has since been robbed.
+- A lapsed job that's given a new date may mend a chosen unit that a done job holds, as a new job may.
 - A hold doesn't make a unit `is_reserved`, or give the warning `reserved_unit`.
 - A job is stuck once a donor is reserved, even if all that's left there is to put its lid back.
 - A step's move that's sent to `POST /moves` too early, or while its job is stuck, isn't counted later. The part has to go back for the job to go on.
