@@ -1,5 +1,38 @@
 # Reviews
 
+## 2027-01-08, a second look at the same code (d6a620d)
+**One bug was found.** All of this was tried on the built program.
+
+### Bug: whoever has a token can keep a lead from ending it
+**Input.** Start one copy with README.md's two units and a spare camera, S, on the bench. Add an engineer, account 2, and give it a token. With that token, open 16 keep-alive connections, and on each send this again as soon as it's answered. The lid is on, so each is 409 and changes nothing.
+
+    POST /moves {"part": "C2", "from": {"type": "unit", "unit": "P2", "slot": "camera"}, "to": {"type": "bin", "bin": "bench"}}
+
+A second later, as the admin, send `DELETE /accounts/2` or `POST /accounts/2/token`.
+
+**Right answer.** 204 or 201, once the writes that are under way have finished, and then 401 for the old token. README.md says that these routes end the token, and they're its only cure for one that has leaked. The token's holder mustn't be able to prevent that.
+
+**What it did.** The admin's request waited 30 s, and got 503 `it can't be done now`. The account stayed open, and the old token then scrapped S with 201, which can't be undone.
+- With 16 connections, five of the six tries that the writes outlasted failed in this way. With 32, the one try did. With 12 it took 9 s, and with 8 under 0.5 s. This was on four cores.
+- Both routes fail. A step that's refused as `out_of_order` does as well as the move.
+- The server wasn't overloaded or holding callers off. Under the same load, closing another account or replacing its token took 0.01 s, and none of the engineer's requests got a 429 or a 503. Once the writes stopped, the same request succeeded at once.
+
+### What else was tried
+- **A real midnight,** in `Australia/Eucla` on two copies. A job lapsed, a reservation ended and a waiting job's day came, all at midnight. The lapsed job took a new date, and both were finished.
+- **An upgrade** from 8072f26, with its data and the old copy still running. History, an engineer's token and an idempotency key carried over, and the admin's stored token ended.
+- **Cut connections:** the database's connections were ended 128 times during 1,200 moves that were retried with keys. Each move was recorded once. One key for `POST /jobs`, sent eight times at once to two copies, made one job in each of 60 rounds.
+- **Donors whose parts fit many slots:** 240 fleets of twelve units, with 40 to 100 slots, shared kinds, overlapping revisions and worn parts. A brute force found no plan that broke fewer units, and none where the answer was `impossible`.
+- **Names and lists:** `NULL`, `007`, `history` and the like as every sort of name, through a whole job. Every paged list was read at four page sizes, with up to 476 items, tied dates and the longest notes.
+
+### For the owner to decide
+These are beside the seven below. The first four start from the ticket's three units, and "the job" is for P1 by the 15th.
+
+1. **A unit whose lid is merely off is robbed before one that's really broken.** Put a camera in P3 and mark L3 faulty, and a plan for P1 takes that camera. Move L2 to the bench, and it takes P2's instead, with `was_working: false`, though P2 only needed its lid back. Should such a unit count as working?
+2. **Reserving a donor halfway through a job stops it being closed.** Do steps 1 and 2, and reserve P2 for next month. That's 201 with no warning, and the job is `stuck`, so step 3, which puts L2 back, is refused. If L2 is put back by hand, the job stays `stuck` even after the reservation is cancelled, until L2 is unplugged again. Should putting a cover back be allowed, or the reservation warn?
+3. **A unit can be promised for a demonstration during its test.** With P1 reserved from the 13th through the 17th, the job is accepted as `open`, and nothing mentions the test. Should it?
+4. **A mistaken or false scrapping is for good, and may be in the wrong name.** A lead took a token for an engineer and scrapped a part, and its history names only the engineer. The part can't be moved back, and its serial can't be entered again. Should a lead be able to undo it, and should taking someone's token be on record?
+5. **The largest fleets take longer than README.md's "a few seconds".** Take 100 units of 100 slots, one behind another: 12 empty, 24 free, and 64 whose tests end on different days. Plans for 3 to 12 units took 6 to 13 s, or up to 24 s with the longest names. When two jobs of six units were asked for at once, one got 503 after 31 s, and wasn't saved. With 100 open jobs of 200 steps, `GET /jobs` took 7 s. With twelve units, each of these plans and lists took under 0.3 s. Is that enough?
+
 ## 2027-01-08, after changing a job's date (e8b0548)
 **No bug was found.** All of this was tried on the built program. To make days pass, the stored dates were moved back.
 
