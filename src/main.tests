@@ -40,16 +40,19 @@ test "only leads hand out tokens, and a new token ends the last one" {
 
 type Ending = replaced | closed
 
+fn end_token(account: Int, ending: Ending) {
+  match ending {
+    :replaced => expect lead().post("/accounts/{account}/token", "").status() == 201
+    :closed => expect lead().delete("/accounts/{account}").status() == 204
+  }
+}
+
 // Ends the account's token while `call` is still sending its body, and returns the call's status.
 fn status_if_ended(account: Int, ending: Ending, call: concurrent fn() -> Reply) -> Int {
   tasks.map_index(2, i => {
     if i == 0 { return call().status() }
     wait(500ms)
-    match ending {
-      :replaced => expect lead().post("/accounts/{account}/token", "").status() == 201
-      :closed => expect lead().delete("/accounts/{account}").status() == 204
-    }
-
+    end_token(account, ending)
     0
   })[0]
 }
@@ -105,6 +108,38 @@ test "no write is carried out once its token has ended, even if it began before 
     }
 
     expect carried_out == []
+  })
+}
+
+// Ends account 2's token while `call` is sent again and again on four connections. The database is
+// slow, so that one of those is always under way.
+fn end_while_busy(ending: Ending, call: concurrent fn() -> Reply) {
+  set_peer("sql", :slow(50ms))
+  began = Clock.now()
+  _ = tasks.map_index(5, i => {
+    if i < 4 {
+      wait(70ms * i)
+      while Clock.now() < began + 7s and call().status() != 401 {}
+      return
+    }
+
+    wait(1s)
+    end_token(2, ending)
+    expect Clock.now() < began + 6s
+  })
+
+  set_peer("sql", :ok)
+}
+
+test "a token that keeps sending a refused move can be ended" {
+  ending = each(Ending.all)
+  with_server(() => {
+    scene.add_two_units()
+    _ = add_part("C3", "camera", bin("bench"))
+    bo = add_engineer("bo")
+    end_while_busy(ending, () => move(bo, "C2", at("P2", "camera"), bin("bench")))
+    expect move(bo, "C3", bin("bench"), :scrap).status() == 401
+    expect lead().get("/parts/C3").text_at("place.bin") == "bench"
   })
 }
 
