@@ -6,7 +6,9 @@ import time { Date }
 import tzdata
 import server/access_test { Customer }
 import server/db { Schema }
-import server/scenarios { Reply, anonymous, day, kill, run_command, set_peer, start, wait }
+import server/scenarios {
+  Reply, TestClient, anonymous, day, kill, run_command, set_peer, start, wait,
+}
 import server/test_db
 import ./drawn
 import ./fleet { Place }
@@ -40,10 +42,10 @@ test "only leads hand out tokens, and a new token ends the last one" {
 
 type Ending = replaced | closed
 
-fn end_token(account: Int, ending: Ending) {
+fn end_token(by: TestClient, account: Int, ending: Ending) {
   match ending {
-    :replaced => expect lead().post("/accounts/{account}/token", "").status() == 201
-    :closed => expect lead().delete("/accounts/{account}").status() == 204
+    :replaced => expect by.post("/accounts/{account}/token", "").status() == 201
+    :closed => expect by.delete("/accounts/{account}").status() == 204
   }
 }
 
@@ -52,7 +54,7 @@ fn status_if_ended(account: Int, ending: Ending, call: concurrent fn() -> Reply)
   tasks.map_index(2, i => {
     if i == 0 { return call().status() }
     wait(500ms)
-    end_token(account, ending)
+    end_token(lead(), account, ending)
     0
   })[0]
 }
@@ -111,21 +113,28 @@ test "no write is carried out once its token has ended, even if it began before 
   })
 }
 
-// Ends account 2's token while `call` is sent again and again on four connections. The database is
-// slow, so that one of those is always under way.
-fn end_while_busy(ending: Ending, call: concurrent fn() -> Reply) {
-  set_peer("sql", :slow(50ms))
-  began = Clock.now()
+// Ends the account's token while `call` is sent again and again on four connections. Each trip to
+// the database takes `delay`, so one of those is always under way. There's time for the ending's
+// own trips and for one write's, but not to keep trying.
+fn end_while_busy(
+  account: Int,
+  ending: Ending,
+  by: TestClient,
+  delay: Duration,
+  call: concurrent fn(Int) -> Reply,
+) {
+  set_peer("sql", :slow(delay))
+  deadline = Clock.now() + delay * 50
   _ = tasks.map_index(5, i => {
     if i < 4 {
-      wait(70ms * i)
-      while Clock.now() < began + 7s and call().status() != 401 {}
+      wait(delay * 7 * i / 5)
+      while Clock.now() < deadline and call(i).status() != 401 {}
       return
     }
 
-    wait(1s)
-    end_token(2, ending)
-    expect Clock.now() < began + 6s
+    wait(delay * 20)
+    end_token(by, account, ending)
+    expect Clock.now() < deadline
   })
 
   set_peer("sql", :ok)
@@ -137,9 +146,34 @@ test "a token that keeps sending a refused move can be ended" {
     scene.add_two_units()
     _ = add_part("C3", "camera", bin("bench"))
     bo = add_engineer("bo")
-    end_while_busy(ending, () => move(bo, "C2", at("P2", "camera"), bin("bench")))
+    end_while_busy(2, ending, lead(), 50ms, _ => move(bo, "C2", at("P2", "camera"), bin("bench")))
     expect move(bo, "C3", bin("bench"), :scrap).status() == 401
     expect lead().get("/parts/C3").text_at("place.bin") == "bench"
+  })
+}
+
+test "whichever write a token keeps sending, it can be ended" {
+  set_time_limit(240s)
+  ending = each(Ending.all)
+  with_server(() => {
+    _ = scene.add_account("lee", "lead")
+    for (method, path, body) in writes + [("PATCH", "/jobs/1", `{"by":"2027-03-03"}`)] {
+      account = lead().post("/accounts", `{"name":"busy","role":"lead"}`).int_at("id")
+      busy = scene.with_new_token("busy", account)
+      end_while_busy(account, ending, lead(), 50ms, _ => busy.call(method, path, body))
+      expect busy.call(method, path, body).status() == 401
+    }
+  })
+}
+
+test "a token that keeps changing other accounts can be ended, though the ending is slow" {
+  ending = each(Ending.all)
+  with_server(() => {
+    (busy, lee) = (scene.add_account("busy", "lead"), scene.add_account("lee", "lead"))
+    for _ in 0..4 { _ = add_engineer("bo") }
+    expect refused_by("analyze account") is none  // So that a statement reads all of the table.
+    end_while_busy(2, ending, lee, 400ms, i => busy.delete("/accounts/{4 + i}"))
+    expect busy.get("/bins").status() == 401
   })
 }
 

@@ -120,6 +120,26 @@ def an_engineer_keeps_being_refused(request):
         assert statuses <= {409, 401}, statuses
 
 
+def a_lead_keeps_writing():
+    """Some of these are saved, and conflict with each other or with the ending. Another lead ends the token."""
+    _, other_lead = add_account("lead")
+    bystander, _ = add_account("engineer")
+    requests = [
+        ("POST", "/accounts", {"name": "Bo", "role": "lead"}),
+        ("POST", f"/accounts/{bystander}/token"),
+        ("DELETE", f"/accounts/{bystander}"),
+        ("PATCH", "/parts/L1", {"note": "again"}),
+        ("POST", "/jobs", {"units": ["P2"], "by": "9999-12-31", "bin": "bench"}),
+        ("GET", "/units"),
+    ]
+    for request, (ending, connections, copy) in itertools.product(requests, [("close", 128, 0), ("replace", 32, 1)]):
+        print(f"{request[0]} {request[1]} on {connections} connections to copy {copy}:", end="")
+        account, token = add_account("lead")
+        with kept_busy(token, request, connections, copy):
+            time.sleep(0.5)
+            end(account, token, ending, by=other_lead)
+
+
 def wait_for(copy):
     for _ in range(300):
         with contextlib.suppress(OSError):
@@ -143,6 +163,8 @@ try:
     an_engineer_keeps_being_refused(("POST", "/moves", {"part": "C2", "from": slot("P2", "camera"), "to": BENCH}))
     call(201, "POST", "/jobs", {"units": ["P1"], "by": "9999-12-31", "bin": "bench"})
     an_engineer_keeps_being_refused(("POST", "/jobs/1/steps/2"))
+    call(204, "DELETE", "/jobs/1")
+    a_lead_keeps_writing()
 finally:
     for server in servers:
         server.terminate()
