@@ -29,6 +29,7 @@
 17. A job's saved plan never changes. The demonstration's date is no part of that plan.
 18. Changing a date moves no part, and never changes a job's steps or which of them are done.
 19. A change of date that's refused leaves everything as it was.
+20. Sending more requests with a token can't keep a lead from ending it.
 
 ## Other rules
 - A unit works if every slot has a part that isn't faulty, of a revision that the slot accepts.
@@ -64,6 +65,7 @@
 - A faulty part, or one of the wrong revision, may be installed. One of another kind may not.
 - Reservations of one unit may overlap.
 - Any lead can add an account, take a token for another, or close one, even their own. Two accounts may have one name.
+- Closing an account or replacing its token waits for that account's writes that are under way, on every copy. Neither route looks at an `idempotency-key`.
 - Bins, kinds, designs and units aren't renamed or deleted. A kind's limit, a unit's design and a design's slots don't change, apart from their revisions.
 - A name has 1 to 64 ASCII letters, digits, dots, dashes or underscores, and begins with a letter or a digit. Case matters, but two serials can't differ by case alone.
 - The quotas are 100 units, 100 slots in a design, 50 revisions for a slot, 20,000 parts that aren't scrapped, 50 unfinished reservations for a unit, and 200 jobs that hold anything. A count that's sent is at most 1,000,000, a note 2,000 characters, and a body 64 KiB.

@@ -90,11 +90,24 @@ pub LeadReader is verbs.Caller<Login> {
 
 pub fn LeadReader.signed_in(self) -> SignedIn<Login> { http.caller_of_staff(@staff) }
 
-// Like `check_token`, for a write. The lock makes whatever would end the token wait for the commit.
+// An account's writes share its turn, and whatever changes the account has it alone. It's an
+// advisory lock, since those are granted in order. New writes would share a row's lock ahead of a
+// lead who's waiting for it.
+fn wait_for_turn(edit tx: Tx, account: Str, is_shared: Bool) {
+  _ = tx.one<Text>("""
+    select case when {is_shared} then pg_advisory_xact_lock_shared(key) else pg_advisory_xact_lock(key) end
+    from hashtextextended(current_schema() || '.account.' || {account}, 0) as key
+    """)
+}
+
+// Like `check_token`, for a write. Whatever would end the token waits for the commit.
 fn hold_token(edit tx: Tx, take caller: SignedIn<Login>) -> Reader {
+  hash = caller.id.token_hash else return Reader { signed_in: caller }
+  wait_for_turn(edit tx, caller.id.account, is_shared: true)
+
+  // A snapshot is from before that wait, so only locking the row shows whether it has changed.
   me = Accounts.writable(caller.owner())
-  if caller.id.token_hash is some(hash)
-      and tx.one<Int>("select id from {me} where token_hash = {hash} for share") is none {
+  if tx.one<Int>("select id from {me} where token_hash = {hash} for share") is none {
     fail token_ended()
   }
 
@@ -146,9 +159,17 @@ pub fn accounts(lead: LeadReader) -> sql.Rows<Accounts> {
   Accounts.whole().for_staff(lead.staff).read_only()
 }
 
-pub fn accounts_for_lead(lead: Lead) -> sql.Writable<Accounts, sql.Everyone> {
+pub fn accounts_to_add(lead: Lead) -> sql.Writable<Accounts, sql.Everyone> {
   tables.any_owner_references<Accounts>()  // A new account names the lead who added it.
   Accounts.whole().for_staff(lead.staff)
+}
+
+// Waits for the account's writes that are under way, and keeps later ones waiting until the commit.
+// Call it at read committed. A serializable transaction could conflict with what it has waited for,
+// each time that it was run.
+pub fn account_to_change(edit tx: Tx, lead: Lead, id: Int) -> sql.Writable<Accounts, sql.Everyone> {
+  wait_for_turn(edit tx, "{id}", is_shared: false)
+  Accounts.whole().for_staff(lead.staff).where("id = {id}")
 }
 
 pub type Bins {}
