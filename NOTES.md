@@ -1,13 +1,7 @@
 # Notes
 
 ## Open questions
-- What if a later date would give a job something that another job has? The ticket lists no such refusal, but rule 14 outranks it. So after the ticket's own three codes, it's 409 `held`, with words that name the other job. The lead can pick an earlier date, or cancel the other job. That happens when:
-  - A lapsed job would hold a unit or a part that an open or stuck job now holds, even for a step that's already done.
-  - A lapsed job's remaining steps would open a donor, or borrow from a chosen unit, that a done job holds.
-  - A done job would hold a unit on or after the `day` of an open or stuck job whose remaining steps do that to it.
-- What should a plan say when a held part has been moved by hand into a free unit, and would have to come out to mend it? The part isn't touched, and the obstacle is `held`, with the `part` as well as the `unit` and the `job`. Other obstacles are listed beside it.
-- Does a done job's hold count as a reservation when another job is judged `stuck`? It does. So a second job for that unit is stuck if the part that it was to replace turns out to be good.
-- What if the date goes back, as when two copies' clocks differ or `TIME_ZONE` is changed? A lapsed job then holds its things again, but it's `stuck` if its remaining steps touch what a later job has taken.
+None.
 
 ## Rules that must always hold
 1. Every part is in exactly one unit, bin or scrap record, and no slot holds two parts.
@@ -43,9 +37,16 @@
 - A job's `units` are sorted, and listed once each. One that has no plan is `impossible`, even at the quota.
 - A job's plan is for the fleet as it was when the lead asked. It's made again if something spoils it before it's saved, but not if a better one has just become possible.
 - An open or stuck job still holds the units and parts of the steps that it has done. A part that's merely in a held unit has an empty `held_by`.
+- A later date that would give a job something that another job has is 409 `held`, after the other three codes, with words that name the other job. The lead can cancel the other job. Otherwise a done job may be able to take an earlier date. That doesn't help a lapsed job, whose lead can accept a new job instead. It's refused when:
+  - A lapsed job would hold a unit or a part that an open or stuck job now holds, even for a step that's already done.
+  - A lapsed job's remaining steps would open a donor, or borrow from a chosen unit, that a done job holds.
+  - A done job would hold a unit on or after the `day` of an open or stuck job whose remaining steps do that to it.
+- If the date goes back, as when two copies' clocks differ or `TIME_ZONE` is changed, a lapsed job holds its things again. But it's `stuck` if its remaining steps touch what a later job has taken.
 - A date that's past is 400, even for a cancelled job. One that's no later than the old date is never refused as `held`.
 - A change of date doesn't look at tests, or at where the parts now are. So a lapsed job may come back `stuck`, and a done job may hold a unit that has since been robbed.
 - A lapsed job that's given a new date may mend a chosen unit that a done job holds, as a new job may.
+- A done job's hold counts as a reservation when another job is judged `stuck`. So a second job for that unit is stuck if the part that it was to replace turns out to be good.
+- A plan doesn't touch a held part that has been moved by hand into a free unit. If it would have to come out to mend that unit, the obstacle is `held`, with the `part` as well as the `unit` and the `job`. Other obstacles are listed beside it.
 - A hold doesn't make a unit `is_reserved`, or give the warning `reserved_unit`.
 - A job is stuck once a donor is reserved, even if all that's left there is to put its lid back.
 - A step's move that's sent to `POST /moves` too early, or while its job is stuck, isn't counted later. The part has to go back for the job to go on.
