@@ -1427,6 +1427,37 @@ test "a job begins and lapses at midnight in the workshop" {
   })
 }
 
+// Job 1 is done, and holds P2. On the 9th, job 2 has left off its lid, and has lapsed or been
+// cancelled.
+fn with_a_held_unit_left_open(is_cancelled: Bool, steps: fn()) {
+  with_three_units(() => {
+    expect ask_for_job(lead(), ["P2"]).text_at("state") == "done"
+    set_faulty("C2")
+    expect add_part("C3", "camera", bin("bench")).status() == 201
+    expect ask_for_job(lead(), ["P2"], by: if is_cancelled { 15 } else { 8 }).int_at("id") == 2
+    do_steps(2, 1, 1)
+    if is_cancelled { expect lead().delete("/jobs/2").status() == 204 }
+    go_to(9)
+    expect lead().get("/jobs/2").text_at("state")
+      == if is_cancelled { "cancelled" } else { "lapsed" }
+    steps()
+  })
+}
+
+fn set_faulty(serial: Str) {
+  expect lead().patch("/parts/{serial}", `{"is_faulty":true}`).status() == 204
+}
+
+test "a lid that's left off a unit that a done job holds is a loose end" {
+  with_a_held_unit_left_open(each(false, true), () => {
+    second = lead().get("/jobs/2")
+    expect second.json_at("loose_ends") == lid_to_put_back
+    put_back = lead().post("/moves", second.json_at("loose_ends.0"))
+    expect put_back.status() == 201 and put_back.json_at("warnings") == `["held"]`
+    expect lead().get("/jobs/2").json_at("loose_ends") == "[]"
+  })
+}
+
 // ## Changing the date
 
 // Noon in the workshop, on that day of January.
