@@ -114,6 +114,14 @@ fn Week.is_held(self, move: Move) -> Bool {
     or @world.units.any((name, unit) => is_at(move, name) and unit.holds != [])
 }
 
+// The same, by an open or stuck job.
+fn Week.is_taken(self, move: Move) -> Bool {
+  @world.parts[move.part].held_by != []
+    or @world.units.any(
+      (name, unit) => is_at(move, name) and unit.holds.any(hold => not hold.is_done)
+    )
+}
+
 fn is_possible(world: Sample, move: Move) -> Bool {
   part = world.parts[move.part]
   part.place == move.from and model.can_move(world, part, move.to)
@@ -127,7 +135,7 @@ fn Week.loose_ends(self, job: Job) -> List<Move> {
     was_reached = job.plan.steps[..job.done].any(
       earlier => earlier.reason == :reach and earlier.move.from == step.move.to
     )
-    if not was_reached or @is_held(step.move) or not is_possible(after, step.move) { continue }
+    if not was_reached or @is_taken(step.move) or not is_possible(after, step.move) { continue }
     after = judge.after(after, [step])
     listed.push(step.move)
   }
