@@ -50,7 +50,7 @@ None.
 - A hold doesn't make a unit `is_reserved`, or give the warning `reserved_unit`.
 - A job is stuck once a donor is reserved, even if all that's left there is to put its lid back.
 - A step's move that's sent to `POST /moves` too early, or while its job is stuck, isn't counted later. The part has to go back for the job to go on.
-- A loose end is left out while a done job holds its unit too. One that was put back is listed again if its part returns to the job's bin.
+- A loose end that was put back is listed again if its part returns to the job's bin.
 - A plan needn't be the very best, and a reply doesn't say when it isn't. A donor with two parts that suit can cost 32 steps where 24 would do. With 40 units, the search often stops before it has found the fewest to break.
 - A plan's holes are those that it makes. `GET /units` shows the older ones.
 - The connector is the part's. Each kind of part has at most one limit, and each removal from a unit is one unplugging. Wear on the unit's own socket isn't followed.

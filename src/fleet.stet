@@ -126,6 +126,13 @@ fn Fleet.holders_at(self, place: Place) -> List<Int> {
   @units[position.unit].held_by()
 }
 
+// Whether an open or stuck job holds the move's part, or a unit at either end.
+pub fn Fleet.is_taken(self, move: Move) -> Bool {
+  not @parts[move.part].held_by.is_empty()
+    or (move.from is :unit(from) and @units[from.unit].is_busy())
+    or (move.to is :unit(to) and @units[to.unit].is_busy())
+}
+
 pub spec fn has_room(fleet: Fleet, kind: Name, place: Place) -> Bool {
   :unit(position) = place else return true
   fleet.slot_at(position) is some(slot) and slot.kind == kind and not fleet.occupants.has(position)

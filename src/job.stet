@@ -93,7 +93,7 @@ pub fn Job.loose_ends(self, steps: [Step], now: Fleet, today: Date) -> List<Move
   var after = copy now, moves = List<Move>()
   for Step { reason, move } in steps[@steps_done..] {
     if reason != :put_back or not taken_off.has(move.part) { continue }
-    if not now.parts.has(move.part) or not now.holders_of(move).is_empty() { continue }
+    if not now.parts.has(move.part) or now.is_taken(move) { continue }
 
     after.apply(move) catch _ { continue }
     moves.push(move)

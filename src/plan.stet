@@ -233,7 +233,7 @@ pub fn check(start: Fleet, request: Request, day: Date, take steps: List<Step>) 
     part = after.parts[step.move.part]
     if not may_open(start, request, day, step.move.from) { fail Flaw.reserved_unit }
     if not may_open(start, request, day, step.move.to) { fail Flaw.reserved_unit }
-    if is_another_jobs(start, step.move) { fail Flaw.held }
+    if start.is_taken(step.move) { fail Flaw.held }
     if not part.can_unplug(0) { fail Flaw.over_limit }
     if step.reason == :reach and part.place != step.move.from { fail Flaw.stray_part }
   }
@@ -282,12 +282,6 @@ pub fn may_open(start: Fleet, request: Request, day: Date, place: Place) -> Bool
 pub fn has_to_stay(start: Fleet, day: Date, part: Part) -> Bool {
   :unit(position) = part.place else return false
   start.is_good_at(part, position) and start.units[position.unit].is_kept(day)
-}
-
-fn is_another_jobs(start: Fleet, move: Move) -> Bool {
-  not start.parts[move.part].held_by.is_empty()
-    or (move.from is :unit(from) and start.units[from.unit].is_busy())
-    or (move.to is :unit(to) and start.units[to.unit].is_busy())
 }
 
 fn may_end_at(start: Fleet, request: Request, part: Part, end: Place) -> Bool {
