@@ -1458,6 +1458,59 @@ test "a lid that's left off a unit that a done job holds is a loose end" {
   })
 }
 
+// On the 9th, job 1 has lapsed with P2's lid off, and P2 is reserved. P3 needs a lid, and there's a
+// camera for it.
+fn with_a_reserved_unit_left_open(steps: fn()) {
+  with_three_units(() => {
+    expect ask_for_job(lead(), ["P1"], by: 8).int_at("id") == 1
+    do_steps(1, 1, 1)
+    go_to(9)
+    expect reserve(lead(), "P2", "2027-01-11", "2027-01-12").status() == 201
+    set_faulty("L3")
+    expect add_part("C3", "camera", bin("bench")).status() == 201
+    steps()
+  })
+}
+
+fn expect_p3_to_borrow_l1(proposed: Reply) {
+  expect outline_of(proposed) == "borrow L1, replace L3, fit C3, fit L1"
+  expect proposed.text_at("day") == "2027-01-09"
+  expect proposed.json_at("holes") == `[{"unit":"P1","slot":"lid","part":"L1","was_working":false}]`
+}
+
+test "a plan or a job doesn't use the lid that was left off a reserved unit" {
+  with_a_reserved_unit_left_open(() => {
+    expect_p3_to_borrow_l1(plan_for_p3(by: 10))
+    expect_p3_to_borrow_l1(ask_for_job(lead(), ["P3"], by: 10))
+    expect the_job().json_at("loose_ends") == lid_to_put_back
+  })
+}
+
+test "a plan doesn't use the lid that was left off a held unit" {
+  with_a_held_unit_left_open(each(false, true), () => {
+    set_faulty("L3")
+    expect_p3_to_borrow_l1(plan_for_p3(by: 10))
+  })
+}
+
+test "a reserved unit's lid isn't waited for, and is a spare once the reservation is over" {
+  is_cancelled = each(false, true)
+  with_a_reserved_unit_left_open(() => {
+    set_faulty("L1")
+    for by in [10, 20] {
+      expect plan_for_p3(by).json_at("obstacles")
+        == `[{"reason":"no_part","unit":"P3","slot":"lid"}]`
+      expect ask_for_job(lead(), ["P3"], by).text_at("code") == "impossible"
+    }
+
+    expect outline_of(lead().get("/plan?unit=P2&by=2027-01-10&bin=bench")) == "fit L2"
+
+    if is_cancelled { expect lead().delete("/reservations/1").status() == 204 } else { go_to(13) }
+    freed = plan_for_p3(by: 20)
+    expect outline_of(freed) == "replace L3, fit C3, fit L2" and freed.json_at("holes") == "[]"
+  })
+}
+
 // ## Changing the date
 
 // Noon in the workshop, on that day of January.
