@@ -1,7 +1,7 @@
 // Small random fleets, each with a request, to try the planner on.
 import random
 import ./design { Revisions, Slot }
-import ./fleet { Part, Place, Unit }
+import ./fleet { Move, Part, Place, Unit }
 import ./name { Name }
 import ./plan { Request }
 import ./sample { Sample, at, bin }
@@ -27,6 +27,27 @@ pub fn case_with_holds(shape: Shape, seed: u64) -> (Sample, Request) {
   for _, edit part in world.parts {
     if rng.below(if part.place is :bin(_) { 3 } else { 20 }) == 0 {
       part.held_by = [20 + rng.below(2)]
+    }
+  }
+
+  (world, request)
+}
+
+// The same, with parts that jobs have left off. Some can't go back, since their slot is covered or
+// they've been moved, and some were once left off another unit too.
+pub fn case_with_loose_ends(shape: Shape, seed: u64) -> (Sample, Request) {
+  var (world, request) = case_with_holds(shape, seed)
+  var rng = random.new(seed ^ 1)
+  for serial, part in copy world.parts {
+    :unit(home) = part.place else continue
+    if rng.below(if request.units.has(home.unit) { 12 } else { 3 }) > 0 { continue }
+
+    world.leave_off(serial)
+    other = world.units.keys()[rng.below(world.units.size)]
+    match rng.below(6) {
+      0 => world.parts[serial].place = bin("shelf")
+      1 => world.left_off.push(Move { part: serial, from: bin("bench"), to: at(other, home.slot) })
+      else => {}
     }
   }
 

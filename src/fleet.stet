@@ -77,10 +77,13 @@ pub type Refusal =
   | scrapped
   | covered
 
+// `left_off` has the moves that would put back what cancelled and lapsed jobs took off just to
+// reach something, whether or not they can still be made. Only a plan needs those.
 pub type Fleet {
   pub readonly units: Map<Name, Unit>,
   pub readonly parts: Map<Name, Part>,
   pub readonly occupants: Map<Position, Name>,
+  pub left_off: List<Move> = [],
 }
   claim every serial, part in @parts { part.serial == serial }
 
@@ -190,6 +193,16 @@ fn Fleet.is_in_reach(self, serial: Name, place: Place) -> Bool {
   )
 }
 
+pub spec fn could_happen(fleet: Fleet, move: Move) -> Bool {
+  fleet.parts.get(move.part) is some(before)
+    and before.place == move.from
+    and move.from != :scrap
+    and move.to != move.from
+    and has_room(fleet, before.kind, move.to)
+    and is_uncovered(fleet, move.part, move.from)
+    and is_uncovered(fleet, move.part, move.to)
+}
+
 // Refuses only what can't have happened. Limits and reservations are for plans to keep.
 pub fn Fleet.apply(edit self, move: Move) {
   claim if fails { identical(self, old self) }
@@ -218,14 +231,7 @@ pub fn Fleet.apply(edit self, move: Move) {
   }
 
   // Every move that could have happened is accepted, and no other.
-  claim succeeds
-    == ((old @parts).get(move.part) is some(before)
-      and before.place == move.from
-      and move.from != :scrap
-      and move.to != move.from
-      and has_room(old self, before.kind, move.to)
-      and is_uncovered(old self, move.part, move.from)
-      and is_uncovered(old self, move.part, move.to))
+  claim succeeds == could_happen(old self, move)
 
   part = @parts.get(move.part) else fail Refusal.unknown_part
   if part.place == :scrap { fail Refusal.scrapped }

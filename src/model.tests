@@ -200,9 +200,23 @@ pub fn is_worn(part: Part) -> Bool { part.unplug_limit is some(limit) and part.u
 fn may_take(world: Sample, request: Request, day: Date, part: Part) -> Bool {
   part.held_by == [] and match part.place {
     :unit(source) => can_empty(world, request, day, source)
-    :bin(_) => part.unplug_limit is not some(limit) or part.unplugs <= limit
+    :bin(_) => (part.unplug_limit is not some(limit) or part.unplugs <= limit)
+      and not is_set_aside(world, request, part)
     :scrap => false
   }
+}
+
+// Whether it's in a loose end of a unit that's reserved or held today, and isn't chosen.
+fn is_set_aside(world: Sample, request: Request, part: Part) -> Bool {
+  world.left_off.any(move => {
+    :unit(Position { unit, .. }) = move.to else return false
+    move.part == part.serial
+      and move.from == part.place
+      and is_spoken_for(world, unit, request.today)
+      and not request.units.has(unit)
+      and world.units[unit].holds.all(hold => hold.is_done)
+      and can_move(world, part, move.to)
+  })
 }
 
 fn score(working: [Name], request: Request, day: Date, fits: [Fit]) -> Score {

@@ -2,7 +2,7 @@
 import json { Json }
 import sql { Row }
 import time { Date }
-import ./fleet { Fleet, InBin, Move, Part, Place, Position }
+import ./fleet { Fleet, InBin, Move, Part, Place, Position, could_happen }
 import ./name { Name }
 import ./reasons { has_true_reason, hides_work }
 import ./rehearsal { Step, can_be_done, place_after, removals }
@@ -97,6 +97,21 @@ pub spec fn robs_no_kept_unit(start: Fleet, day: Date, steps: [Step]) -> Bool {
   }
 }
 
+// Whether a cover that was left off is owed to its unit: it can go back, no open or stuck job holds
+// it or that unit, and the unit is reserved or held today, and isn't chosen.
+spec fn is_owed(start: Fleet, request: Request, move: Move) -> Bool {
+  could_happen(start, move)
+    and start.parts.get(move.part) is some(part)
+    and part.held_by.is_empty()
+    and move.from is :bin(_)
+    and move.to is :unit(home)
+    and has_only_done_jobs(start, home.unit)
+    and not request.units.has(home.unit)
+    and start.units.get(home.unit) is some(unit)
+    and ((any held in unit.reservations { request.today <= held.last_day })
+      or any hold in unit.holds { request.today <= hold.last_day })
+}
+
 // No part that's moved ends up past its limit.
 pub spec fn stays_within_limits(start: Fleet, steps: [Step]) -> Bool {
   every step in steps {
@@ -172,6 +187,15 @@ pub fn check(start: Fleet, request: Request, day: Date, take steps: List<Step>) 
       (if start.parts.get(step.move.part) is some(part) { part.held_by.is_empty() })
         and (if step.move.from is :unit(from) { has_only_done_jobs(start, from.unit) })
         and (if step.move.to is :unit(to) { has_only_done_jobs(start, to.unit) })
+    }
+  }
+
+  // No step moves the part in a reserved or held unit's loose end, whatever day the plan is for.
+  claim if succeeds {
+    every move in start.left_off {
+      if is_owed(start, request, move) {
+        every step in result.steps { step.move.part != move.part }
+      }
     }
   }
 

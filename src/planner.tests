@@ -197,3 +197,18 @@ test "the planner agrees with the model on held fleets of every sort" {
 
   expect sorts.size == judge.sorts_of_answer + 1
 }
+
+// ## Loose ends
+
+test "a plan does as well as it can without the parts in reserved and held units' loose ends" {
+  set_time_limit(480s)
+  var changed = 0
+  for seed in 0..600 {
+    (world, wanted) = drawn.case_with_loose_ends(Shape.all[seed % 2], u64(seed))
+    answer = propose(world.fleet(), wanted)
+    _ = judge.expect_best(world, wanted, answer)
+    if answer != propose(Sample { ..world, left_off: [] }.fleet(), wanted) { changed += 1 }
+  }
+
+  expect changed >= 50
+}

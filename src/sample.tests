@@ -2,7 +2,7 @@
 // outside.
 import time { Date }
 import ./design { Slot }
-import ./fleet { Fleet, Hold, InBin, Part, Place, Position, Reservation, Unit }
+import ./fleet { Fleet, Hold, InBin, Move, Part, Place, Position, Reservation, Unit }
 import ./name { Name }
 import ./plan { Request }
 import ./rehearsal { Step }
@@ -24,7 +24,11 @@ pub fn part(serial: Name, kind: Name, place: Place) -> Part {
   Part { serial, kind, revision: "A", is_faulty: false, unplugs: 0, unplug_limit: 3, place }
 }
 
-pub data Sample { units: Map<Name, Unit> = Map(), parts: Map<Name, Part> = Map() }
+pub data Sample {
+  units: Map<Name, Unit> = Map(),
+  parts: Map<Name, Part> = Map(),
+  left_off: List<Move> = [],
+}
 
 // Each unit starts complete, with parts such as "P1-camera".
 pub fn Sample.new(units: [Name]) -> Sample {
@@ -53,8 +57,15 @@ pub fn Sample.hold(edit self, unit: Name, job: Int, last: Int, is_done: Bool = f
   @units[unit].holds.push(Hold { job, is_done, day: march(1), last_day: march(last) })
 }
 
+// A job took this part out of its unit to reach another, and got no further.
+pub fn Sample.leave_off(edit self, serial: Name) {
+  @left_off.push(Move { part: serial, from: bin("bench"), to: @parts[serial].place })
+  @parts[serial].place = bin("bench")
+}
+
 pub fn Sample.fleet(self) -> Fleet {
   var built = Fleet(@units)
+  built.left_off = @left_off
   for _, each in @parts {
     built.add(each) catch e { panic("the sample is impossible: {e}") }
   }

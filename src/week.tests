@@ -17,7 +17,8 @@ import ./workshop
 
 data Job { id: Int, request: Request, plan: Plan, done: Int = 0, is_cancelled: Bool = false }
 
-// The world's holds are brought up to date after each event. `seen` has what has come about.
+// The world's holds and loose ends are brought up to date after each event. `seen` has what has
+// come about.
 data Week { world: Sample, today: Date, jobs: List<Job> = [], seen: Set<Text> = Set() }
 
 pub fn live_through(first: Sample, seed: u64, events: Int) -> Set<Text> {
@@ -36,6 +37,7 @@ pub fn live_through(first: Sample, seed: u64, events: Int) -> Set<Text> {
     }
 
     week.update_holds()
+    week.world.left_off = week.jobs.flat_map(job => week.loose_ends(job))
     expect not week.has_clash()
     week.compare()
   }
