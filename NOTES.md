@@ -24,6 +24,7 @@ None.
 18. Changing a date moves no part, and never changes a job's steps or which of them are done.
 19. A change of date that's refused leaves everything as it was.
 20. Sending more requests with a token can't keep a lead from ending it.
+21. No plan uses the part in a reserved or held unit's loose end, unless that unit is chosen.
 
 ## Other rules
 - A unit works if every slot has a part that isn't faulty, of a revision that the slot accepts.
@@ -51,6 +52,9 @@ None.
 - A job is stuck once a donor is reserved, even if all that's left there is to put its lid back.
 - A step's move that's sent to `POST /moves` too early, or while its job is stuck, isn't counted later. The part has to go back for the job to go on.
 - A loose end that was put back is listed again if its part returns to the job's bin.
+- A job that was accepted before a unit was reserved or held keeps that unit's lid, even if it lapses and is given a new date.
+- A part that's in the loose ends of two reserved or held units is only used if both are chosen.
+- While an open or stuck job holds a unit, the unit has no loose ends. So a lid that an earlier job left off it is then a spare, unless the lid is held too.
 - A plan needn't be the very best, and a reply doesn't say when it isn't. A donor with two parts that suit can cost 32 steps where 24 would do. With 40 units, the search often stops before it has found the fewest to break.
 - A plan's holes are those that it makes. `GET /units` shows the older ones.
 - The connector is the part's. Each kind of part has at most one limit, and each removal from a unit is one unplugging. Wear on the unit's own socket isn't followed.

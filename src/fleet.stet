@@ -203,6 +203,25 @@ pub spec fn could_happen(fleet: Fleet, move: Move) -> Bool {
     and is_uncovered(fleet, move.part, move.to)
 }
 
+fn Fleet.check_move(self, move: Move) {
+  claim succeeds == could_happen(self, move)
+
+  part = @parts.get(move.part) else fail Refusal.unknown_part
+  if part.place == :scrap { fail Refusal.scrapped }
+  if part.place != move.from { fail Refusal.not_there }
+  if move.to == move.from { fail Refusal.same_place }
+  if move.to is :unit(position) { @check_room(part.kind, position) }
+  if not (@is_in_reach(move.part, move.from) and @is_in_reach(move.part, move.to)) {
+    fail Refusal.covered
+  }
+}
+
+// Whether a part that an ended job left off can now be put back by this move.
+pub fn Fleet.is_loose_end(self, move: Move) -> Bool {
+  @check_move(move) catch _ { return false }
+  not @is_taken(move)
+}
+
 // Refuses only what can't have happened. Limits and reservations are for plans to keep.
 pub fn Fleet.apply(edit self, move: Move) {
   claim if fails { identical(self, old self) }
@@ -233,15 +252,9 @@ pub fn Fleet.apply(edit self, move: Move) {
   // Every move that could have happened is accepted, and no other.
   claim succeeds == could_happen(old self, move)
 
-  part = @parts.get(move.part) else fail Refusal.unknown_part
-  if part.place == :scrap { fail Refusal.scrapped }
-  if part.place != move.from { fail Refusal.not_there }
-  if move.to == move.from { fail Refusal.same_place }
-  if move.to is :unit(position) { @check_room(part.kind, position) }
-  if not (@is_in_reach(move.part, move.from) and @is_in_reach(move.part, move.to)) {
-    fail Refusal.covered
-  }
+  @check_move(move)
 
+  part = @parts[move.part]
   unplugs = part.unplugs + if move.is_removal() { 1 } else { 0 }
   @parts[move.part] = Part { ..copy part, place: move.to, unplugs }
   if move.from is :unit(position) { _ = @occupants.swap_remove(position) }

@@ -90,14 +90,9 @@ pub fn Job.loose_ends(self, steps: [Step], now: Fleet, today: Date) -> List<Move
   reaches = steps[..@steps_done].filter(step => step.reason == :reach)
   taken_off = Set.of(reaches.map(step => copy step.move.part))
 
-  var after = copy now, moves = List<Move>()
-  for Step { reason, move } in steps[@steps_done..] {
-    if reason != :put_back or not taken_off.has(move.part) { continue }
-    if not now.parts.has(move.part) or now.is_taken(move) { continue }
-
-    after.apply(move) catch _ { continue }
-    moves.push(move)
-  }
-
-  moves
+  // They go back from the inside out, so none is in the way of a later one.
+  steps[@steps_done..]
+    .filter(step => step.reason == :put_back and taken_off.has(step.move.part))
+    .map(step => copy step.move)
+    .filter(move => now.is_loose_end(move))
 }

@@ -1511,6 +1511,48 @@ test "a reserved unit's lid isn't waited for, and is a spare once the reservatio
   })
 }
 
+test "a job that was accepted before the reservation keeps the lid" {
+  with_a_reserved_unit_left_open(() => {
+    expect lead().delete("/reservations/1").status() == 204
+    expect outline_of(ask_for_job(lead(), ["P3"], by: 9)) == "replace L3, fit C3, fit L2"
+    expect reserve(lead(), "P2", "2027-01-11", "2027-01-12").status() == 201
+    expect the_job().json_at("loose_ends") == "[]"
+
+    go_to(10)
+    expect the_job().json_at("loose_ends") == lid_to_put_back
+    expect state_when_moved(2, by: 10) == "open"
+    do_steps(2, 1, 3)
+  })
+}
+
+test "a lid that was taken off by hand is a spare, even after a job has had it off and on" {
+  with_the_job(() => {
+    do_steps(1, 1, 3)
+    expect lead().delete("/jobs/1").status() == 204
+    expect move(lead(), "L2", at("P2", "lid"), bin("bench")).status() == 201
+    expect reserve(lead(), "P2", "2027-01-11", "2027-01-12").status() == 201
+    set_faulty("L3")
+    expect outline_of(plan_for_p3(by: 10)) == "replace L3, fit C2, fit L2"
+  })
+}
+
+test "when a job asks for a lid while its unit is reserved, the lid ends up with just one of them" {
+  with_a_reserved_unit_left_open(() => {
+    expect lead().delete("/reservations/1").status() == 204
+    replies = simulate(only: [], () => tasks.map_index(2, i => match i {
+      0 => ask_for_job(lead(), ["P3"], by: 10)
+      else => reserve(lead(), "P2", "2027-01-11", "2027-01-12")
+    }))
+
+    expect replies[1].status() == 201 and lead().get("/jobs/2").text_at("state") == "open"
+    if the_job().json_at("loose_ends") == lid_to_put_back {
+      expect_p3_to_borrow_l1(replies[0])
+    } else {
+      expect outline_of(replies[0]) == "replace L3, fit C3, fit L2"
+    }
+  })
+}
+
 // ## Changing the date
 
 // Noon in the workshop, on that day of January.

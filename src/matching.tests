@@ -15,7 +15,7 @@ fn fussy_units() -> Sample {
 }
 
 fn fits(units: Sample, chosen: [Name], spared: [Name] = []) -> List<Text> {
-  found = match_up(Survey(units.fleet(), chosen), Set.of(spared))
+  found = match_up(Survey(units.fleet(), chosen, Set()), Set.of(spared))
   found.fits.map((at, serial) => "{at.unit} gets {serial}")
     + found.unfilled.map(at => "{at.unit} lacks")
 }

@@ -26,6 +26,7 @@ pub type Flaw =
   | impossible_step
   | reserved_unit
   | held
+  | loose_end
   | over_limit
   | stray_part
   | not_working
@@ -279,6 +280,9 @@ pub fn check(start: Fleet, request: Request, day: Date, take steps: List<Step>) 
 
   if request.units.any(unit => start.units[unit].is_busy()) { fail Flaw.held }
 
+  owed = owed_parts(start, request)
+  if steps.any(step => owed.has(step.move.part)) { fail Flaw.loose_end }
+
   if not steps.all(step => reasons.is_truthful(start, request, after, step)) {
     fail Flaw.wrong_reason
   }
@@ -306,6 +310,22 @@ pub fn may_open(start: Fleet, request: Request, day: Date, place: Place) -> Bool
 pub fn has_to_stay(start: Fleet, day: Date, part: Part) -> Bool {
   :unit(position) = part.place else return false
   start.is_good_at(part, position) and start.units[position.unit].is_kept(day)
+}
+
+// The parts in the loose ends of units that are reserved or held today, and aren't chosen.
+pub fn owed_parts(start: Fleet, request: Request) -> Set<Name> {
+  claim every move in start.left_off {
+    if is_owed(start, request, move) { result.has(move.part) }
+  }
+
+  var owed = Set<Name>()
+  for move in start.left_off {
+    :unit(home) = move.to else continue
+    if request.units.has(home.unit) or not start.is_loose_end(move) { continue }
+    if start.units[home.unit].is_kept(request.today) { owed.add(move.part) }
+  }
+
+  owed
 }
 
 fn may_end_at(start: Fleet, request: Request, part: Part, end: Place) -> Bool {

@@ -71,6 +71,16 @@ test "a done job's unit may be mended, but isn't a donor until its demonstration
   expect try_on(units, 5, fan_swap()) succeeds
 }
 
+test "a loose end's part is off limits if its unit is kept today, even after that has ended" {
+  var units = lacking("P1-fan")
+  units.leave_off("P2-fan")
+  fit = [step(:fit, "P2-fan", bin("bench"), at("P1", "fan"))]
+  expect try_on(units, 2, fit) succeeds
+
+  if each(true, false) { units.reserve("P2", 4, 5) } else { units.hold("P2", 7, 5, is_done: true) }
+  expect try_on(units, each(2, 9), fit) fails :loose_end
+}
+
 test "a connector may reach its limit, but not pass it" {
   var units = lacking("P1-fan")
   units.parts["P2-fan"].unplugs = 2

@@ -57,7 +57,7 @@ pub fn propose(start: Fleet, request: Request, effort: Int = default_effort) -> 
   taken = held_among(start, request)
   if not taken.is_empty() { return :impossible(Obstacles { obstacles: taken }) }
 
-  survey = Survey(start, request.units)
+  survey = Survey(start, request.units, plan.owed_parts(start, request))
   needy = request.units.filter(unit => not start.works(unit))
   days = days_to_try(start, request, needy)
 

@@ -90,7 +90,8 @@ spec fn Survey.is_true(self, start: Fleet, chosen: [Name]) -> Bool {
     }
 }
 
-pub fn Survey.new(start: Fleet, chosen: [Name]) -> Survey {
+// The `owed` parts are in bins, but aren't spares.
+pub fn Survey.new(start: Fleet, chosen: [Name], owed: Set<Name>) -> Survey {
   claim result.is_true(start, chosen)
 
   var survey = Survey {}
@@ -100,7 +101,7 @@ pub fn Survey.new(start: Fleet, chosen: [Name]) -> Survey {
   }
 
   for _, part in start.parts {
-    if not part.held_by.is_empty() { continue }
+    if not part.held_by.is_empty() or owed.has(part.serial) { continue }
     if part.place is :bin(_) and part.can_unplug(0) and survey.could_use(part) {
       _ = survey.offer(part, :spare, none, 0)
     }

@@ -1,7 +1,7 @@
 import ./sample { Sample, bin, part }
 
 fn cameras(units: Sample) -> List<Name> {
-  survey = Survey(units.fleet(), ["P1"])
+  survey = Survey(units.fleet(), ["P1"], Set())
   survey.ranked[survey.classes[("camera", "A")]].map(offer => copy survey.offers[offer].serial)
 }
 
@@ -28,6 +28,6 @@ test "a slot is stuck only if it needs work behind a worn part" {
   var units = Sample(["P1"])
   units.parts["P1-lid"].unplugs = 3
   units.lose(["P1-camera", "P1-fan"])
-  expect Survey(units.fleet(), ["P1"]).stuck
+  expect Survey(units.fleet(), ["P1"], Set()).stuck
     == [Stuck { unit: "P1", slot: "camera", part: "P1-lid" }]
 }
