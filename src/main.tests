@@ -1299,6 +1299,70 @@ test "a job is stuck by a move, a fault or a recount, until that's put right" {
   })
 }
 
+test "a reservation doesn't stop a lid being put back, in a donor or a chosen unit" {
+  is_sent_as_a_move = each(false, true)
+  with_the_job(() => {
+    do_steps(1, 1, 2)
+    expect reserve(lead(), "P2", "2027-01-08", "2027-01-20").status() == 201
+    expect the_job().text_at("state") == "open"
+    third = if is_sent_as_a_move {
+      lead().post("/moves", the_job().json_at("steps.2.move"))
+    } else {
+      do_step(lead(), 1, 3)
+    }
+
+    expect third.status() == 201 and third.json_at("warnings") == "[]" and steps_done() == [1, 2, 3]
+    do_steps(1, 4, 5)
+    expect reserve(lead(), "P1", "2027-01-08", "2027-01-08").status() == 201
+    expect the_job().text_at("state") == "open"
+    do_steps(1, 6, 6)
+    expect the_job().text_at("state") == "done"
+    expect lead().get("/units/P1").json_at("is_working") == "true"
+    expect lead().get("/parts/L2").int_at("unplugs") == 1
+  })
+}
+
+test "a reservation still stops any other step in its unit" {
+  with_the_job(() => {
+    do_steps(1, 1, 1)
+    expect reserve(lead(), "P2", "2027-01-20", "2027-01-20").status() == 201
+    expect the_job().text_at("state") == "stuck"
+    expect do_step(lead(), 1, 2).text_at("code") == "not_open"
+
+    expect lead().delete("/reservations/1").status() == 204
+    do_steps(1, 2, 4)
+    expect reserve(lead(), "P1", "2027-01-08", "2027-01-08").status() == 201
+    expect the_job().text_at("state") == "stuck"
+    expect do_step(lead(), 1, 5).text_at("code") == "not_open"
+  })
+}
+
+test "a donor can be closed while another unit's reservation has the job stuck" {
+  is_sent_as_a_move = each(false, true)
+  with_the_job(() => {
+    do_steps(1, 1, 2)
+    expect reserve(lead(), "P1", "2027-01-08", "2027-01-08").status() == 201
+    expect the_job().text_at("state") == "stuck"
+    expect do_step(lead(), 1, 6).text_at("code") == "not_open"
+
+    // Only a reservation is let off.
+    set_faulty("C2")
+    expect do_step(lead(), 1, 3).text_at("code") == "not_open"
+    expect lead().patch("/parts/C2", `{"is_faulty":false}`).status() == 204
+
+    third = if is_sent_as_a_move {
+      lead().post("/moves", the_job().json_at("steps.2.move"))
+    } else {
+      do_step(lead(), 1, 3)
+    }
+
+    expect third.json_at("warnings") == "[]" and steps_done() == [1, 2, 3]
+    expect do_step(lead(), 1, 4).text_at("code") == "not_open"
+    go_to(9)
+    do_steps(1, 4, 6)
+  })
+}
+
 test "a held part that's moved into a free unit is still held" {
   with_the_job(() => {
     _ = add_part("C3", "camera", bin("bench"))
