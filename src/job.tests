@@ -72,11 +72,11 @@ test "a job isn't stuck by what a plan may do, or by what it doesn't move" {
   expect problem_after(world => world.lose(["P2-fan"])) is none
 }
 
-test "a donor may be reserved once the job has closed it" {
+test "a donor may be reserved once the job has only to close it" {
   steps_done = each(0..6)
   var (world, job, steps) = board_job(steps_done)
   world.reserve("P2", 1, 9)
-  expect (job.state(steps, world.fleet(), march(1)) == :open) == (steps_done >= 3)
+  expect (job.state(steps, world.fleet(), march(1)) == :open) == (steps_done >= 2)
 }
 
 test "a reserved or demonstrated unit keeps a part that turns out to be good" {
@@ -88,6 +88,25 @@ test "a reserved or demonstrated unit keeps a part that turns out to be good" {
 
   expect job.state(steps, world.fleet(), march(1)) == :stuck(:reserved(at("P1", "fan")))
   expect job.state(steps, world.fleet(), march(6)) == :open
+}
+
+fn may_go_on(job: Job, steps: [Step], world: Sample, today: Date) -> Bool {
+  _ = job.turn(job.steps_done + 1, steps, world.fleet(), today) catch _ { return false }
+  true
+}
+
+test "with every unit under test, a job can put a cover back, and do nothing else" (seed: u64) {
+  (first, request) = drawn.case(each(Shape.all), seed)
+  (accepted, steps) = accept(first, request) else return
+  for steps_done, next in steps {
+    var world = judge.after(first, steps[..steps_done])
+    for unit in world.units.keys() { world.reserve(unit, 1, 31) }
+
+    job = Job { ..copy accepted, steps_done }
+    expect may_go_on(job, steps, world, job.day) == (next.reason == :put_back)
+    expect (job.state(steps, world.fleet(), job.day) == :open)
+      == steps[steps_done..].all(step => step.reason == :put_back)
+  }
 }
 
 test "a job is stuck just when the model says, whatever happens partway through it" {
@@ -107,8 +126,9 @@ test "a job is stuck just when the model says, whatever happens partway through 
       for _ in 0..2 { drawn.mishap(edit rng, edit world) }
       today = min(march(1 + rng.below(5)), job.by)
       state = job.state(steps, world.fleet(), today)
-      moves = steps[steps_done..].map(step => copy step.move)
-      expect (state == :open) == model.can_finish(world, job.units, max(today, job.day), moves)
+      (day, left) = (max(today, job.day), steps[steps_done..])
+      expect (state == :open) == model.can_finish(world, job.units, day, left)
+      expect may_go_on(job, steps, world, day) == model.can_go_on(world, job.units, day, left)
       if state is :stuck(found) { sorts.add("{found}".cut('(').0) }
     }
   }

@@ -1,9 +1,10 @@
 // A slow planner that tries every day and every way to fill the chosen units. It's written from the
 // rules, and calls none of the program's functions.
 import time { Date }
-import ./fleet { Move, Part, Place, Position }
+import ./fleet { Part, Place, Position }
 import ./name { Name }
 import ./plan { Request }
+import ./rehearsal { Step }
 import ./sample { Sample, at }
 
 // The working units that are broken, the day, the parts taken from working units, and the holes.
@@ -255,13 +256,13 @@ pub fn can_move(world: Sample, part: Part, to: Place) -> Bool {
 
 // ## Jobs
 
-// Whether a job that has these moves left could do them on that day, and so isn't stuck.
-pub fn can_finish(world: Sample, chosen: [Name], day: Date, moves: [Move]) -> Bool {
+// Whether a job that has these steps left could do them on that day, and so isn't stuck.
+pub fn can_finish(world: Sample, chosen: [Name], day: Date, steps: [Step]) -> Bool {
   var now = copy world
-  for move in moves {
+  for Step { reason, move } in steps {
     var part = copy now.parts[move.part]
     if part.place != move.from or not can_move(now, part, move.to) { return false }
-    if not [move.from, move.to].all(place => may_touch(world, chosen, day, place)) { return false }
+    if reason != :put_back and not [move.from, move.to].all(place => may_touch(world, chosen, day, place)) { return false }
 
     if move.from is :unit(_) { part.unplugs += 1 }
     if part.unplug_limit is some(limit) and part.unplugs > limit { return false }
@@ -276,6 +277,19 @@ pub fn can_finish(world: Sample, chosen: [Name], day: Date, moves: [Move]) -> Bo
   }
 
   chosen.all(unit => works(now, unit))
+}
+
+// Whether the first of those steps may be done. If it's a `put_back`, no reservation stops it.
+pub fn can_go_on(world: Sample, chosen: [Name], day: Date, steps: [Step]) -> Bool {
+  if steps[0].reason != :put_back { return can_finish(world, chosen, day, steps) }
+
+  var free = copy world
+  for _, edit unit in free.units {
+    unit.reservations = []
+    unit.holds = []
+  }
+
+  can_finish(free, chosen, day, steps)
 }
 
 fn is_spoken_for(world: Sample, unit: Name, day: Date) -> Bool {

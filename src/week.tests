@@ -11,6 +11,7 @@ import ./model
 import ./name { Name }
 import ./plan { Plan, Request }
 import ./planner { Answer }
+import ./rehearsal { Step }
 import ./sample { Sample, at, bin, march }
 import ./scene { lead }
 import ./workshop
@@ -49,7 +50,7 @@ pub fn live_through(first: Sample, seed: u64, events: Int) -> Set<Text> {
 
 fn Job.is_finished(self) -> Bool { @done == @plan.steps.size }
 
-fn Job.moves_left(self) -> List<Move> { @plan.steps[@done..].map(step => copy step.move) }
+fn Job.steps_left(self) -> [Step] { @plan.steps[@done..] }
 
 fn is_at(move: Move, unit: Name) -> Bool {
   [move.from, move.to].any(place => place is :unit(position) and position.unit == unit)
@@ -61,11 +62,14 @@ fn Week.state(self, job: Job) -> Text {
   if job.request.by < @today { return "lapsed" }
 
   when = max(@today, job.plan.day)
-  if model.can_finish(@world, job.request.units, when, job.moves_left()) { "open" } else { "stuck" }
+  if model.can_finish(@world, job.request.units, when, job.steps_left()) { "open" } else { "stuck" }
 }
 
 fn Week.refusal(self, job: Job, number: Int) -> Text? {
-  if @state(job) != "open" { return "not_open" }
+  state = @state(job)
+  is_let_off = state == "stuck" and number == job.done + 1
+    and model.can_go_on(@world, job.request.units, max(@today, job.plan.day), job.steps_left())
+  if state != "open" and not is_let_off { return "not_open" }
   if @today < job.plan.day { return "too_early" }
   if number != job.done + 1 { return "out_of_order" }
   none
@@ -224,7 +228,7 @@ fn Week.send(edit self, move: Move) {
 
 fn Week.expect_recorded(edit self, move: Move, reply: Reply) {
   owner =
-    @jobs.find_where(job => @refusal(job, job.done + 1) is none and job.moves_left()[0] == move)
+    @jobs.find_where(job => @refusal(job, job.done + 1) is none and job.steps_left()[0].move == move)
   expect reply.status() == 201
   expect reply.json_at("warnings").ends_with(`"held"]`) == (owner is none and @is_held(move))
 
