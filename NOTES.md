@@ -1,7 +1,7 @@
 # Notes
 
 ## Open questions
-None.
+- What if a job's next step is a `put_back`, but a reservation has the job stuck because of a later step? The ticket says that a reservation never stops a `put_back`, so that step is accepted, by either route, and the job stays `stuck`. It's still `not_open` if anything else is wrong with the job.
 
 ## Rules that must always hold
 1. Every part is in exactly one unit, bin or scrap record, and no slot holds two parts.
@@ -46,11 +46,10 @@ None.
 - A date that's past is 400, even for a cancelled job. One that's no later than the old date is never refused as `held`.
 - A change of date doesn't look at tests, or at where the parts now are. So a lapsed job may come back `stuck`, and a done job may hold a unit that has since been robbed.
 - A lapsed job that's given a new date may mend a chosen unit that a done job holds, as a new job may.
-- A done job's hold counts as a reservation when another job is judged `stuck`. So a second job for that unit is stuck if the part that it was to replace turns out to be good.
+- A done job's hold counts as a reservation when another job is judged `stuck`. So it doesn't stop a `put_back`, but a second job for that unit is stuck if the part that it was to replace turns out to be good.
 - A plan doesn't touch a held part that has been moved by hand into a free unit. If it would have to come out to mend that unit, the obstacle is `held`, with the `part` as well as the `unit` and the `job`. Other obstacles are listed beside it.
 - A hold doesn't make a unit `is_reserved`, or give the warning `reserved_unit`.
-- A job is stuck once a donor is reserved, even if all that's left there is to put its lid back.
-- A step's move that's sent to `POST /moves` too early, or while its job is stuck, isn't counted later. The part has to go back for the job to go on.
+- A step's move that's sent to `POST /moves` when the step would be refused, as when it's too early or its job is stuck, isn't counted later. The part has to go back for the job to go on.
 - A loose end that was put back is listed again if its part returns to the job's bin.
 - A job that was accepted before a unit was reserved or held keeps that unit's lid, even if it lapses and is given a new date.
 - A part that's in the loose ends of two reserved or held units is only used if both are chosen.

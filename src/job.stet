@@ -70,17 +70,34 @@ pub fn Job.turn(self, number: Int, steps: [Step], now: Fleet, today: Date) -> Tu
     not @is_cancelled
       and @day <= today <= @by
       and number == @steps_done + 1
-      and problem.is_sound(now, @request(today), today, steps[@steps_done..])
+      and problem.does_the_work(now, @request(today), steps[@steps_done..])
+      and (problem.is_sound(now, @request(today), today, steps[@steps_done..])
+        or steps[@steps_done].reason == :put_back)
   }
 
   claim if succeeds {
     result == Turn { job: @id, number, move: steps[number - 1].move }
   }
 
-  if @state(steps, now, today) != :open { fail OutOfTurn.not_open }
+  match @state(steps, now, today) {
+    :open => {}
+    :stuck(:reserved(_)) if @may_put_back(number, steps, now, today) => {}
+    else => fail OutOfTurn.not_open
+  }
+
   if today < @day { fail OutOfTurn.too_early }
   if number != @steps_done + 1 { fail OutOfTurn.out_of_order }
   Turn { job: @id, number, move: steps[number - 1].move }
+}
+
+// Whether that's the next step, is a `put_back`, and could be done if nothing were reserved.
+fn Job.may_put_back(self, number: Int, steps: [Step], now: Fleet, today: Date) -> Bool {
+  left = steps[@steps_done..]
+  if number != @steps_done + 1 or left[0].reason != :put_back { return false }
+
+  problem.check_work(now, @request(today), left) catch _ { return false }
+  problem.check_not_taken(now, @id, @by, left) catch _ { return false }
+  true
 }
 
 // The covers that a cancelled or lapsed job took off, and that can now be put back.

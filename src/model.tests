@@ -262,7 +262,10 @@ pub fn can_finish(world: Sample, chosen: [Name], day: Date, steps: [Step]) -> Bo
   for Step { reason, move } in steps {
     var part = copy now.parts[move.part]
     if part.place != move.from or not can_move(now, part, move.to) { return false }
-    if reason != :put_back and not [move.from, move.to].all(place => may_touch(world, chosen, day, place)) { return false }
+    if reason != :put_back
+        and not [move.from, move.to].all(place => may_touch(world, chosen, day, place)) {
+      return false
+    }
 
     if move.from is :unit(_) { part.unplugs += 1 }
     if part.unplug_limit is some(limit) and part.unplugs > limit { return false }

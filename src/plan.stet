@@ -71,12 +71,7 @@ pub spec fn disturbs_no_demonstration(
 
 // A unit that's reserved, or that a done job holds, is only opened if it's a chosen one, and before
 // any test.
-pub spec fn respects_reservations(
-  start: Fleet,
-  request: Request,
-  day: Date,
-  steps: [Step],
-) -> Bool {
+spec fn respects_reservations(start: Fleet, request: Request, day: Date, steps: [Step]) -> Bool {
   every step in steps {
     disturbs_no_test(start, request, day, step.move.from)
       and disturbs_no_test(start, request, day, step.move.to)

@@ -2,7 +2,7 @@
 import time { Date }
 import ./fleet { Fleet, Move, Place, Position, Refusal }
 import ./name { Name }
-import ./plan { Request, ends_whole }
+import ./plan { Request, disturbs_no_demonstration, disturbs_no_test, ends_whole }
 import ./rehearsal { Refused, Step, can_be_done, is_outcome }
 
 pub type Problem =
@@ -41,13 +41,28 @@ table refusal_in_words(why: Refusal) -> Str {
   else        => "it's somewhere else"
 }
 
-// What a plan promises, as far as that's still up to the remaining steps.
-pub spec fn is_sound(now: Fleet, request: Request, day: Date, steps: [Step]) -> Bool {
+// What a plan promises, as far as that's still up to the remaining steps, apart from reservations.
+pub spec fn does_the_work(now: Fleet, request: Request, steps: [Step]) -> Bool {
   (every at in 0..steps.size { can_be_done(now, steps, at) })
-    and plan.respects_reservations(now, request, day, steps)
-    and plan.robs_no_kept_unit(now, day, steps)
     and plan.stays_within_limits(now, steps)
     and every name in request.units { ends_whole(now, steps, name) }
+}
+
+// As for a plan, except that a cover may always go back.
+spec fn disturbs_no_kept_unit(now: Fleet, request: Request, day: Date, steps: [Step]) -> Bool {
+  every step in steps {
+    disturbs_no_test(now, request, day, step.move.from)
+      and disturbs_no_demonstration(now, request, day, step.move.from)
+      and (step.reason == :put_back
+        or (disturbs_no_test(now, request, day, step.move.to)
+          and disturbs_no_demonstration(now, request, day, step.move.to)))
+  }
+}
+
+pub spec fn is_sound(now: Fleet, request: Request, day: Date, steps: [Step]) -> Bool {
+  does_the_work(now, request, steps)
+    and disturbs_no_kept_unit(now, request, day, steps)
+    and plan.robs_no_kept_unit(now, day, steps)
 }
 
 pub fn check_steps(now: Fleet, request: Request, day: Date, steps: [Step]) {
@@ -57,6 +72,23 @@ pub fn check_steps(now: Fleet, request: Request, day: Date, steps: [Step]) {
   check_limits(now, steps, after)
   check_reservations(now, request, day, steps)
   check_kept_parts(now, day, steps, after)
+  check_units_work(now, request, steps, after)
+}
+
+// The same, as if nothing were reserved.
+pub fn check_work(now: Fleet, request: Request, steps: [Step]) {
+  claim if succeeds { does_the_work(now, request, steps) }
+
+  after = rehearsal.rehearse(now, steps) catch refused { fail Problem.refused(refused) }
+  check_limits(now, steps, after)
+  check_units_work(now, request, steps, after)
+}
+
+fn check_units_work(now: Fleet, request: Request, steps: [Step], after: Fleet) {
+  proved require is_outcome(now, steps, steps.size, after)
+  claim if succeeds {
+    every name in request.units { ends_whole(now, steps, name) }
+  }
 
   for unit in request.units {
     if not after.works(unit) { fail first_fault(after, unit) }
@@ -77,11 +109,12 @@ fn check_limits(now: Fleet, steps: [Step], after: Fleet) {
 }
 
 fn check_reservations(now: Fleet, request: Request, day: Date, steps: [Step]) {
-  claim if succeeds { plan.respects_reservations(now, request, day, steps) }
+  claim if succeeds { disturbs_no_kept_unit(now, request, day, steps) }
 
   for step in steps {
     Move { from, to, .. } = step.move
     if not plan.may_open(now, request, day, from) { fail Problem.reserved(from) }
+    if step.reason == :put_back { continue }
     if not plan.may_open(now, request, day, to) { fail Problem.reserved(to) }
   }
 }

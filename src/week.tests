@@ -67,7 +67,8 @@ fn Week.state(self, job: Job) -> Text {
 
 fn Week.refusal(self, job: Job, number: Int) -> Text? {
   state = @state(job)
-  is_let_off = state == "stuck" and number == job.done + 1
+  is_let_off = state == "stuck"
+    and number == job.done + 1
     and model.can_go_on(@world, job.request.units, max(@today, job.plan.day), job.steps_left())
   if state != "open" and not is_let_off { return "not_open" }
   if @today < job.plan.day { return "too_early" }
@@ -227,8 +228,9 @@ fn Week.send(edit self, move: Move) {
 }
 
 fn Week.expect_recorded(edit self, move: Move, reply: Reply) {
-  owner =
-    @jobs.find_where(job => @refusal(job, job.done + 1) is none and job.steps_left()[0].move == move)
+  owner = @jobs.find_where(
+    job => @refusal(job, job.done + 1) is none and job.steps_left()[0].move == move
+  )
   expect reply.status() == 201
   expect reply.json_at("warnings").ends_with(`"held"]`) == (owner is none and @is_held(move))
 
