@@ -1815,6 +1815,57 @@ test "a job from before dates could be changed can have its date changed" {
   })
 }
 
+// ## Done jobs whose units don't work
+
+// Job 1 has to be done, and the list has to agree.
+fn problem_of_the_done_job() -> Text? {
+  shown = the_job()
+  expect shown.text_at("state") == "done"
+  expect shown.body.starts_with(
+    lead().get("/jobs").json_at("items.0").trim_suffix("}") + `,"steps"`
+  )
+  if shown.contains("problem") { shown.text_at("problem") } else { none }
+}
+
+test "a done job says so while it holds a unit that doesn't work" {
+  with_three_units(() => {
+    expect ask_for_job(lead(), ["P2"], by: 8).status() == 201
+    go_to(9)
+    expect ask_for_job(lead(), ["P1"], by: 9).status() == 201
+    do_steps(2, 1, 6)
+    expect problem_of_the_done_job() is none
+    expect lead().get("/jobs/2").text_at("state") == "done"
+      and not lead().get("/jobs").contains("problem")
+
+    expect state_when_moved(1, by: 12) == "done" and holds() == "P1:2 P2:1"
+    expect problem_of_the_done_job() == "P2 doesn't work: its camera is empty"
+    expect add_part("C3", "camera", at("P2", "camera")).status() == 201
+    expect problem_of_the_done_job() is none
+
+    set_faulty("C3")
+    go_to(12)
+    expect problem_of_the_done_job()
+      == "P2 doesn't work: its camera, C3, is faulty or of the wrong revision"
+    go_to(13)
+    expect problem_of_the_done_job() is none
+  })
+}
+
+test "a done job's problem names the first of its units that doesn't work" {
+  with_three_units(() => {
+    expect add_part("C3", "camera", at("P3", "camera")).status() == 201
+    expect not ask_for_job(lead(), ["P3", "P2"]).contains("problem")
+    expect problem_of_the_done_job() is none
+    for (serial, unit) in [("C3", "P3"), ("C2", "P2")] {
+      set_faulty(serial)
+      expect problem_of_the_done_job() is some(words) and words.starts_with("{unit} doesn't work")
+    }
+
+    expect lead().delete("/jobs/1").status() == 204
+    expect not the_job().contains("problem") and not lead().get("/jobs").contains("problem")
+  })
+}
+
 // ## Dates that clash
 
 fn expect_held(job: Int, by: Int, other: Int) {
