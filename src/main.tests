@@ -2040,6 +2040,6 @@ test "jobs come to every state and refusal, as in the model" {
   }
 
   expect seen.keys().sorted().join(" ")
-    == "cancelled date_cancelled date_held date_too_early done lapsed loose_ends not_open open "
-      + "out_of_order revived stuck too_early"
+    == "broken cancelled date_cancelled date_held date_too_early done lapsed loose_ends not_open "
+      + "open out_of_order revived stuck too_early"
 }

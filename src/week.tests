@@ -65,6 +65,14 @@ fn Week.state(self, job: Job) -> Text {
   if model.can_finish(@world, job.request.units, when, job.steps_left()) { "open" } else { "stuck" }
 }
 
+// The first unit that a done job holds, and that doesn't work.
+fn Week.first_broken(self, job: Job) -> Name? {
+  if @state(job) != "done" { return none }
+  job.request.units.first_where(unit => {
+    @world.units[unit].holds.any(hold => hold.job == job.id) and not model.works(@world, unit)
+  })
+}
+
 fn Week.refusal(self, job: Job, number: Int) -> Text? {
   state = @state(job)
   is_let_off = state == "stuck"
@@ -161,12 +169,18 @@ fn Week.compare(edit self) {
     (shown, state, loose_ends) = (lead().get("/jobs/{job.id}"), @state(job), @loose_ends(job))
     expect shown.text_at("state") == state and listed.text_at("items.{i}.state") == state
     expect shown.text_at("by") == "{job.request.by}"
-    expect shown.contains("problem") == (state == "stuck")
+    broken = @first_broken(job)
+    for summary in [copy shown.body, listed.json_at("items.{i}")] {
+      expect summary.contains("problem") == (state == "stuck" or broken is not none)
+      expect broken is not some(unit) or summary.contains(`"problem":"` + "{unit} ")
+    }
+
     expect json.decode<Plan>(shown.body) == job.plan
     expect shown.body.count(`"is_done":true`) == job.done
     expect shown.json_at("loose_ends") == json.encode(loose_ends)
 
     @seen.add(state)
+    if broken is not none { @seen.add("broken") }
     if not loose_ends.is_empty() { @seen.add("loose_ends") }
   }
 }
