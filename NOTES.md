@@ -25,6 +25,7 @@
 19. A change of date that's refused leaves everything as it was.
 20. Sending more requests with a token can't keep a lead from ending it.
 21. No plan uses the part in a reserved or held unit's loose end, unless that unit is chosen.
+22. A done job has a `problem` exactly when it holds a unit that doesn't work.
 
 ## Other rules
 - A unit works if every slot has a part that isn't faulty, of a revision that the slot accepts.
@@ -36,6 +37,7 @@
 - A donor isn't given a replacement. If P1 needs P2's revision B camera, and P2 would work with a spare A, the plan still leaves P2 broken. Choosing both units gets the trade.
 - A plan holds nothing until it's accepted as a job, so two plans may count on the same spare.
 - A job's `units` are sorted, and listed once each. One that has no plan is `impossible`, even at the quota.
+- A done job's unit doesn't work while it's open, so the job has a `problem` even while a second job is mending that unit.
 - A job's plan is for the fleet as it was when the lead asked. It's made again if something spoils it before it's saved, but not if a better one has just become possible.
 - An open or stuck job still holds the units and parts of the steps that it has done. A part that's merely in a held unit has an empty `held_by`.
 - A later date that would give a job something that another job has is 409 `held`, after the other three codes, with words that name the other job. The lead can cancel the other job. Otherwise a done job may be able to take an earlier date. That doesn't help a lapsed job, whose lead can accept a new job instead. It's refused when:
@@ -44,7 +46,7 @@
   - A done job would hold a unit on or after the `day` of an open or stuck job whose remaining steps do that to it.
 - If the date goes back, as when two copies' clocks differ or `TIME_ZONE` is changed, a lapsed job holds its things again. But it's `stuck` if its remaining steps touch what a later job has taken.
 - A date that's past is 400, even for a cancelled job. One that's no later than the old date is never refused as `held`.
-- A change of date doesn't look at tests, or at where the parts now are. So a lapsed job may come back `stuck`, and a done job may hold a unit that has since been robbed.
+- A change of date doesn't look at tests, or at where the parts now are. So a lapsed job may come back `stuck`, and a done job may hold a unit that has since been robbed, which its `problem` then names.
 - A lapsed job that's given a new date may mend a chosen unit that a done job holds, as a new job may.
 - A done job's hold counts as a reservation when another job is judged `stuck`. So it doesn't stop a `put_back`, but a second job for that unit is stuck if the part that it was to replace turns out to be good.
 - A plan doesn't touch a held part that has been moved by hand into a free unit. If it would have to come out to mend that unit, the obstacle is `held`, with the `part` as well as the `unit` and the `job`. Other obstacles are listed beside it.

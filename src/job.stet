@@ -4,7 +4,7 @@ import sql { Row }
 import time { Date }
 import ./fleet { Fleet, Move }
 import ./name { Name }
-import ./plan { Request }
+import ./plan { Request, is_whole }
 import ./problem { Problem }
 import ./rehearsal { Step }
 
@@ -24,7 +24,7 @@ pub data Job {
 
 pub Job is Row { by as "last_day" }
 
-pub type State = cancelled | done | lapsed | stuck(Problem) | open
+pub type State = cancelled | done(Problem?) | lapsed | stuck(Problem) | open
 
 pub fn Job.request(self, today: Date) -> Request {
   Request { units: @units, today, by: @by, bin: @bin }
@@ -35,13 +35,15 @@ pub fn Job.is_done(self) -> Bool { @steps_done == @step_count }
 // Its state, if that doesn't depend on the fleet.
 pub fn Job.ending(self, today: Date) -> State? {
   if @is_cancelled { return :cancelled }
-  if @is_done() { return :done }
-  if @by < today { return :lapsed }
+  if @by < today {
+    return if @is_done() { :done(none) } else { :lapsed }
+  }
+
   none
 }
 
 // Here and below, `steps` are all of the job's, and `now` may lack a part that's in none of its
-// units.
+// units. A done job's state needs only its chosen units.
 pub fn Job.state(self, steps: [Step], now: Fleet, today: Date) -> State {
   claim if result == :open {
     not @is_cancelled
@@ -49,7 +51,21 @@ pub fn Job.state(self, steps: [Step], now: Fleet, today: Date) -> State {
       and problem.is_sound(now, @request(today), max(today, @day), steps[@steps_done..])
   }
 
+  // A done job has a problem just when it holds a unit that doesn't work, and names the first.
+  claim (result is :done(_)) == (not @is_cancelled and @steps_done == @step_count)
+  claim if result is :done(found) {
+    (found is not none) == (today <= @by and any unit in @units { not is_whole(now, unit) })
+  }
+
+  claim if result is :done(some(found)) {
+    found is :broken(fault) and problem.is_first_broken(now, @units, fault.unit)
+  }
+
   if @ending(today) is some(ended) { return ended }
+  if @is_done() {
+    fault = problem.first_fault(now, @units) else return :done(none)
+    return :done(Problem.broken(fault))
+  }
 
   left = steps[@steps_done..]
   problem.check_steps(now, @request(today), max(today, @day), left) catch found {

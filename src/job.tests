@@ -45,7 +45,8 @@ test "a job's state is the first that applies" {
   expect job.state(steps, world.fleet(), march(9)) is :stuck(_)
   expect job.state(steps, world.fleet(), march(10)) == :lapsed
   job.steps_done = 6
-  expect job.state(steps, world.fleet(), march(10)) == :done
+  expect job.state(steps, world.fleet(), march(9)) is :done(some(_))
+  expect job.state(steps, world.fleet(), march(10)) == :done(none)
   job.is_cancelled = true
   expect job.state(steps, world.fleet(), march(10)) == :cancelled
 }

@@ -59,13 +59,13 @@ data Summary is Json {
 
 fn Summary.of(job: Job, state: State) -> Summary {
   Job { id, units: chosen, by, bin, day, .. } = job
-  problem: Text? = if state is :stuck(found) { found.in_words() } else { none }
+  problem: Text? = if state is :stuck(found) | :done(some(found)) { found.in_words() } else { none }
   Summary { id, units: chosen, by, bin, state: name_of(state), problem, day }
 }
 
 table name_of(state: State) -> Str {
   :cancelled => "cancelled"
-  :done      => "done"
+  :done(_)   => "done"
   :lapsed    => "lapsed"
   :stuck(_)  => "stuck"
   :open      => "open"
@@ -160,12 +160,20 @@ fn list_jobs(caller: Reader, edit tx: Tx, paging: Paging) -> Page<Summary> {
   page = tx.page<Job>(access.jobs(caller), "id", paging.page())
   today = calendar.today()
 
+  // Many done jobs may hold the same units, so those are read once.
+  done = page.items.filter(job => job.is_done() and job.ending(today) is none)
+  held =
+    stored.load_units(edit tx, caller, Set.of(done.flat_map(job => copy job.units)).keys(), today)
+
   var items = List<Summary>()
   for job in page.items {
-    state = job.ending(today) else {
-      steps = stored_jobs.steps(edit tx, caller, job)
-      job.state(steps, stored_jobs.load_fleet(edit tx, caller, job, steps, today), today)
-    }
+    state = job.ending(today)
+      else if job.is_done() {
+        job.state([], held, today)
+      } else {
+        steps = stored_jobs.steps(edit tx, caller, job)
+        job.state(steps, stored_jobs.load_fleet(edit tx, caller, job, steps, today), today)
+      }
 
     items.push(Summary.of(job, state))
   }

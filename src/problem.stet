@@ -1,16 +1,21 @@
-// What can keep a job's remaining steps from being done, now that the fleet may have changed.
+// What can be wrong with a job, now that the fleet may have changed.
 import time { Date }
 import ./fleet { Fleet, Move, Place, Position, Refusal }
 import ./name { Name }
-import ./plan { Request, disturbs_no_demonstration, disturbs_no_test, ends_whole }
+import ./plan { Request, disturbs_no_demonstration, disturbs_no_test, ends_whole, is_whole }
 import ./rehearsal { Refused, Step, can_be_done, is_outcome }
 
+// A slot that's empty, or has a part that doesn't suit it.
+pub data Fault { unit: Name, slot: Name, part: Name? }
+
+// The last is a done job's, and the others keep a job's remaining steps from being done.
 pub type Problem =
   | refused(Refused)
   | over_limit(part: Name)
   | reserved(Place)
-  | not_working(unit: Name, slot: Name, part: Name?)
+  | not_working(Fault)
   | taken(part: Name, job: Int)
+  | broken(Fault)
 
 pub fn Problem.in_words(self) -> Text {
   match self {
@@ -18,11 +23,15 @@ pub fn Problem.in_words(self) -> Text {
     :over_limit(part) => "{part} would end up past its unplugging limit"
     :reserved(place) =>
       "{place_in_words(place)} has to be left as it is, for a test or a demonstration"
-    :not_working(unit, slot, none) => "{unit} wouldn't work: its {slot} would be empty"
-    :not_working(unit, slot, some(part)) =>
-      "{unit} wouldn't work: its {slot}, {part}, is faulty or of the wrong revision"
+    :not_working(fault) => "{fault.unit} wouldn't work: {fault.in_words("would be")}"
     :taken(part, job) => "moving {part} would touch what job {job} has since taken"
+    :broken(fault) => "{fault.unit} doesn't work: {fault.in_words("is")}"
   }
+}
+
+fn Fault.in_words(self, verb: Str) -> Text {
+  part = @part else return "its {@slot} {verb} empty"
+  "its {@slot}, {part}, is faulty or of the wrong revision"
 }
 
 fn place_in_words(place: Place) -> Text {
@@ -90,10 +99,7 @@ fn check_units_work(now: Fleet, request: Request, steps: [Step], after: Fleet) {
     every name in request.units { ends_whole(now, steps, name) }
   }
 
-  for unit in request.units {
-    if not after.works(unit) { fail first_fault(after, unit) }
-  }
-
+  if first_fault(after, request.units) is some(fault) { fail Problem.not_working(fault) }
   prove every name in request.units { ends_whole(now, steps, name) } by {
     plan.working_unit_ends_whole(now, steps, after, name)
   }
@@ -130,10 +136,23 @@ fn check_kept_parts(now: Fleet, day: Date, steps: [Step], after: Fleet) {
   }
 }
 
-fn first_fault(after: Fleet, unit: Name) -> Problem {
-  for name, slot in after.units[unit].slots {
-    part = after.part_at(Position { unit, slot: name }) else return :not_working(unit, name, none)
-    if not part.suits(slot) { return :not_working(unit, name, part.serial) }
+pub spec fn is_first_broken(now: Fleet, units: [Name], name: Name) -> Bool {
+  not is_whole(now, name) and any at, unit in units {
+    unit == name and every earlier in 0..at { is_whole(now, units[earlier]) }
+  }
+}
+
+// A fault in the first of these units that doesn't work.
+pub fn first_fault(now: Fleet, units: [Name]) -> Fault? {
+  claim (result is none) == every unit in units { is_whole(now, unit) }
+  claim if result is some(fault) { is_first_broken(now, units, fault.unit) }
+
+  unit = try units.first_where(each => not now.works(each))
+  for name, slot in now.units[unit].slots {
+    part = now.part_at(Position { unit, slot: name })
+    if part is not some(found) or not found.suits(slot) {
+      return Fault { unit, slot: name, part: part?.serial }
+    }
   }
 
   panic("a unit that doesn't work has a slot that needs work")
