@@ -178,6 +178,7 @@ def largest_fleet():
     assert len(plan(units)["obstacles"]) == 4_000
 
     largest_jobs(units)
+    deepest_loose_ends(units)
 
     move = {"part": "U40-0", "from": {"type": "unit", "unit": "U40", "slot": "s0"}, "to": {"type": "scrap"}}
     assert call("POST", "/moves", move, 201)["warnings"] == ["reserved_unit"]
@@ -214,6 +215,32 @@ def largest_jobs(units):
         assert change_date(each, 401 + n)["state"] == "open"
     assert [each["state"] for each in call("GET", "/jobs")["items"]].count("open") == 2
     cancel(jobs)
+
+
+def deepest_loose_ends(units):
+    """A done job holds every working unit, and a second job is cancelled with 99 covers off one of them."""
+    working = [unit["name"] for unit in call("GET", "/units")["items"] if unit["is_working"] and unit["name"] in units]
+    shown, opened = job(working), working[-1]
+    assert shown["state"] == "done" and "problem" not in shown
+
+    call("PATCH", f"/parts/{opened}-99", {"is_faulty": True}, 204)
+    call("PATCH", "/parts/x0", {"revision": "r148"}, 204)
+    mending = job([opened])
+    for number in range(1, 100):
+        call("POST", f"/jobs/{mending['id']}/steps/{number}", status=201)
+    cancel([mending])
+
+    covers = {move["part"] for move in call("GET", f"/jobs/{mending['id']}")["loose_ends"]}
+    assert len(covers) == 99
+    assert covers.isdisjoint(step["move"]["part"] for step in plan(units[:1], days=401)["steps"])
+    closing = plan([opened])
+    assert closing["holes"] == [] and len(closing["steps"]) == 101
+
+    problem = call("GET", f"/jobs/{shown['id']}")["problem"]
+    listed = call("GET", "/jobs")
+    listed = listed["items"] + call("GET", f"/jobs?after={listed['next']}")["items"]
+    assert problem.startswith(opened) and [each["problem"] for each in listed if "problem" in each] == [problem]
+    cancel([shown])
 
 
 def at_the_quota():
