@@ -2,6 +2,7 @@
 
 ## Open questions
 - What if a job's next step is a `put_back`, but a reservation has the job stuck because of a later step? The ticket says that a reservation never stops a `put_back`, so that step is accepted, by either route, and the job stays `stuck`. It's still `not_open` if anything else is wrong with the job.
+- Should a lid be kept for a unit that an open or stuck job holds? The ticket keeps only a part that's in `loose_ends`, and that hold still leaves the move out. So a lid that an earlier job left off such a unit is a spare, even if the unit is reserved, unless the lid is held too.
 
 ## Rules that must always hold
 1. Every part is in exactly one unit, bin or scrap record, and no slot holds two parts.
@@ -55,7 +56,6 @@
 - A loose end that was put back is listed again if its part returns to the job's bin.
 - A job that was accepted before a unit was reserved or held keeps that unit's lid, even if it lapses and is given a new date.
 - A part that's in the loose ends of two reserved or held units is only used if both are chosen.
-- While an open or stuck job holds a unit, the unit has no loose ends. So a lid that an earlier job left off it is then a spare, unless the lid is held too.
 - A plan needn't be the very best, and a reply doesn't say when it isn't. A donor with two parts that suit can cost 32 steps where 24 would do. With 40 units, the search often stops before it has found the fewest to break.
 - A plan's holes are those that it makes. `GET /units` shows the older ones.
 - The connector is the part's. Each kind of part has at most one limit, and each removal from a unit is one unplugging. Wear on the unit's own socket isn't followed.
@@ -71,7 +71,7 @@
 - A faulty part, or one of the wrong revision, may be installed. One of another kind may not.
 - Reservations of one unit may overlap.
 - Any lead can add an account, take a token for another, or close one, even their own. Two accounts may have one name.
-- Closing an account or replacing its token waits for that account's writes that are under way, on every copy. Neither route looks at an `idempotency-key`.
+- Closing an account doesn't look at an `idempotency-key`, since doing it twice is harmless.
 - Bins, kinds, designs and units aren't renamed or deleted. A kind's limit, a unit's design and a design's slots don't change, apart from their revisions.
 - A name has 1 to 64 ASCII letters, digits, dots, dashes or underscores, and begins with a letter or a digit. Case matters, but two serials can't differ by case alone.
 - The quotas are 100 units, 100 slots in a design, 50 revisions for a slot, 20,000 parts that aren't scrapped, 50 unfinished reservations for a unit, and 200 jobs that hold anything. A count that's sent is at most 1,000,000, a note 2,000 characters, and a body 64 KiB.
