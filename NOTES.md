@@ -38,7 +38,7 @@
 - A donor isn't given a replacement. If P1 needs P2's revision B camera, and P2 would work with a spare A, the plan still leaves P2 broken. Choosing both units gets the trade.
 - A plan holds nothing until it's accepted as a job, so two plans may count on the same spare.
 - A job's `units` are sorted, and listed once each. One that has no plan is `impossible`, even at the quota.
-- A done job's unit doesn't work while it's open, so the job has a `problem` even while a second job is mending that unit.
+- A unit doesn't work while its lid is off, so a done job has a `problem` even while a second job is mending its unit.
 - A job's plan is for the fleet as it was when the lead asked. It's made again if something spoils it before it's saved, but not if a better one has just become possible.
 - An open or stuck job still holds the units and parts of the steps that it has done. A part that's merely in a held unit has an empty `held_by`.
 - A later date that would give a job something that another job has is 409 `held`, after the other three codes, with words that name the other job. The lead can cancel the other job. Otherwise a done job may be able to take an earlier date. That doesn't help a lapsed job, whose lead can accept a new job instead. It's refused when:
