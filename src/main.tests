@@ -12,14 +12,17 @@ import server/scenarios {
 import server/test_db
 import ./drawn
 import ./fleet { Place }
+import ./january {
+  ask_for_job, change_date, go_to, none_for_p3, plan_for, refusal_when_moved, state_when_moved,
+  steps_done, the_job, with_the_job, with_three_units,
+}
 import ./judge
 import ./name { Name }
 import ./planner
-import ./rehearsal { Step }
 import ./sample { at, bin, march }
 import ./scene {
-  add_catalog, add_engineer, add_part, add_unit, ask_for_job, change_date, do_step, holds, lead,
-  moment, move, reserve, set_clock,
+  add_catalog, add_engineer, add_part, add_unit, ask_for_plan, do_step, do_steps, holds, lead,
+  moment, move, no_camera, outline_of, refused_by, reserve, set_clock, set_faulty,
 }
 import ./stored
 import ./week
@@ -28,7 +31,21 @@ import ./workshop
 with scenarios
 with Keys, KeyChecks = scene.server_keys()
 
-fn with_server(steps: fn()) { test_db.run(main, database.Migrations.steps, steps) }
+pub fn with_server(settings: [Str] = [], steps: fn()) {
+  test_db.run(main, database.Migrations.steps, settings: settings, steps)
+}
+
+// The server starts on the database of an older build, which had this many migrations.
+pub fn with_old_database(migrations: Int, rows: Sql, steps: fn()) {
+  test_db.run(main, database.Migrations.steps[..migrations], inserts: [rows], steps)
+}
+
+pub fn with_two_units(setting: Str, steps: fn()) {
+  with_server([setting], () => {
+    scene.add_two_units()
+    steps()
+  })
+}
 
 test "only leads hand out tokens, and a new token ends the last one" {
   with_server(() => {
@@ -228,7 +245,7 @@ test "the database itself stores no token for the admin, and drops one from an o
     insert into account (name, role) values ('lee', 'lead');
     update account set token_hash = sha256(convert_to('token of ' || name, 'utf8'))
     """
-  test_db.run(main, database.Migrations.steps[..3], inserts: [tokens], () => {
+  with_old_database(3, tokens, () => {
     expect scene.with_token("lee", "token of lee").get("/bins").status() == 200
     expect scene.with_token("admin", "token of admin").get("/bins").status() == 401
     expect refused_by("update account set token_hash = 'x' where id = 1") == "admin_has_no_token"
@@ -310,7 +327,7 @@ test "closing an account loses no record and frees no reserved unit" {
     expect paths.map(path => lead().get(path).body) == before
     expect lead().get("/parts/L1/history").text_at("items.1.recorded_by") == "Bo"
     expect lead().get("/units/P2").json_at("is_reserved") == "true"
-    expect plan_by("2027-03-02").body == no_camera
+    expect ask_for_plan(lead(), ["P1"], "2027-03-02").body == no_camera
 
     expect lead().delete("/reservations/{held}").status() == 204
     expect lead().get("/units/P2").json_at("is_reserved") == "false"
@@ -356,7 +373,7 @@ test "the database itself keeps a closed account closed and without a token, and
 test "accounts from before they could be closed are open, were added by nobody, and keep their tokens" {
   account: Sql =
     "insert into account (name, role, token_hash) values ('lee', 'lead', sha256('token of lee'))"
-  test_db.run(main, database.Migrations.steps[..19], inserts: [account], () => {
+  with_old_database(19, account, () => {
     expect scene.with_token("lee", "token of lee").get("/accounts").json_at("items")
       == `[{"id":1,"name":"admin","role":"lead","is_closed":false},`
         + `{"id":2,"name":"lee","role":"lead","is_closed":false}]`
@@ -466,18 +483,6 @@ test "a part is added once, in a place that's there and free" {
     next = lead().get("/parts?limit=2").text_at("next")
     expect lead().get("/parts?after={next}").text_at("items.0.serial") == "P1-lid"
   })
-}
-
-// Sends a statement past the server, and returns the constraint or the rule that refused it.
-fn refused_by(statement: sql.Statement) -> Text? {
-  with db.Pool = db.new_pool(), Db = test_db.of_scene() {
-    _ = db.execute(statement) catch e {
-      if e.cause is :constraint(name) | :duplicate(name) | :foreign_key(name) { return name }
-      return "{e}".trim_prefix("it broke the rule ")
-    }
-  }
-
-  none
 }
 
 test "the database itself keeps each part in exactly one place" {
@@ -744,17 +749,17 @@ test "a plan's steps can be recorded as they are, and leave the unit working" {
     add_catalog()
     for unit in ["P1", "P2"] { add_unit(unit) }
     for unit in ["P3", "P4"] { add_unit(unit, ["lid", "camera"]) }
-    _ = lead().patch("/parts/P1-camera", `{"is_faulty":true}`)
+    set_faulty("P1-camera")
     _ = lead().patch("/parts/P4-camera", `{"unplugs":2}`)
     _ = reserve(lead(), "P3", "2027-03-08", "2027-03-09")
 
-    ask = "/plan?unit=P1&by=2027-03-05&bin=bench"
-    answer = lead().get(ask)
+    by = "2027-03-05"
+    answer = ask_for_plan(lead(), ["P1"], by)
     expect answer.text_at("outcome") == "possible" and answer.text_at("day") == "2027-03-01"
     expect answer.json_at("holes")
       == `[{"unit":"P4","slot":"camera","part":"P4-camera","was_working":false}]`
     expect answer.int_at("steps.size") == 9
-    expect lead().get(ask).body == answer.body
+    expect ask_for_plan(lead(), ["P1"], by).body == answer.body
 
     for i in 0..9 {
       expect lead().post("/moves", answer.json_at("steps.{i}.move")).json_at("warnings") == "[]"
@@ -765,7 +770,8 @@ test "a plan's steps can be recorded as they are, and leave the unit working" {
     expect lead().get("/units/P4").text_at("slots.2.state") == "empty"
     expect lead().get("/parts?bin=bench").int_at("items.size") == 1
     expect lead().get("/parts/P4-camera").int_at("unplugs") == 3
-    expect lead().get(ask).body == `{"outcome":"possible","day":"2027-03-01","steps":[],"holes":[]}`
+    expect ask_for_plan(lead(), ["P1"], by).body
+      == `{"outcome":"possible","day":"2027-03-01","steps":[],"holes":[]}`
   })
 }
 
@@ -776,15 +782,15 @@ test "a plan sees today's tests, the limits and the bins" {
     add_unit("P2")
     _ = reserve(lead(), "P2", "2027-02-20", "2027-03-01")
 
-    expect lead().get("/plan?unit=P1&by=2027-03-01&bin=bench").body == no_camera
+    expect ask_for_plan(lead(), ["P1"], "2027-03-01").body == no_camera
 
-    ask = "/plan?unit=P1&unit=P1&by=9999-12-31&bin=bench"
-    expect lead().get(ask).text_at("day") == "2027-03-02"
+    twice: List<Name> = ["P1", "P1"]
+    expect ask_for_plan(lead(), twice, "9999-12-31").text_at("day") == "2027-03-02"
     _ = lead().patch("/parts/P2-camera", `{"unplugs":3}`)
     _ = add_part("dead", "camera", :scrap)
-    expect lead().get(ask).body == no_camera
+    expect ask_for_plan(lead(), twice, "9999-12-31").body == no_camera
     _ = add_part("spare", "camera", bin("shelf"))
-    expect lead().get(ask).text_at("steps.2.move.from.bin") == "shelf"
+    expect ask_for_plan(lead(), twice, "9999-12-31").text_at("steps.2.move.from.bin") == "shelf"
   })
 }
 
@@ -845,7 +851,7 @@ fn set_up_engineer(name: Str) -> Customer {
   unit: Name = "unit-{name}"
   add_unit(unit, ["lid"])
   _ = move(engineer, "{unit}-lid", at(unit, "lid"), bin("bench"))
-  _ = engineer.get("/plan?unit={unit}&by=2027-03-05&bin=bench")
+  _ = ask_for_plan(engineer, [unit], "2027-03-05")
   for kind in ["board", "camera"] { _ = add_part("{unit}-{kind}", kind, bin("shelf")) }
   whole: Name = "whole-{name}"
   add_unit(whole)
@@ -878,30 +884,17 @@ test "strangers get nothing, and engineers can't do what's for leads" {
 
 // ## The workshop's days
 
-fn with_two_units(setting: Str, steps: fn()) {
-  test_db.run(main, database.Migrations.steps, settings: [setting], () => {
-    scene.add_two_units()
-    steps()
-  })
-}
-
-fn plan_by(date: Str) -> Reply { lead().get("/plan?unit=P1&by={date}&bin=bench") }
-
-const no_camera: Str =
-  `{"outcome":"impossible","obstacles":[{"reason":"no_part","unit":"P1","slot":"camera"}]}`
-
 test "in California, a test still has its unit on the evening of its last day" {
   with_two_units("TIME_ZONE=America/Los_Angeles", () => {
     set_clock(moment("2027-01-09T01:00:00Z"))
     expect reserve(lead(), "P2", "2027-01-08", "2027-01-08").status() == 201
     expect lead().get("/reservations").text_at("items.0.last_day") == "2027-01-08"
     expect lead().get("/units/P2").json_at("is_reserved") == "true"
-    expect plan_by("2027-01-08").body == no_camera
+    expect ask_for_plan(lead(), ["P1"], "2027-01-08").body == no_camera
 
-    later = plan_by("2027-01-09")
+    later = ask_for_plan(lead(), ["P1"], "2027-01-09")
     expect later.text_at("day") == "2027-01-09"
-    expect sample.outline(json.decode<List<Step>>(later.json_at("steps")))
-      == ["reach L2", "borrow C2", "put_back L2", "reach L1", "fit C2", "put_back L1"]
+    expect outline_of(later) == "reach L2, borrow C2, put_back L2, reach L1, fit C2, put_back L1"
     expect move(lead(), "L2", at("P2", "lid"), bin("bench")).json_at("warnings")
       == `["reserved_unit"]`
     expect lead()
@@ -915,10 +908,10 @@ test "in Shanghai, an early plan doesn't open a unit whose test has begun" {
   with_two_units("TIME_ZONE=Asia/Shanghai", () => {
     set_clock(moment("2027-01-08T23:00:00Z"))
     expect reserve(lead(), "P1", "2027-01-09", "2027-01-09").status() == 201
-    expect plan_by("2027-01-09").body
+    expect ask_for_plan(lead(), ["P1"], "2027-01-09").body
       == `{"outcome":"impossible","obstacles":[{"reason":"under_test","unit":"P1"}]}`
-    expect plan_by("2027-01-08").status() == 400
-    expect plan_by("2027-01-10").text_at("day") == "2027-01-10"
+    expect ask_for_plan(lead(), ["P1"], "2027-01-08").status() == 400
+    expect ask_for_plan(lead(), ["P1"], "2027-01-10").text_at("day") == "2027-01-10"
     expect reserve(lead(), "P2", "2027-01-08", "2027-01-08").status() == 400
   })
 }
@@ -939,10 +932,10 @@ fn expect_day_to_end(last_day: Date, midnight: Moment) {
     expect lead().get("/units/P2").json_at("is_reserved") == "{holds}"
     expect lead().get("/units").json_at("items.1.is_reserved") == "{holds}"
 
-    by_then = plan_by("{last_day}")
+    by_then = ask_for_plan(lead(), ["P1"], "{last_day}")
     expect if holds { by_then.body == no_camera } else { by_then.status() == 400 }
-    expect plan_by("{next_day}").text_at("day") == "{next_day}"
-    expect lead().get("/plan?unit=P2&by={next_day}&bin=bench").text_at("day") == "{today}"
+    expect ask_for_plan(lead(), ["P1"], "{next_day}").text_at("day") == "{next_day}"
+    expect ask_for_plan(lead(), ["P2"], "{next_day}").text_at("day") == "{today}"
 
     expect move(lead(), "L2", at("P2", "lid"), bin("bench")).contains("reserved_unit") == holds
     expect move(lead(), "L2", bin("bench"), at("P2", "lid")).status() == 201
@@ -991,49 +984,16 @@ test "a plan that's asked for just before midnight sees the tests of the day tha
     expect reserve(lead(), "P2", "2027-03-01", "2027-03-01").status() == 201
     set_peer("sql", :slow(300ms))
     set_clock(moment("2027-03-01T23:59:59.900Z"))
-    expect plan_by("2027-03-02").text_at("day") == "2027-03-02"
+    expect ask_for_plan(lead(), ["P1"], "2027-03-02").text_at("day") == "2027-03-02"
   })
 }
 
 // ## Jobs
 
-// README.md's two units, and P3, which has the lid L3 and no camera. Today is 2027-01-08.
-fn with_three_units(steps: fn()) {
-  with_two_units("TIME_ZONE=America/Los_Angeles", () => {
-    set_clock(moment("2027-01-08T20:00:00Z"))
-    add_unit("P3", [])
-    expect add_part("L3", "lid", at("P3", "lid")).status() == 201
-    steps()
-  })
-}
-
-// The same, with job 1, for P1 by the 15th.
-fn with_the_job(steps: fn()) {
-  with_three_units(() => {
-    expect ask_for_job(lead(), ["P1"]).int_at("id") == 1
-    steps()
-  })
-}
-
-fn the_job() -> Reply { lead().get("/jobs/1") }
-
-fn outline_of(reply: Reply) -> Text {
-  sample.outline(json.decode<List<Step>>(reply.json_at("steps"))).join(", ")
-}
-
-// The numbers of job 1's steps that are done.
-fn steps_done() -> List<Int> {
-  job = the_job()
-  numbers = List.filled_by(job.int_at("steps.size"), i => i + 1)
-  numbers.filter(number => job.json_at("steps.{number - 1}.is_done") == "true")
-}
-
-const none_for_p3: Str = `[{"reason":"no_part","unit":"P3","slot":"camera"}]`
-
 test "a job saves the plan and holds what it uses, and outlasts a kill" {
   with_three_units(() => {
     ann = add_engineer("ann")
-    asked = plan_by("2027-01-15")
+    asked = plan_for(["P1"])
     accepted = ask_for_job(lead(), ["P1", "P1"])
     expect accepted.status() == 201
     expect accepted.body.starts_with(
@@ -1052,8 +1012,8 @@ test "a job saves the plan and holds what it uses, and outlasts a kill" {
       expect ann.get("/jobs/1").body == accepted.body
       expect holds() == "P1:1 P2:1 C2:1 L1:1 L2:1"
       expect ann.get("/units/P2").json_at("slots.0.part.held_by") == "[1]"
-      expect ann.get("/plan?unit=P3&by=2027-01-31&bin=bench").json_at("obstacles") == none_for_p3
-      expect ann.get("/plan?unit=P2&unit=P3&by=2027-01-31&bin=bench").json_at("obstacles")
+      expect ask_for_plan(ann, ["P3"], "2027-01-31").json_at("obstacles") == none_for_p3
+      expect ask_for_plan(ann, ["P2", "P3"], "2027-01-31").json_at("obstacles")
         == `[{"reason":"held","unit":"P2","job":1}]`
 
       refusal = ask_for_job(lead(), ["P3"], by: 31)
@@ -1079,7 +1039,7 @@ test "a job needs known units, a known bin and a date that isn't past" {
     }
 
     expect lead().post("/jobs", `{"units":["P2"],"by":"9999-12-31","bin":"bench"}`).status() == 201
-    expect plan_by("9999-12-31").body == no_camera
+    expect ask_for_plan(lead(), ["P1"], "9999-12-31").body == no_camera
   })
 }
 
@@ -1145,7 +1105,7 @@ test "jobs are listed by id, in pages, each with its state" {
     _ = lead().delete("/jobs/1")
     _ = ask_for_job(lead(), ["P2"], by: 8)
     _ = ask_for_job(lead(), ["P1"], by: 9)
-    set_clock(moment("2027-01-10T20:00:00Z"))
+    go_to(10)
     _ = ask_for_job(lead(), ["P1"])
     _ = add_part("C3", "camera", bin("bench"))
     _ = ask_for_job(lead(), ["P3"])
@@ -1220,8 +1180,8 @@ test "a job's steps are done once each and in order, by either route" {
       expect entries.int_at("items.1.job") == 1 and entries.int_at("items.2.job") == 1
     }
 
-    expect ann.get("/plan?unit=P3&by=2027-01-15&bin=bench").json_at("obstacles") == none_for_p3
-    later = ann.get("/plan?unit=P3&by=2027-01-16&bin=bench")
+    expect ask_for_plan(ann, ["P3"], "2027-01-15").json_at("obstacles") == none_for_p3
+    later = ask_for_plan(ann, ["P3"], "2027-01-16")
     expect later.text_at("day") == "2027-01-16"
     expect later.json_at("holes")
       == `[{"unit":"P1","slot":"camera","part":"C2","was_working":true}]`
@@ -1230,8 +1190,8 @@ test "a job's steps are done once each and in order, by either route" {
 
 test "a second job can mend a done job's unit" {
   with_the_job(() => {
-    for number in 1..=6 { _ = do_step(lead(), 1, number) }
-    expect lead().patch("/parts/C2", `{"is_faulty":true}`).status() == 204
+    do_steps(1, 1, 6)
+    set_faulty("C2")
     _ = add_part("C3", "camera", bin("bench"))
     expect the_job().text_at("state") == "done"
 
@@ -1348,7 +1308,7 @@ test "a donor can be closed while another unit's reservation has the job stuck" 
     // Only a reservation is let off.
     set_faulty("C2")
     expect do_step(lead(), 1, 3).text_at("code") == "not_open"
-    expect lead().patch("/parts/C2", `{"is_faulty":false}`).status() == 204
+    set_faulty("C2", false)
 
     third = if is_sent_as_a_move {
       lead().post("/moves", the_job().json_at("steps.2.move"))
@@ -1370,7 +1330,7 @@ test "a held part that's moved into a free unit is still held" {
     expect move(lead(), "L2", at("P2", "lid"), at("P3", "lid")).json_at("warnings") == `["held"]`
     expect the_job().text_at("problem")
       == "L2 can't go from P2's lid to the bin bench: it's somewhere else"
-    expect lead().get("/plan?unit=P3&by=2027-01-31&bin=bench").json_at("obstacles")
+    expect plan_for(["P3"], by: 31).json_at("obstacles")
       == `[{"reason":"held","unit":"P3","job":1,"part":"L2"}]`
     expect move(lead(), "L2", at("P3", "lid"), :scrap).json_at("warnings") == `["held"]`
     expect the_job().text_at("problem").ends_with("it has been scrapped")
@@ -1508,10 +1468,6 @@ fn with_a_held_unit_left_open(is_cancelled: Bool, steps: fn()) {
   })
 }
 
-fn set_faulty(serial: Str) {
-  expect lead().patch("/parts/{serial}", `{"is_faulty":true}`).status() == 204
-}
-
 test "a lid that's left off a unit that a done job holds is a loose end" {
   with_a_held_unit_left_open(each(false, true), () => {
     second = lead().get("/jobs/2")
@@ -1544,7 +1500,7 @@ fn expect_p3_to_borrow_l1(proposed: Reply) {
 
 test "a plan or a job doesn't use the lid that was left off a reserved unit" {
   with_a_reserved_unit_left_open(() => {
-    expect_p3_to_borrow_l1(plan_for_p3(by: 10))
+    expect_p3_to_borrow_l1(plan_for(["P3"], by: 10))
     expect_p3_to_borrow_l1(ask_for_job(lead(), ["P3"], by: 10))
     expect the_job().json_at("loose_ends") == lid_to_put_back
   })
@@ -1553,7 +1509,7 @@ test "a plan or a job doesn't use the lid that was left off a reserved unit" {
 test "a plan doesn't use the lid that was left off a held unit" {
   with_a_held_unit_left_open(each(false, true), () => {
     set_faulty("L3")
-    expect_p3_to_borrow_l1(plan_for_p3(by: 10))
+    expect_p3_to_borrow_l1(plan_for(["P3"], by: 10))
   })
 }
 
@@ -1562,15 +1518,15 @@ test "a reserved unit's lid isn't waited for, and is a spare once the reservatio
   with_a_reserved_unit_left_open(() => {
     set_faulty("L1")
     for by in [10, 20] {
-      expect plan_for_p3(by).json_at("obstacles")
+      expect plan_for(["P3"], by).json_at("obstacles")
         == `[{"reason":"no_part","unit":"P3","slot":"lid"}]`
       expect ask_for_job(lead(), ["P3"], by).text_at("code") == "impossible"
     }
 
-    expect outline_of(lead().get("/plan?unit=P2&by=2027-01-10&bin=bench")) == "fit L2"
+    expect outline_of(plan_for(["P2"], by: 10)) == "fit L2"
 
     if is_cancelled { expect lead().delete("/reservations/1").status() == 204 } else { go_to(13) }
-    freed = plan_for_p3(by: 20)
+    freed = plan_for(["P3"], by: 20)
     expect outline_of(freed) == "replace L3, fit C3, fit L2" and freed.json_at("holes") == "[]"
   })
 }
@@ -1596,7 +1552,7 @@ test "a lid that was taken off by hand is a spare, even after a job has had it o
     expect move(lead(), "L2", at("P2", "lid"), bin("bench")).status() == 201
     expect reserve(lead(), "P2", "2027-01-11", "2027-01-12").status() == 201
     set_faulty("L3")
-    expect outline_of(plan_for_p3(by: 10)) == "replace L3, fit C2, fit L2"
+    expect outline_of(plan_for(["P3"], by: 10)) == "replace L3, fit C2, fit L2"
   })
 }
 
@@ -1618,40 +1574,6 @@ test "when a job asks for a lid while its unit is reserved, the lid ends up with
 }
 
 // ## Changing the date
-
-// Noon in the workshop, on that day of January.
-fn go_to(date: Int) { set_clock(moment("2027-01-{date.zero_pad(2)}T20:00:00Z")) }
-
-fn do_steps(job: Int, first: Int, last: Int) {
-  for number in first..=last { expect do_step(lead(), job, number).status() == 201 }
-}
-
-// All that's stored of parts and jobs, apart from the jobs' dates.
-fn all_but_dates() -> List<List<Text?>> {
-  test_db.rows("""
-    select part::text from part union all select history::text from history
-    union all select job_step::text from job_step union all select job_hole::text from job_hole
-    union all select (to_jsonb(job) - 'last_day')::text from job order by 1
-    """)
-}
-
-// Returns the job's new state. Only its date may change.
-fn state_when_moved(job: Int, by: Int) -> Text {
-  before = all_but_dates()
-  reply = change_date(lead(), job, by)
-  expect reply.status() == 200 and reply.text_at("by") == "2027-01-{by.zero_pad(2)}"
-  expect reply.body == lead().get("/jobs/{job}").body and all_but_dates() == before
-  reply.text_at("state")
-}
-
-// Nothing may change.
-fn refusal_when_moved(job: Int, by: Int) -> Reply {
-  (before, listed) = (all_but_dates(), lead().get("/jobs").body)
-  reply = change_date(lead(), job, by)
-  expect reply.status() == 409
-  expect all_but_dates() == before and lead().get("/jobs").body == listed
-  reply
-}
 
 test "a job that's put off keeps its place and its holds, and outlasts a kill" {
   with_the_job(() => {
@@ -1689,16 +1611,14 @@ test "a lapsed job picks up at its next step" {
   })
 }
 
-fn plan_for_p3(by: Int) -> Reply { lead().get("/plan?unit=P3&by=2027-01-{by}&bin=bench") }
-
 test "a done job holds its unit through the new date, later or earlier" {
   with_the_job(() => {
     do_steps(1, 1, 6)
     expect state_when_moved(1, by: 20) == "done" and holds() == "P1:1"
-    expect plan_for_p3(by: 20).json_at("obstacles") == none_for_p3
-    expect plan_for_p3(by: 21).text_at("day") == "2027-01-21"
+    expect plan_for(["P3"], by: 20).json_at("obstacles") == none_for_p3
+    expect plan_for(["P3"], by: 21).text_at("day") == "2027-01-21"
     expect state_when_moved(1, by: 10) == "done"
-    expect plan_for_p3(by: 21).text_at("day") == "2027-01-11"
+    expect plan_for(["P3"], by: 21).text_at("day") == "2027-01-11"
   })
 }
 
@@ -1810,7 +1730,7 @@ test "a job from before dates could be changed can have its date changed" {
     insert into job (units, donors, last_day, bin, day, step_count)
     values (array[]::text[], array[]::text[], '2027-01-15', 'bench', '2027-01-08', 0)
     """
-  test_db.run(main, database.Migrations.steps[..33], inserts: [old_job], () => {
+  with_old_database(33, old_job, () => {
     expect lead().patch("/jobs/1", `{"by":"2027-03-05"}`).text_at("by") == "2027-03-05"
   })
 }
@@ -1905,10 +1825,10 @@ test "a donor that a lapsed job has closed may be a done job's, but not an open 
   with_the_job(() => {
     do_steps(1, 1, 3)
     go_to(16)
-    _ = lead().patch("/parts/C2", `{"is_faulty":true}`)
+    set_faulty("C2")
     _ = add_part("C3", "camera", bin("bench"))
     expect outline_of(ask_for_job(lead(), ["P2"], by: 20)).contains("fit C3")
-    _ = lead().patch("/parts/C2", `{"is_faulty":false}`)
+    set_faulty("C2", false)
     expect_held(1, by: 20, other: 2)
     do_steps(2, 1, 3)
     expect state_when_moved(1, by: 20) == "open"
@@ -1947,7 +1867,7 @@ test "a done job's date can't reach the day of a job that's waiting for its unit
 test "a done job and one that mends its unit can both be put off" {
   with_the_job(() => {
     do_steps(1, 1, 6)
-    _ = lead().patch("/parts/C2", `{"is_faulty":true}`)
+    set_faulty("C2")
     _ = add_part("C3", "camera", bin("bench"))
     expect ask_for_job(lead(), ["P1"], by: 18).status() == 201
     expect state_when_moved(1, by: 20) == "done"

@@ -2,10 +2,14 @@
 // simulated network, with a clock that starts on 2027-03-01.
 import json
 import keys { FakeKeys }
+import sql
 import time
+import server/db { Db }
 import server/scenarios { Reply, TestClient, as_user, checkpoint, move_clock }
+import server/test_db
 import ./fleet { Move, Place }
 import ./name { Name }
+import ./rehearsal { Step }
 import ./sample { at }
 
 const admin_token: Str = "the admin's token for tests"
@@ -61,6 +65,11 @@ pub fn add_part(serial: Str, kind: Str, place: Place, unplugs: Int = 0) -> Reply
   lead().post("/parts", body.put("unplugs", unplugs).put("place", place).finish())
 }
 
+pub fn set_faulty(serial: Str, is_faulty: Bool = true) {
+  body = json.object().put("is_faulty", is_faulty).finish()
+  expect lead().patch("/parts/{serial}", body).status() == 204
+}
+
 // Adds an "evt" with these of its slots filled, by parts such as "P1-camera".
 pub fn add_unit(name: Name, filled: [Name] = ["lid", "board", "camera"]) {
   body = json.object().put("name", name).put("design", "evt").finish()
@@ -90,6 +99,10 @@ pub fn add_two_units() {
   expect add_part("C2", "camera", at("P2", "camera"), unplugs: 4).status() == 201
 }
 
+// The answer to a plan for P1, if there's no camera to be had.
+pub const no_camera: Str =
+  `{"outcome":"impossible","obstacles":[{"reason":"no_part","unit":"P1","slot":"camera"}]}`
+
 pub fn moment(timestamp: Str) -> Moment { time.parse(timestamp) else panic("it isn't a timestamp") }
 
 pub fn set_clock(to: Moment) { move_clock(to - Moment.from_ms(checkpoint().at)) }
@@ -103,19 +116,21 @@ pub fn reserve(client: TestClient, unit: Str, first_day: Str, last_day: Str) -> 
   client.post("/reservations", body.finish())
 }
 
-// Asks for a job by that day of January 2027.
-pub fn ask_for_job(client: TestClient, units: List<Name>, by: Int = 15) -> Reply {
-  body = json.object().put("units", units).put("by", "2027-01-{by.zero_pad(2)}").put("bin", "bench")
-  client.post("/jobs", body.finish())
+pub fn ask_for_plan(client: TestClient, units: [Name], by: Str) -> Reply {
+  client.get("/plan?{units.map(unit => "unit={unit}").join("&")}&by={by}&bin=bench")
 }
 
-// Changes a job's date to that day of January 2027.
-pub fn change_date(client: TestClient, job: Int, by: Int) -> Reply {
-  client.patch("/jobs/{job}", json.object().put("by", "2027-01-{by.zero_pad(2)}").finish())
+// The steps of a plan or a job, as in "reach L2, borrow C2".
+pub fn outline_of(reply: Reply) -> Text {
+  sample.outline(json.decode<List<Step>>(reply.json_at("steps"))).join(", ")
 }
 
 pub fn do_step(client: TestClient, job: Int, number: Int, body: Str = "") -> Reply {
   client.post("/jobs/{job}/steps/{number}", body)
+}
+
+pub fn do_steps(job: Int, first: Int, last: Int) {
+  for number in first..=last { expect do_step(lead(), job, number).status() == 201 }
 }
 
 data Holdable { name: Name?, serial: Name?, held_by: List<Int> }
@@ -133,4 +148,16 @@ pub fn holds() -> Text {
   }
 
   found.join(" ")
+}
+
+// Sends a statement past the server, and returns the constraint or the rule that refused it.
+pub fn refused_by(statement: sql.Statement) -> Text? {
+  with db.Pool = db.new_pool(), Db = test_db.of_scene() {
+    _ = db.execute(statement) catch e {
+      if e.cause is :constraint(name) | :duplicate(name) | :foreign_key(name) { return name }
+      return "{e}".trim_prefix("it broke the rule ")
+    }
+  }
+
+  none
 }

@@ -194,8 +194,7 @@ fn Week.in_days(self, count: Int) -> Date { @today.plus_days(count) else panic("
 fn Week.accept(edit self, edit rng: random.Rng) {
   units = rng.sample(@world.units.keys(), 1 + rng.below(2)).sorted()
   request = Request { units, today: @today, by: @in_days(rng.below(4)), bin: "bench" }
-  query = units.map(unit => "unit={unit}").join("&")
-  answer = json.decode<Answer>(lead().get("/plan?{query}&by={request.by}&bin=bench").body)
+  answer = json.decode<Answer>(scene.ask_for_plan(lead(), units, "{request.by}").body)
   _ = judge.expect_best(@world, request, answer)
 
   body = json.object().put("units", units).put("by", request.by).put("bin", "bench")
@@ -263,8 +262,7 @@ fn Week.change_fault(edit self, edit rng: random.Rng) {
   if part.place == :scrap { return }
 
   part.is_faulty = not part.is_faulty
-  body = json.object().put("is_faulty", part.is_faulty).finish()
-  expect lead().patch("/parts/{serial}", body).status() == 204
+  scene.set_faulty(serial, part.is_faulty)
 }
 
 fn Week.reserve(edit self, edit rng: random.Rng) {

@@ -85,8 +85,7 @@ pub fn ask_and_follow(world: Sample, request: Request) {
   enter(world)
   let_pass(march(1), request.today)
 
-  units = request.units.map(unit => "unit={unit}").join("&")
-  answer = json.decode<Answer>(lead().get("/plan?{units}&by={request.by}&bin={request.bin}").body)
+  answer = json.decode<Answer>(scene.ask_for_plan(lead(), request.units, "{request.by}").body)
   _ = judge.expect_best(world, request, answer)
   expect_stored(world, request.today)
 
