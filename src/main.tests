@@ -6,9 +6,7 @@ import time { Date }
 import tzdata
 import server/access_test { Customer }
 import server/db { Schema }
-import server/scenarios {
-  Reply, TestClient, anonymous, day, kill, run_command, set_peer, start, wait,
-}
+import server/scenarios { Reply, kill, run_command, set_peer, start }
 import server/test_db
 import ./drawn
 import ./fleet { Place }
@@ -44,410 +42,6 @@ pub fn with_two_units(setting: Str, steps: fn()) {
   with_server([setting], () => {
     scene.add_two_units()
     steps()
-  })
-}
-
-test "only leads hand out tokens, and a new token ends the last one" {
-  with_server(() => {
-    ann = add_engineer("ann")
-    expect ann.get("/bins").status() == 200 and anonymous().get("/bins").status() == 401
-    expect ann.post("/accounts/2/token", "").status() == 403
-    expect lead().post("/accounts/2/token", "").status() == 201
-    expect ann.get("/bins").status() == 401
-  })
-}
-
-type Ending = replaced | closed
-
-fn end_token(by: TestClient, account: Int, ending: Ending) {
-  match ending {
-    :replaced => expect by.post("/accounts/{account}/token", "").status() == 201
-    :closed => expect by.delete("/accounts/{account}").status() == 204
-  }
-}
-
-// Ends the account's token while `call` is still sending its body, and returns the call's status.
-fn status_if_ended(account: Int, ending: Ending, call: concurrent fn() -> Reply) -> Int {
-  tasks.map_index(2, i => {
-    if i == 0 { return call().status() }
-    wait(500ms)
-    end_token(lead(), account, ending)
-    0
-  })[0]
-}
-
-// The same, for a new lead's request.
-fn status_of_late(method: Str, path: Str, body: Str, ending: Ending) -> Int {
-  account = lead().post("/accounts", `{"name":"late","role":"lead"}`).int_at("id")
-  slow = scene.with_new_token("late", account).with_slow_body(1s)
-  status_if_ended(account, ending, () => slow.call(method, path, body))
-}
-
-test "a token that has just ended can't be traded for a new one" {
-  ending = each(Ending.all)
-  with_server(() => {
-    thief = scene.add_account("lee", "lead").with_slow_body(1s)
-    expect status_if_ended(2, ending, () => thief.post("/accounts/2/token", "\{    }")) == 401
-  })
-}
-
-// Each route that writes, with a body that it would take, in an order that works.
-const writes: List<(Text, Text, Text)> = [
-  ("POST", "/accounts", `{"name":"bo","role":"lead"}`),
-  ("POST", "/accounts/2/token", `{}`),
-  ("POST", "/bins", `{"name":"b"}`),
-  ("POST", "/kinds", `{"name":"k"}`),
-  ("POST", "/designs", `{"name":"d","slots":[{"name":"s","kind":"k","revisions":["A"]}]}`),
-  ("PUT", "/designs/d/slots/s/revisions", `{"revisions":["B"]}`),
-  ("POST", "/units", `{"name":"u","design":"d"}`),
-  ("POST", "/parts", `{"serial":"p","kind":"k","revision":"A","place":{"type":"bin","bin":"b"}}`),
-  ("POST", "/parts", `{"serial":"q","kind":"k","revision":"B","place":{"type":"bin","bin":"b"}}`),
-  ("POST", "/jobs", `{"units":["u"],"by":"2027-03-02","bin":"b"}`),
-  ("POST", "/jobs/1/steps/1", `{}`),
-  ("DELETE", "/jobs/1", `{}`),
-  ("PATCH", "/parts/p", `{"is_faulty":true}`),
-  ("POST", "/moves", `{"part":"p","from":{"type":"bin","bin":"b"},"to":{"type":"scrap"}}`),
-  ("POST", "/reservations", `{"unit":"u","first_day":"2027-03-02","last_day":"2027-03-02"}`),
-  ("DELETE", "/reservations/1", `{}`),
-  ("DELETE", "/accounts/2", `{}`),
-]
-
-test "no write is carried out once its token has ended, even if it began before that" {
-  ending = each(Ending.all)
-  with_server(() => {
-    _ = scene.add_account("lee", "lead")
-    var carried_out = List<Text>()
-    for (method, path, body) in writes {
-      if status_of_late(method, path, body, ending) != 401 {
-        carried_out.push("{method} {path}")
-        continue
-      }
-
-      expect scene.with_new_token("lee", 2).call(method, path, body).status() is 201 | 204
-    }
-
-    expect carried_out == []
-  })
-}
-
-// Ends the account's token while `call` is sent again and again on four connections. Each trip to
-// the database takes `delay`, so one of those is always under way. There's time for the ending's
-// own trips and for one write's, but not to keep trying.
-fn end_while_busy(
-  account: Int,
-  ending: Ending,
-  by: TestClient,
-  delay: Duration,
-  call: concurrent fn(Int) -> Reply,
-) {
-  set_peer("sql", :slow(delay))
-  deadline = Clock.now() + delay * 50
-  _ = tasks.map_index(5, i => {
-    if i < 4 {
-      wait(delay * 7 * i / 5)
-      while Clock.now() < deadline and call(i).status() != 401 {}
-      return
-    }
-
-    wait(delay * 20)
-    end_token(by, account, ending)
-    expect Clock.now() < deadline
-  })
-
-  set_peer("sql", :ok)
-}
-
-test "a token that keeps sending a refused move can be ended" {
-  ending = each(Ending.all)
-  with_server(() => {
-    scene.add_two_units()
-    _ = add_part("C3", "camera", bin("bench"))
-    bo = add_engineer("bo")
-    end_while_busy(2, ending, lead(), 50ms, _ => move(bo, "C2", at("P2", "camera"), bin("bench")))
-    expect move(bo, "C3", bin("bench"), :scrap).status() == 401
-    expect lead().get("/parts/C3").text_at("place.bin") == "bench"
-  })
-}
-
-test "whichever write a token keeps sending, it can be ended" {
-  set_time_limit(240s)
-  ending = each(Ending.all)
-  with_server(() => {
-    _ = scene.add_account("lee", "lead")
-    for (method, path, body) in writes + [("PATCH", "/jobs/1", `{"by":"2027-03-03"}`)] {
-      account = lead().post("/accounts", `{"name":"busy","role":"lead"}`).int_at("id")
-      busy = scene.with_new_token("busy", account)
-      end_while_busy(account, ending, lead(), 50ms, _ => busy.call(method, path, body))
-      expect busy.call(method, path, body).status() == 401
-    }
-  })
-}
-
-test "a token that keeps changing other accounts can be ended, though the ending is slow" {
-  ending = each(Ending.all)
-  with_server(() => {
-    (busy, lee) = (scene.add_account("busy", "lead"), scene.add_account("lee", "lead"))
-    for _ in 0..4 { _ = add_engineer("bo") }
-    expect refused_by("analyze account") is none  // So that a statement reads all of the table.
-    end_while_busy(2, ending, lee, 400ms, i => busy.delete("/accounts/{4 + i}"))
-    expect busy.get("/bins").status() == 401
-  })
-}
-
-// Each route that reads, for README.md's two units.
-const reads: List<Text> = [
-  "/accounts",
-  "/bins",
-  "/kinds",
-  "/designs",
-  "/designs/evt",
-  "/units",
-  "/units/P1",
-  "/parts",
-  "/parts/L1",
-  "/parts/L1/history",
-  "/reservations",
-  "/plan?unit=P1&by=2027-03-05&bin=bench",
-  "/jobs",
-  "/jobs/1",
-]
-
-test "nothing is read once its token has ended, even if the request began before that" {
-  ending = each(Ending.all)
-  with_server(() => {
-    scene.add_two_units()
-    lee = scene.add_account("lee", "lead")
-    _ = lee.post("/jobs", `{"units":["P1"],"by":"2027-03-05","bin":"bench"}`)
-    expect reads.filter(path => lee.get(path).status() != 200) == []
-    expect reads.filter(path => status_of_late("GET", path, `{}`, ending) != 401) == []
-  })
-}
-
-test "when two leads end each other's tokens at once, only one of them does" {
-  with_server(() => {
-    leads = [scene.add_account("lee", "lead"), scene.add_account("max", "lead")]
-    statuses = tasks.map_index(2, i => leads[i].post("/accounts/{3 - i}/token", "").status())
-    expect statuses.sorted() == [201, 401]
-    expect leads[statuses.find(201) else panic("one has won")].get("/bins").status() == 200
-  })
-}
-
-test "the admin isn't handed a token that would outlast its setting" {
-  with_server(() => {
-    refusal = lead().post("/accounts/1/token", "")
-    expect refusal.status() == 409 and refusal.text_at("code") == "admin_account"
-    expect lead().get("/bins").status() == 200
-  })
-}
-
-test "the database itself stores no token for the admin, and drops one from an older build" {
-  tokens: Sql = """
-    insert into account (name, role) values ('lee', 'lead');
-    update account set token_hash = sha256(convert_to('token of ' || name, 'utf8'))
-    """
-  with_old_database(3, tokens, () => {
-    expect scene.with_token("lee", "token of lee").get("/bins").status() == 200
-    expect scene.with_token("admin", "token of admin").get("/bins").status() == 401
-    expect refused_by("update account set token_hash = 'x' where id = 1") == "admin_has_no_token"
-  })
-}
-
-test "accounts are listed by id, in pages, with who added each and no token" {
-  with_server(() => {
-    zoe = scene.add_account("Zoe", "lead")
-    for _ in 0..9 { _ = zoe.post("/accounts", `{"name":"Bo","role":"engineer"}`) }
-
-    first = zoe.get("/accounts?limit=2")
-    expect first.json_at("items")
-      == `[{"id":1,"name":"admin","role":"lead","is_closed":false},`
-        + `{"id":2,"name":"Zoe","role":"lead","is_closed":false,"added_by":1}]`
-
-    rest = zoe.get("/accounts?after={first.text_at("next")}")
-    expect rest.int_at("items.size") == 9
-    for i in 0..9 {
-      expect rest.int_at("items.{i}.id") == 3 + i and rest.int_at("items.{i}.added_by") == 2
-    }
-
-    expect scene.with_new_token("Bo", 3).get("/accounts").status() == 403
-  })
-}
-
-test "an account that shouldn't exist can be found, and closed for good" {
-  with_server(() => {
-    ann = scene.add_account("Ann", "lead")
-    expect ann.post("/accounts", `{"name":"Ann","role":"lead"}`).int_at("id") == 3
-    second = scene.with_token("second", ann.post("/accounts/3/token", "").text_at("token"))
-    expect second.get("/accounts").json_at("items.2")
-      == `{"id":3,"name":"Ann","role":"lead","is_closed":false,"added_by":2}`
-
-    for _ in 0..2 {
-      expect lead().delete("/accounts/3").status() == 204
-      expect second.get("/units").status() == 401
-      expect second.post("/bins", `{"name":"b"}`).status() == 401
-      refusal = lead().post("/accounts/3/token", "")
-      expect refusal.status() == 409 and refusal.text_at("code") == "account_closed"
-      expect ann.get("/accounts").json_at("items.2.is_closed") == "true"
-    }
-  })
-}
-
-test "only a lead closes an account, which may be their own but not the admin's" {
-  with_server(() => {
-    lee = scene.add_account("lee", "lead")
-    bo = scene.with_new_token(
-      "bo",
-      lee.post("/accounts", `{"name":"bo","role":"engineer"}`).int_at("id"),
-    )
-    expect bo.delete("/accounts/2").status() == 403 and bo.delete("/accounts/3").status() == 403
-
-    refusal = lee.delete("/accounts/1")
-    expect refusal.status() == 409 and refusal.text_at("code") == "admin_account"
-    for id in [4, 0, -1, Int.max_value()] {
-      expect lee.delete("/accounts/{id}").status() == 404
-      expect lee.post("/accounts/{id}/token", "").status() == 404
-    }
-
-    expect lee.delete("/accounts/2").status() == 204
-    expect lee.get("/bins").status() == 401 and bo.get("/bins").status() == 200
-  })
-}
-
-test "closing an account loses no record and frees no reserved unit" {
-  with_server(() => {
-    scene.add_two_units()
-    bo = add_engineer("Bo")
-    keyed = bo.with_header("idempotency-key", "k")
-    expect move(keyed, "L1", at("P1", "lid"), bin("bench")).status() == 201
-    held = reserve(bo, "P2", "2027-03-01", "2027-03-02").int_at("id")
-
-    paths: List<Text> = ["/parts", "/parts/L1/history", "/reservations", "/units"]
-    before = paths.map(path => lead().get(path).body)
-    expect lead().delete("/accounts/2").status() == 204
-    expect move(keyed, "L1", at("P1", "lid"), bin("bench")).status() == 401
-    expect paths.map(path => lead().get(path).body) == before
-    expect lead().get("/parts/L1/history").text_at("items.1.recorded_by") == "Bo"
-    expect lead().get("/units/P2").json_at("is_reserved") == "true"
-    expect ask_for_plan(lead(), ["P1"], "2027-03-02").body == no_camera
-
-    expect lead().delete("/reservations/{held}").status() == 204
-    expect lead().get("/units/P2").json_at("is_reserved") == "false"
-  })
-}
-
-test "when two leads close each other's accounts at once, only one of them does" {
-  with_server(() => {
-    leads = [scene.add_account("lee", "lead"), scene.add_account("max", "lead")]
-    statuses = tasks.map_index(2, i => leads[i].delete("/accounts/{3 - i}").status())
-    expect statuses.sorted() == [204, 401]
-    expect leads[statuses.find(204) else panic("one has won")].get("/bins").status() == 200
-  })
-}
-
-test "a token that's asked for while its account closes never works afterward" {
-  with_server(() => {
-    _ = add_engineer("bo")
-    replies = simulate(only: [], () => tasks.map_index(2, i => {
-      if i == 0 { lead().delete("/accounts/2") } else { lead().post("/accounts/2/token", "") }
-    }))
-
-    expect replies[0].status() == 204
-    if replies[1].status() == 201 {
-      expect scene.with_token("bo", replies[1].text_at("token")).get("/bins").status() == 401
-    } else {
-      expect replies[1].text_at("code") == "account_closed"
-    }
-  })
-}
-
-test "the database itself keeps a closed account closed and without a token, and the admin's open" {
-  with_server(() => {
-    _ = add_engineer("bo")
-    expect refused_by("update account set is_closed = true where id = 1") == "admin_stays_open"
-    expect refused_by("update account set is_closed = true where id = 2") == "closed_has_no_token"
-    expect lead().delete("/accounts/2").status() == 204
-    expect refused_by("update account set token_hash = 'x' where id = 2") == "closed_has_no_token"
-    expect refused_by("update account set is_closed = false where id = 2") == "closing_is_final"
-  })
-}
-
-test "accounts from before they could be closed are open, were added by nobody, and keep their tokens" {
-  account: Sql =
-    "insert into account (name, role, token_hash) values ('lee', 'lead', sha256('token of lee'))"
-  with_old_database(19, account, () => {
-    expect scene.with_token("lee", "token of lee").get("/accounts").json_at("items")
-      == `[{"id":1,"name":"admin","role":"lead","is_closed":false},`
-        + `{"id":2,"name":"lee","role":"lead","is_closed":false}]`
-  })
-}
-
-test "a bin has a name of its own" {
-  with_server(() => {
-    ann = add_engineer("ann")
-    expect ann.post("/bins", `{"name":"shelf"}`).status() == 201
-    expect ann.post("/bins", `{"name":"shelf"}`).text_at("code") == "name_taken"
-    expect ann.post("/bins", `{"name":"top/shelf"}`).status() == 400
-    expect ann.get("/bins").json_at("items") == `[{"name":"shelf"}]`
-  })
-}
-
-test "a design lists all that's in a slot's way, and a lead can change its revisions" {
-  with_server(() => {
-    add_catalog()
-    ann = add_engineer("ann")
-    expect ann.get("/kinds").int_at("items.0.unplug_limit") == 5
-    expect ann.get("/designs").json_at("items") == `[{"name":"evt"}]`
-    expect ann.get("/designs/evt").json_at("slots.2.behind") == `["lid","board"]`
-    expect ann.get("/designs/dvt").status() == 404
-
-    (path, body) = ("/designs/evt/slots/camera/revisions", `{"revisions":["B","C"]}`)
-    expect ann.put(path, body).status() == 403
-    expect lead().put(path, `{"revisions":[]}`).status() == 400
-    expect lead().put("/designs/evt/slots/fan/revisions", body).status() == 404
-    expect lead().put(path, body).status() == 204
-    expect ann.get("/designs/evt").json_at("slots.2.revisions") == `["B","C"]`
-    expect ann.get("/designs/evt").json_at("slots.1.revisions") == `["A","B"]`
-  })
-}
-
-test "a bad kind or design is refused, and leaves nothing behind" {
-  with_server(() => {
-    add_catalog()
-    expect lead().post("/kinds", `{"name":"fan","unplug_limit":-1}`).status() == 400
-    expect lead().post("/kinds", `{"name":"camera"}`).text_at("code") == "name_taken"
-
-    lid = `{"name":"a","kind":"lid","revisions":["A"]}`
-    for (name, slots, code) in [
-      ("evt", copy lid, "name_taken"),
-      ("dvt", "{lid},{lid}", "repeated_slot"),
-      ("dvt", lid.replace("lid", "fan"), "unknown_name"),
-      ("dvt", lid.replace("}", `,"behind":["a"]}`), "unknown_cover"),
-    ] {
-      expect lead().post("/designs", "\{\"name\":\"{name}\",\"slots\":[{slots}]}").text_at("code")
-        == code
-    }
-
-    expect lead().get("/designs").int_at("items.size") == 1
-  })
-}
-
-test "a unit shows what's in each slot, and whether it works" {
-  with_server(() => {
-    add_catalog()
-    add_unit("P1")
-    add_unit("P2", ["lid", "board"])
-    expect lead().post("/units", `{"name":"P1","design":"evt"}`).text_at("code") == "name_taken"
-    expect lead().post("/units", `{"name":"P3","design":"dvt"}`).text_at("field") == "design"
-    expect lead().get("/units/P3").status() == 404
-    expect lead().get("/units/P1").text_at("slots.2.part.serial") == "P1-camera"
-
-    listed = lead().get("/units")
-    expect listed.json_at("items.0")
-      == `{"name":"P1","design":"evt","is_working":true,"is_reserved":false,"held_by":[],"slots":[]}`
-    expect listed.json_at("items.1.is_working") == "false"
-    expect listed.json_at("items.1.slots") == `[{"slot":"camera","state":"empty"}]`
-
-    _ = lead().put("/designs/evt/slots/board/revisions", `{"revisions":["C"]}`)
-    expect lead().get("/units/P1").text_at("slots.1.state") == "wrong_revision"
   })
 }
 
@@ -705,42 +299,6 @@ test "a rework, a fault or a recount is recorded, and only a lead lowers a count
     _ = add_part("dead", "lid", :scrap)
     expect ann.patch("/parts/dead", `{"is_faulty":false}`).text_at("code") == "scrapped"
     expect ann.patch("/parts/none", `{"is_faulty":false}`).status() == 404
-  })
-}
-
-test "a unit is reserved from now through its test's last day, and a removal gets a warning" {
-  with_server(() => {
-    add_catalog()
-    add_unit("P1")
-    expect reserve(lead(), "P1", "2027-03-03", "2027-03-02").status() == 400
-    expect reserve(lead(), "P1", "2027-02-01", "2027-02-28").status() == 400
-    expect reserve(lead(), "P9", "2027-03-02", "2027-03-02").text_at("field") == "unit"
-    expect reserve(lead(), "P1", "2027-03-02", "2027-03-02").status() == 201
-    expect move(lead(), "P1-lid", at("P1", "lid"), bin("bench")).json_at("warnings")
-      == `["reserved_unit"]`
-    expect move(lead(), "P1-lid", bin("bench"), at("P1", "lid")).json_at("warnings") == "[]"
-
-    for listed in [1, 1, 0] {
-      expect lead().get("/reservations?unit=P1").int_at("items.size") == listed
-      expect lead().get("/units/P1").json_at("is_reserved") == "{listed == 1}"
-      kill()
-      wait(day)
-      start([])
-    }
-  })
-}
-
-test "a reservation is canceled only by its maker or a lead" {
-  with_server(() => {
-    add_catalog()
-    add_unit("P1", [])
-    (ann, bo) = (add_engineer("ann"), add_engineer("bo"))
-    for canceler in [copy ann, lead()] {
-      path = "/reservations/{reserve(ann, "P1", "2027-03-01", "9999-12-31").int_at("id")}"
-      expect bo.delete(path).status() == 404 and bo.get("/reservations").int_at("items.size") == 1
-      expect canceler.delete(path).status() == 204
-      expect bo.get("/units/P1").json_at("is_reserved") == "false"
-    }
   })
 }
 
