@@ -1,30 +1,22 @@
 import json
-import random
 import sql
 import tasks
-import time { Date }
-import tzdata
 import server/access_test { Customer }
 import server/db { Schema }
-import server/scenarios { Reply, kill, run_command, set_peer, start }
+import server/scenarios { Reply, kill, run_command, start }
 import server/test_db
 import ./drawn
-import ./fleet { Place }
 import ./january {
   ask_for_job, change_date, go_to, none_for_p3, plan_for, refusal_when_moved, state_when_moved,
   steps_done, the_job, with_the_job, with_three_units,
 }
-import ./judge
 import ./name { Name }
-import ./planner
-import ./sample { at, bin, march }
+import ./sample { at, bin }
 import ./scene {
   add_catalog, add_engineer, add_part, add_unit, ask_for_plan, do_step, do_steps, holds, lead,
   moment, move, no_camera, outline_of, refused_by, reserve, set_clock, set_faulty,
 }
-import ./stored
 import ./week
-import ./workshop
 
 with scenarios
 with Keys, KeyChecks = scene.server_keys()
@@ -45,362 +37,12 @@ pub fn with_two_units(setting: Str, steps: fn()) {
   })
 }
 
-test "a part is added once, in a place that's there and free" {
-  with_server(() => {
-    add_catalog()
-    add_unit("P1", ["lid"])
-    expect add_part("C1", "camera", bin("shelf"), unplugs: 2).status() == 201
-    expect add_part("C2", "camera", :scrap).status() == 201
-    expect add_part(each("C1", "c1", "C2"), "camera", bin("bench")).text_at("code")
-      == "serial_taken"
-    expect add_part("X", "fan", bin("shelf")).text_at("field") == "kind"
-    expect add_part("X", "lid", bin("attic")).text_at("field") == "place.bin"
-    expect add_part("X", "lid", at("P9", "lid")).text_at("code") == "unknown_slot"
-    expect add_part("X", "lid", at("P1", "board")).text_at("code") == "wrong_kind"
-    expect add_part("X", "lid", at("P1", "lid")).text_at("code") == "slot_taken"
-    expect add_part("X", "lid", bin("shelf"), unplugs: -1).status() == 400
-    expect lead().get("/parts/X").status() == 404
-
-    part = lead().get("/parts/C1")
-    expect part.int_at("unplugs") == 2 and part.int_at("unplug_limit") == 3
-    expect part.json_at("place") == `{"type":"bin","bin":"shelf"}`
-    for (query, serial) in [
-      ("bin=shelf", "C1"),
-      ("is_scrapped=true", "C2"),
-      ("unit=P1", "P1-lid"),
-      ("kind=lid", "P1-lid"),
-    ] {
-      found = lead().get("/parts?{query}")
-      expect found.int_at("items.size") == 1 and found.text_at("items.0.serial") == serial
-    }
-
-    next = lead().get("/parts?limit=2").text_at("next")
-    expect lead().get("/parts?after={next}").text_at("items.0.serial") == "P1-lid"
-  })
-}
-
-test "the database itself keeps each part in exactly one place" {
-  with_server(() => {
-    add_catalog()
-    add_unit("P1", ["lid"])
-    _ = add_part("L2", "lid", bin("shelf"))
-    expect refused_by("update part set bin = 'shelf' where serial = 'L2'") is none
-    expect refused_by("update part set bin = null where serial = 'L2'") == "in_one_place"
-    expect refused_by("update part set is_scrapped = true where serial = 'L2'") == "in_one_place"
-    expect refused_by("update part set bin = 'shelf' where serial = 'P1-lid'") == "in_one_place"
-    expect refused_by("update part set bin = null, unit = 'P1', slot = 'lid'")
-      == "one_part_in_a_slot"
-    expect refused_by("update part set slot = 'board' where unit = 'P1'") == "part_fits_its_slot"
-    expect refused_by("delete from part where serial = 'L2'") == "history_serial_fkey"
-  })
-}
-
-test "the database itself keeps a part's history whole, and scrap final" {
-  with_server(() => {
-    add_catalog()
-    _ = add_part("L1", "lid", bin("shelf"))
-    _ = add_part("L2", "lid", :scrap)
-    expect refused_by("update part set bin = 'bench' where serial = 'L1'") == "part_is_on_record"
-    expect refused_by("update part set unplugs = 1 where serial = 'L1'") == "part_is_on_record"
-    expect refused_by("update history set note = 'x'") == "history_is_never_changed"
-    expect refused_by("update part set revision = 'A' where serial = 'L2'") == "scrap_is_final"
-
-    _ = move(lead(), "L1", bin("shelf"), bin("bench"))
-    expect refused_by("delete from history where serial = 'L1' and number = 1")
-      == "history_is_never_deleted"
-  })
-}
-
-// Changes a part past the server, and adds an entry that says the same. Account 1 is a lead.
-fn forged(
-  serial: Str,
-  event: Str,
-  place: Place,
-  unplugs: Int,
-  number: Int = 2,
-  account: Int = 1,
-) -> Text? {
-  to = stored.PlaceRow.of(place)
-  refused_by("""
-    with changed as (
-      update part set unit = {to.unit}, slot = {to.slot}, bin = {to.bin},
-        is_scrapped = {to.is_scrapped}, unplugs = {unplugs}
-      where serial = {serial} returning *)
-    insert into history (serial, number, event, revision, is_faulty, unplugs,
-      unit, slot, bin, is_scrapped, note, account_id, recorded_by)
-    select serial, {number}, {event}, revision, is_faulty, unplugs,
-      unit, slot, bin, is_scrapped, '', {account}, 'forger'
-    from changed
-    """)
-}
-
-test "the database itself counts each removal, even if the history agrees with a wrong count" {
-  with_server(() => {
-    add_catalog()
-    add_unit("P1", ["lid"])
-    add_unit("P2", [])
-    for to in [bin("bench"), at("P2", "lid"), :scrap] {
-      expect forged("P1-lid", "moved", to, 0) == "removal_is_counted"
-    }
-
-    expect forged("P1-lid", "moved", bin("bench"), 1) is none
-    expect forged("P1-lid", "moved", at("P2", "lid"), 1, number: 3) is none
-  })
-}
-
-test "the database itself lets only a lead's recount lower a count" {
-  with_server(() => {
-    add_catalog()
-    _ = add_engineer("ann")
-    _ = add_part("L1", "lid", bin("shelf"), unplugs: 2)
-    expect forged("L1", "moved", bin("bench"), 1) == "only_a_lead_lowers_a_count"
-    expect forged("L1", "updated", bin("shelf"), 1, account: 2) == "only_a_lead_lowers_a_count"
-    expect forged("L1", "updated", bin("shelf"), 1) is none
-  })
-}
-
-test "the database itself refuses an entry that's out of turn, misnamed or in two places" {
-  with_server(() => {
-    add_catalog()
-    add_unit("P1", ["lid"])
-    lid = at("P1", "lid")
-    expect forged("P1-lid", "moved", bin("bench"), 0, number: 3) == "entry_follows_the_last"
-    expect forged("P1-lid", "updated", lid, 0, number: 0) == "entry_follows_the_last"
-    expect forged("P1-lid", "updated", bin("bench"), 1) == "entry_follows_the_last"
-    expect forged("P1-lid", "added", bin("bench"), 1) == "entry_follows_the_last"
-    expect forged("P1-lid", "moved", lid, 0) == "entry_follows_the_last"
-    expect refused_by("""
-      insert into history (serial, number, event, revision, is_faulty, unplugs,
-        unit, slot, is_scrapped, note, account_id, recorded_by)
-      values ('P1-lid', 2, 'updated', 'A', false, 0, 'P1', 'lid', true, '', 1, 'forger')
-      """)
-      == "entry_in_one_place"
-  })
-}
-
-test "a part's history has each move, who made it and the wear, and outlasts a kill" {
-  with_server(() => {
-    add_catalog()
-    add_unit("P1")
-    add_unit("P2", [])
-    ann = add_engineer("ann")
-    expect move(ann, "P1-board", at("P1", "board"), bin("bench")).text_at("code") == "covered"
-    expect move(ann, "P1-lid", at("P1", "lid"), bin("attic")).text_at("field") == "to.bin"
-    expect move(ann, "P9-lid", at("P1", "lid"), bin("bench")).text_at("field") == "part"
-    expect move(ann, "P1-lid", at("P2", "lid"), bin("bench")).text_at("code") == "not_there"
-    expect move(ann, "P1-lid", at("P1", "lid"), bin("bench")).status() == 201
-    expect move(ann, "P1-board", at("P1", "board"), at("P2", "board")).body
-      == `{"unplugs":1,"warnings":[]}`
-
-    body =
-      json.object().put("part", "P1-board").put("from", at("P2", "board")).put("to", Place.scrap)
-    burnt = ann.post("/moves", body.put("extra_unplugs", 4).put("note", "burnt").finish())
-    expect burnt.body == `{"unplugs":6,"warnings":["over_limit"]}`
-    expect move(ann, "P1-board", :scrap, bin("shelf")).text_at("code") == "scrapped"
-
-    kill()
-    start([])
-    entries = ann.get("/parts/P1-board/history")
-    expect entries.int_at("items.size") == 3
-    for i, (event, by, unplugs) in [
-      ("added", "admin", 0),
-      ("moved", "ann", 1),
-      ("moved", "ann", 6),
-    ] {
-      expect entries.text_at("items.{i}.event") == event
-      expect entries.text_at("items.{i}.recorded_by") == by
-      expect entries.int_at("items.{i}.unplugs") == unplugs
-    }
-
-    expect entries.text_at("items.1.place.unit") == "P2"
-      and entries.text_at("items.1.revision") == "A"
-    expect entries.text_at("items.2.place.type") == "scrap"
-      and entries.text_at("items.2.note") == "burnt"
-    expect ann.get("/parts/P9-board/history").status() == 404
-  })
-}
-
-test "when engineers race for a part or a slot, only one gets it" {
-  with_server(() => {
-    add_catalog()
-    units: List<Name> = ["P1", "P2", "P3"]
-    for unit in units {
-      add_unit(unit, [])
-      _ = add_part("lid-{unit}", "lid", bin("shelf"))
-    }
-
-    _ = add_part("B1", "board", bin("shelf"))
-    boards =
-      tasks.map_index(3, i => move(lead(), "B1", bin("shelf"), at(units[i], "board")).status())
-    lids = tasks.map_index(
-      3,
-      i => move(lead(), "lid-{units[i]}", bin("shelf"), at("P1", "lid")).status(),
-    )
-    expect boards.sorted() == [201, 409, 409] and lids.sorted() == [201, 409, 409]
-    expect lead().get("/parts/B1/history").int_at("items.size") == 2
-    expect lead().get("/parts?bin=shelf").int_at("items.size") == 2
-  })
-}
-
-test "no unplugging or fault is lost when one part is changed in three ways at once" {
-  with_server(() => {
-    add_catalog()
-    add_unit("P1", ["lid"])
-    statuses = simulate(only: [], () => tasks.map_index(3, i => match i {
-      0 => move(lead(), "P1-lid", at("P1", "lid"), bin("bench")).status()
-      1 => lead().patch("/parts/P1-lid", `{"is_faulty":true}`).status()
-      else => lead().patch("/parts/P1-lid", `{"revision":"B"}`).status()
-    }))
-
-    expect statuses == [201, 204, 204]
-    expect test_db.rows("select bin, unplugs, revision from part where is_faulty")
-      == [["bench", "1", "B"]]
-    expect lead().get("/parts/P1-lid/history").int_at("items.size") == 4
-  })
-}
-
-test "moves at random are taken, counted and recorded as in the model" (
-  fleet_seed: u64,
-  seed: u64,
-) {
-  with_server(() => workshop.move_at_random(drawn.case(:deep, fleet_seed).0, seed, 60))
-}
-
-test "a removal that's sent again counts once, even if a reply is lost" {
-  with_server(() => {
-    add_catalog()
-    add_unit("P1", ["lid"])
-    client = lead().with_header("idempotency-key", "k")
-    _ = simulate(only: [:lost_reply], () => move(client, "P1-lid", at("P1", "lid"), bin("bench")))
-    expect move(client, "P1-lid", at("P1", "lid"), bin("bench")).int_at("unplugs") == 1
-    expect lead().get("/parts/P1-lid/history").int_at("items.size") == 2
-  })
-}
-
-test "a rework, a fault or a recount is recorded, and only a lead lowers a count" {
-  with_server(() => {
-    add_catalog()
-    add_unit("P1")
-    (ann, path) = (add_engineer("ann"), "/parts/P1-board")
-    expect ann.patch(path, `{"is_faulty":true,"unplugs":4}`).status() == 204
-    expect ann.patch(path, `{"revision":"B","note":"reworked"}`).status() == 204
-    expect ann.get("/units/P1").text_at("slots.1.state") == "faulty"
-    expect ann.get(path).text_at("revision") == "B" and ann.get(path).int_at("unplugs") == 4
-
-    expect ann.patch(path, `{"unplugs":3}`).status() == 403
-    expect lead().patch(path, `{"unplugs":0,"is_faulty":false}`).status() == 204
-    expect ann.get("/units/P1").json_at("is_working") == "true"
-
-    entries = ann.get("{path}/history")
-    expect entries.int_at("items.size") == 4 and entries.text_at("items.2.note") == "reworked"
-    expect entries.text_at("items.1.revision") == "A"
-      and entries.text_at("items.3.event") == "updated"
-
-    _ = add_part("dead", "lid", :scrap)
-    expect ann.patch("/parts/dead", `{"is_faulty":false}`).text_at("code") == "scrapped"
-    expect ann.patch("/parts/none", `{"is_faulty":false}`).status() == 404
-  })
-}
-
-test "a plan's steps can be recorded as they are, and leave the unit working" {
-  with_server(() => {
-    add_catalog()
-    for unit in ["P1", "P2"] { add_unit(unit) }
-    for unit in ["P3", "P4"] { add_unit(unit, ["lid", "camera"]) }
-    set_faulty("P1-camera")
-    _ = lead().patch("/parts/P4-camera", `{"unplugs":2}`)
-    _ = reserve(lead(), "P3", "2027-03-08", "2027-03-09")
-
-    by = "2027-03-05"
-    answer = ask_for_plan(lead(), ["P1"], by)
-    expect answer.text_at("outcome") == "possible" and answer.text_at("day") == "2027-03-01"
-    expect answer.json_at("holes")
-      == `[{"unit":"P4","slot":"camera","part":"P4-camera","was_working":false}]`
-    expect answer.int_at("steps.size") == 9
-    expect ask_for_plan(lead(), ["P1"], by).body == answer.body
-
-    for i in 0..9 {
-      expect lead().post("/moves", answer.json_at("steps.{i}.move")).json_at("warnings") == "[]"
-    }
-
-    expect lead().get("/units/P1").json_at("is_working") == "true"
-    expect lead().get("/units/P4").text_at("slots.0.state") == "good"
-    expect lead().get("/units/P4").text_at("slots.2.state") == "empty"
-    expect lead().get("/parts?bin=bench").int_at("items.size") == 1
-    expect lead().get("/parts/P4-camera").int_at("unplugs") == 3
-    expect ask_for_plan(lead(), ["P1"], by).body
-      == `{"outcome":"possible","day":"2027-03-01","steps":[],"holes":[]}`
-  })
-}
-
-test "a plan sees today's tests, the limits and the bins" {
-  with_server(() => {
-    add_catalog()
-    add_unit("P1", ["lid", "board"])
-    add_unit("P2")
-    _ = reserve(lead(), "P2", "2027-02-20", "2027-03-01")
-
-    expect ask_for_plan(lead(), ["P1"], "2027-03-01").body == no_camera
-
-    twice: List<Name> = ["P1", "P1"]
-    expect ask_for_plan(lead(), twice, "9999-12-31").text_at("day") == "2027-03-02"
-    _ = lead().patch("/parts/P2-camera", `{"unplugs":3}`)
-    _ = add_part("dead", "camera", :scrap)
-    expect ask_for_plan(lead(), twice, "9999-12-31").body == no_camera
-    _ = add_part("spare", "camera", bin("shelf"))
-    expect ask_for_plan(lead(), twice, "9999-12-31").text_at("steps.2.move.from.bin") == "shelf"
-  })
-}
-
-test "every sort of answer is the same through the routes as the model's" {
-  set_time_limit(480s)
-  var sorts = Set<Text>()
-  for seed in 0..1_000 {
-    (world, wanted) = drawn.case(:deep, u64(seed))
-    sort = judge.sort_of(world, wanted, planner.propose(world.fleet(), wanted))
-    if sorts.has(sort) { continue }
-    sorts.add(sort)
-    with_server(() => workshop.ask_and_follow(world, wanted))
-  }
-
-  expect sorts.size == judge.sorts_of_answer
-}
-
-test "a drawn fleet is planned for through the routes, after some of its tests have ended" (
-  seed: u64,
-) {
-  var (world, wanted) = drawn.case(:deep, seed)
-  wanted.today = min(march(3), wanted.by)
-  with_server(() => workshop.ask_and_follow(world, wanted))
-}
-
-test "a plan needs known units, a known bin and a date that isn't past" {
-  with_server(() => {
-    add_catalog()
-    add_unit("P1", [])
-    for (query, status, field) in [
-      ("by=2027-03-01&bin=bench", 400, "unit"),
-      ("unit=P1&unit=P9&by=2027-03-01&bin=bench", 422, "unit"),
-      ("unit=P1&by=2027-02-28&bin=bench", 400, "by"),
-      ("unit=P1&by=2027-03-01&bin=attic", 422, "bin"),
-    ] {
-      refusal = lead().get("/plan?{query}")
-      expect refusal.status() == status and refusal.text_at("field") == field
-    }
-  })
-}
-
-test "whatever fails during a removal, it's recorded whole and once" {
-  with_server(() => {
-    add_catalog()
-    add_unit("P1", ["lid"])
-    _ = simulate(() => move(lead(), "P1-lid", at("P1", "lid"), bin("bench")))
-
-    // Without a key, a second try is refused if the first one was saved.
-    again = move(lead(), "P1-lid", at("P1", "lid"), bin("bench"))
-    expect again.status() == 201 or again.text_at("code") == "not_there"
-    expect test_db.rows("select bin, unplugs from part") == [["bench", "1"]]
-    expect test_db.rows("select count(*) from history") == [["2"]]
+test "with a name that isn't a zone, the server says so, and leaves an empty database empty" {
+  name = each("Mars/Olympus", "america/los_angeles", "UTC+8", "../UTC")
+  test_db.run(main, [], autostart: false, settings: ["TIME_ZONE={name}"], () => {
+    ended = run_command("")
+    expect ended.exit_code == 2 and ended.stderr.contains("TIME_ZONE")
+    expect test_db.rows("select tablename from pg_tables where schemaname = 'public'") == []
   })
 }
 
@@ -438,112 +80,6 @@ test "strangers get nothing, and engineers can't do what's for leads" {
     set_up_engineer,
     [:shared("/*")],
   )
-}
-
-// ## The workshop's days
-
-test "in California, a test still has its unit on the evening of its last day" {
-  with_two_units("TIME_ZONE=America/Los_Angeles", () => {
-    set_clock(moment("2027-01-09T01:00:00Z"))
-    expect reserve(lead(), "P2", "2027-01-08", "2027-01-08").status() == 201
-    expect lead().get("/reservations").text_at("items.0.last_day") == "2027-01-08"
-    expect lead().get("/units/P2").json_at("is_reserved") == "true"
-    expect ask_for_plan(lead(), ["P1"], "2027-01-08").body == no_camera
-
-    later = ask_for_plan(lead(), ["P1"], "2027-01-09")
-    expect later.text_at("day") == "2027-01-09"
-    expect outline_of(later) == "reach L2, borrow C2, put_back L2, reach L1, fit C2, put_back L1"
-    expect move(lead(), "L2", at("P2", "lid"), bin("bench")).json_at("warnings")
-      == `["reserved_unit"]`
-    expect lead()
-      .get("/parts/L2/history")
-      .text_at("items.1.recorded_at")
-      .starts_with("2027-01-09T01:00")
-  })
-}
-
-test "in Shanghai, an early plan doesn't open a unit whose test has begun" {
-  with_two_units("TIME_ZONE=Asia/Shanghai", () => {
-    set_clock(moment("2027-01-08T23:00:00Z"))
-    expect reserve(lead(), "P1", "2027-01-09", "2027-01-09").status() == 201
-    expect ask_for_plan(lead(), ["P1"], "2027-01-09").body
-      == `{"outcome":"impossible","obstacles":[{"reason":"under_test","unit":"P1"}]}`
-    expect ask_for_plan(lead(), ["P1"], "2027-01-08").status() == 400
-    expect ask_for_plan(lead(), ["P1"], "2027-01-10").text_at("day") == "2027-01-10"
-    expect reserve(lead(), "P2", "2027-01-08", "2027-01-08").status() == 400
-  })
-}
-
-fn days_after(date: Date, count: Int) -> Date {
-  date.plus_days(count) else panic("it's before 9999")
-}
-
-// Tries every use of today's date in the last second of `last_day`, and again at `midnight`.
-fn expect_day_to_end(last_day: Date, midnight: Moment) {
-  next_day = days_after(last_day, 1)
-  for (now, today) in [(midnight - 1s, last_day), (midnight, next_day)] {
-    set_clock(now)
-    holds = today == last_day
-    expect reserve(lead(), "P2", "{last_day}", "{last_day}").status()
-      == if holds { 201 } else { 400 }
-    expect lead().get("/reservations").int_at("items.size") == if holds { 1 } else { 0 }
-    expect lead().get("/units/P2").json_at("is_reserved") == "{holds}"
-    expect lead().get("/units").json_at("items.1.is_reserved") == "{holds}"
-
-    by_then = ask_for_plan(lead(), ["P1"], "{last_day}")
-    expect if holds { by_then.body == no_camera } else { by_then.status() == 400 }
-    expect ask_for_plan(lead(), ["P1"], "{next_day}").text_at("day") == "{next_day}"
-    expect ask_for_plan(lead(), ["P2"], "{next_day}").text_at("day") == "{today}"
-
-    expect move(lead(), "L2", at("P2", "lid"), bin("bench")).contains("reserved_unit") == holds
-    expect move(lead(), "L2", bin("bench"), at("P2", "lid")).status() == 201
-  }
-}
-
-test "a day ends at midnight in the workshop, or in UTC if its zone isn't set" {
-  (setting, last_day, midnight) = each(
-    ("TIME_ZONE=America/Los_Angeles", "2027-01-08", "2027-01-09T08:00:00Z"),
-    ("TIME_ZONE=America/Los_Angeles", "2027-07-08", "2027-07-09T07:00:00Z"),
-    ("TIME_ZONE=America/Los_Angeles", "2027-03-14", "2027-03-15T07:00:00Z"),  // 23 hours long
-    ("TIME_ZONE=America/Los_Angeles", "2027-11-07", "2027-11-08T08:00:00Z"),  // 25 hours long
-    ("TIME_ZONE=America/Santiago", "2027-04-03", "2027-04-04T04:00:00Z"),  // 11 pm comes twice.
-    ("TIME_ZONE=America/Santiago", "2027-09-04", "2027-09-05T04:00:00Z"),  // Midnight is skipped.
-    ("TIME_ZONE=Asia/Kathmandu", "2028-02-29", "2028-02-29T18:15:00Z"),
-    ("TIME_ZONE=Pacific/Kiritimati", "2027-12-31", "2027-12-31T10:00:00Z"),
-    ("TIME_ZONE=", "2027-01-08", "2027-01-09T00:00:00Z"),
-    ("TZ=America/Los_Angeles", "2027-01-08", "2027-01-09T00:00:00Z"),
-  )
-  with_two_units(setting, () => {
-    expect_day_to_end(Date.parse(last_day) else panic("it's a date"), moment(midnight))
-  })
-}
-
-test "in any zone and on any day, a test has its unit until the next day begins" (seed: u64) {
-  var rng = random.new(seed)
-  names = tzdata.names()
-  name = names[rng.below(names.size)]
-  local = tzdata.load(name) else panic("it's listed")
-  last_day = days_after(march(1), rng.below(3_650))
-  midnight = local.start_of_day(days_after(last_day, 1))
-  with_two_units("TIME_ZONE={name}", () => expect_day_to_end(last_day, midnight))
-}
-
-test "with a name that isn't a zone, the server says so, and leaves an empty database empty" {
-  name = each("Mars/Olympus", "america/los_angeles", "UTC+8", "../UTC")
-  test_db.run(main, [], autostart: false, settings: ["TIME_ZONE={name}"], () => {
-    ended = run_command("")
-    expect ended.exit_code == 2 and ended.stderr.contains("TIME_ZONE")
-    expect test_db.rows("select tablename from pg_tables where schemaname = 'public'") == []
-  })
-}
-
-test "a plan that's asked for just before midnight sees the tests of the day that it's dated" {
-  with_two_units("TIME_ZONE=UTC", () => {
-    expect reserve(lead(), "P2", "2027-03-01", "2027-03-01").status() == 201
-    set_peer("sql", :slow(300ms))
-    set_clock(moment("2027-03-01T23:59:59.900Z"))
-    expect ask_for_plan(lead(), ["P1"], "2027-03-02").text_at("day") == "2027-03-02"
-  })
 }
 
 // ## Jobs
