@@ -52,6 +52,9 @@ pub fn steps_done() -> List<Int> {
 
 pub const none_for_p3: Str = `[{"reason":"no_part","unit":"P3","slot":"camera"}]`
 
+// The loose ends of a job that has left off P2's lid.
+pub const lid_to_put_back: Str = `[{"part":"L2","from":{"type":"bin","bin":"bench"},"to":{"type":"unit","unit":"P2","slot":"lid"}}]`
+
 // All that's stored of parts and jobs, apart from the jobs' dates.
 fn all_but_dates() -> List<List<Text?>> {
   test_db.rows("""
