@@ -92,6 +92,15 @@ test "closing an account loses no record and frees no reserved unit" {
   })
 }
 
+test "two accounts can be closed with one idempotency key" {
+  with_server(() => {
+    engineers = [add_engineer("ann"), add_engineer("bo")]
+    keyed = lead().with_header("idempotency-key", "k")
+    for id in [2, 3] { expect keyed.delete("/accounts/{id}").status() == 204 }
+    for engineer in engineers { expect engineer.get("/bins").status() == 401 }
+  })
+}
+
 test "when two leads close each other's accounts at once, only one of them does" {
   with_server(() => {
     leads = [scene.add_account("lee", "lead"), scene.add_account("max", "lead")]

@@ -3,6 +3,7 @@ import keys
 import sql
 import tasks
 import server/scenarios { Reply, TestClient, anonymous, set_peer, wait }
+import ../january { the_job, with_the_job }
 import ../main { with_old_database, with_server }
 import ../sample { at, bin }
 import ../scene { add_engineer, add_part, lead, move, refused_by }
@@ -70,6 +71,7 @@ const writes: List<(Text, Text, Text)> = [
   ("POST", "/parts", `{"serial":"p","kind":"k","revision":"A","place":{"type":"bin","bin":"b"}}`),
   ("POST", "/parts", `{"serial":"q","kind":"k","revision":"B","place":{"type":"bin","bin":"b"}}`),
   ("POST", "/jobs", `{"units":["u"],"by":"2027-03-02","bin":"b"}`),
+  ("PATCH", "/jobs/1", `{"by":"2027-03-03"}`),
   ("POST", "/jobs/1/steps/1", `{}`),
   ("DELETE", "/jobs/1", `{}`),
   ("PATCH", "/parts/p", `{"is_faulty":true}`),
@@ -135,10 +137,23 @@ test "no write is carried out once its token has ended, even if it began before 
         continue
       }
 
-      expect scene.with_new_token("lee", 2).call(method, path, body).status() is 201 | 204
+      status = scene.with_new_token("lee", 2).call(method, path, body).status()
+      expect if (method, path) == ("PATCH", "/jobs/1") {
+        status == 200
+      } else {
+        status is 201 | 204
+      }
     }
 
     expect carried_out == []
+  })
+}
+
+test "a job keeps its date if the token ends while the change is still arriving" {
+  ending = each(Ending.all)
+  with_the_job(() => {
+    expect status_of_late("PATCH", "/jobs/1", `{"by":"2027-01-20"}`, ending) == 401
+    expect the_job().text_at("by") == "2027-01-15"
   })
 }
 
@@ -199,7 +214,7 @@ test "whichever write a token keeps sending, it can be ended" {
   ending = each(Ending.all)
   with_server(() => {
     _ = scene.add_account("lee", "lead")
-    for (method, path, body) in writes + [("PATCH", "/jobs/1", `{"by":"2027-03-03"}`)] {
+    for (method, path, body) in writes {
       account = lead().post("/accounts", `{"name":"busy","role":"lead"}`).int_at("id")
       busy = scene.with_new_token("busy", account)
       end_while_busy(account, ending, lead(), 50ms, _ => busy.call(method, path, body))
