@@ -66,6 +66,31 @@ test "a problem names the part or the unit" {
     == "P1 wouldn't work: its board, P2-board, is faulty or of the wrong revision"
 }
 
+test "of a job's several problems, the same one is always named" {
+  var (world, job, steps) = board_job()
+  for sort in ["taken", "not_working", "reserved", "over_limit", "refused"] {
+    match sort {
+      "taken" => world.hold("P2", job.id + 1, 9)
+      "not_working" => world.lose(["P1-fan"])
+      "reserved" => world.reserve("P2", 20, 20)
+      "over_limit" => world.parts["P1-lid"].unplugs = 3
+      else => world.parts["P1-lid"].place = bin("shelf")
+    }
+
+    // Each outranks all those before it, even if it's about a later step.
+    expect job.state(steps, world.fleet(), march(1)) is :stuck(found)
+      and "{found}".cut('(').0 == sort
+  }
+}
+
+test "a cover can't go back past a reservation if a later job has since taken its unit" {
+  var (world, job, steps) = board_job(steps_done: 2)
+  world.reserve("P1", 1, 9)
+  expect may_go_on(job, steps, world, march(1))
+  world.hold("P2", job.id + 1, 9)
+  expect not may_go_on(job, steps, world, march(1))
+}
+
 test "a job isn't stuck by what a plan may do, or by what it doesn't move" {
   expect problem_after(world => world.reserve("P1", 2, 9)) is none
   expect problem_after(world => world.parts["P2-board"].unplugs = 2) is none

@@ -167,6 +167,15 @@ test "at most 200 jobs hold anything, even when several are asked for at once" {
   })
 }
 
+test "at the quota, a job that has no plan is still impossible" {
+  with_three_units(() => {
+    for _ in 0..200 { expect ask_for_job(lead(), ["P2"]).status() == 201 }
+    (no_plan, one_more) = (ask_for_job(lead(), ["P1"]), ask_for_job(lead(), ["P2"]))
+    expect no_plan.status() == 409 and no_plan.text_at("code") == "impossible"
+    expect one_more.status() == 409 and one_more.text_at("code") == "over_quota"
+  })
+}
+
 test "if the date goes back, a lapsed job doesn't get back what a later one has taken" {
   later: Name = each("P2", "P3")
   with_the_job(() => {
@@ -226,6 +235,28 @@ test "a done job's problem names the first of its units that doesn't work" {
 
     expect lead().delete("/jobs/1").status() == 204
     expect not the_job().contains("problem") and not lead().get("/jobs").contains("problem")
+  })
+}
+
+test "a done job's hold keeps a part that turns out good, and it has a problem during a mending" {
+  with_three_units(() => {
+    expect ask_for_job(lead(), ["P2"]).text_at("state") == "done"
+    set_faulty("C2")
+    expect add_part("C3", "camera", bin("bench")).status() == 201
+    expect ask_for_job(lead(), ["P2"]).status() == 201
+
+    set_faulty("C2", false)
+    expect problem_of_the_done_job() is none
+    second = lead().get("/jobs/2")
+    expect second.text_at("state") == "stuck"
+    expect second.text_at("problem")
+      == "P2's camera has to be left as it is, for a test or a demonstration"
+
+    set_faulty("C2")
+    do_steps(2, 1, 3)
+    expect problem_of_the_done_job() == "P2 doesn't work: its lid is empty"
+    do_steps(2, 4, 4)
+    expect problem_of_the_done_job() is none
   })
 }
 

@@ -1,11 +1,14 @@
 // The covers that cancelled and lapsed jobs left off, and how plans keep clear of them.
+import json
 import keys
 import tasks
 import server/scenarios { Reply }
+import ../fleet { Move }
 import ../january {
   ask_for_job, go_to, lid_to_put_back, plan_for, state_when_moved, steps_done, the_job,
   with_the_job, with_three_units,
 }
+import ../name { Name }
 import ../sample { at, bin }
 import ../scene {
   add_part, do_step, do_steps, holds, lead, moment, move, outline_of, reserve, set_clock,
@@ -180,5 +183,103 @@ test "when a job asks for a lid while its unit is reserved, the lid ends up with
     } else {
       expect outline_of(replies[0]) == "replace L3, fit C3, fit L2"
     }
+  })
+}
+
+// ## Covers that have moved on
+
+// The same as `with_the_job`, once that has taken off L2 and been cancelled.
+fn with_l2_left_off(steps: fn()) {
+  with_the_job(() => {
+    do_steps(1, 1, 1)
+    expect lead().delete("/jobs/1").status() == 204
+    steps()
+  })
+}
+
+fn reserve_for_the_20th(units: [Name]) {
+  for unit in units {
+    expect reserve(lead(), unit, "2027-01-20", "2027-01-20").status() == 201
+  }
+}
+
+test "a loose end is listed just while its part is in the job's bin" {
+  with_l2_left_off(() => {
+    expect lead().post("/bins", `{"name":"shelf"}`).status() == 201
+    for (from, to, listed) in [
+      (bin("bench"), at("P2", "lid"), "[]"),
+      (at("P2", "lid"), bin("bench"), lid_to_put_back),
+      (bin("bench"), bin("shelf"), "[]"),
+    ] {
+      expect move(lead(), "L2", from, to).status() == 201
+      expect the_job().json_at("loose_ends") == listed
+    }
+  })
+}
+
+test "a reserved unit's lid is a spare while a second job holds that unit, and not afterward" {
+  with_l2_left_off(() => {
+    expect outline_of(ask_for_job(lead(), ["P1"])) == "borrow C2, reach L1, fit C2, put_back L1"
+    expect the_job().json_at("loose_ends") == "[]"
+
+    reserve_for_the_20th(["P2"])
+    set_faulty("L3")
+    expect add_part("C3", "camera", bin("bench")).status() == 201
+    expect lead().get("/jobs/2").text_at("state") == "stuck"
+    meanwhile = plan_for(["P3"])
+    expect outline_of(meanwhile) == "replace L3, fit C3, fit L2"
+      and meanwhile.json_at("holes") == "[]"
+
+    expect lead().delete("/jobs/2").status() == 204
+    expect the_job().json_at("loose_ends") == lid_to_put_back
+    expect outline_of(plan_for(["P3"])) == "borrow L1, replace L3, fit C3, fit L1"
+  })
+}
+
+test "a lid that's in two reserved units' loose ends is only used if both are chosen" {
+  with_l2_left_off(() => {
+    expect move(lead(), "L3", at("P3", "lid"), :scrap).status() == 201
+    expect move(lead(), "L2", bin("bench"), at("P3", "lid")).status() == 201
+    expect add_part("C3", "camera", bin("bench")).status() == 201
+    expect outline_of(ask_for_job(lead(), ["P3"])) == "reach L2, fit C3, put_back L2"
+    do_steps(2, 1, 1)
+    expect lead().delete("/jobs/2").status() == 204
+    expect the_job().json_at("loose_ends") == lid_to_put_back
+    expect lead().get("/jobs/2").json_at("loose_ends") == lid_to_put_back.replace("P2", "P3")
+
+    reserve_for_the_20th(["P2", "P3"])
+    expect outline_of(plan_for(["P2"])) == "borrow L1, fit L1"
+    both = plan_for(["P2", "P3"])
+    expect outline_of(both).split_text(", ").list().sorted()
+      == ["borrow L1", "fit C3", "fit L1", "fit L2"]
+    expect both.json_at("holes") == `[{"unit":"P1","slot":"lid","part":"L1","was_working":false}]`
+  })
+}
+
+test "wherever a job is given up, a plan is short of just the lids in its loose ends" {
+  done = each(0..=9)
+  with_three_units(() => {
+    expect add_part("C3", "camera", bin("bench")).status() == 201
+    expect outline_of(ask_for_job(lead(), ["P1", "P3"])).replace("C3", "C2")
+      == "reach L2, borrow C2, put_back L2, reach L1, reach L3, fit C2, put_back L1, fit C2, put_back L3"
+    do_steps(1, 1, done)
+    expect lead().delete("/jobs/1").status() == 204
+
+    listed = json.decode<List<Move>>(the_job().json_at("loose_ends")).map(each => copy each.part)
+    expect listed.join(" ") == ["", "L2", "L2", "", "L1", "L1 L3", "L1 L3", "L3", "L3", ""][done]
+
+    // The other lids come off by hand, so all three are on the bench, and a new unit needs them.
+    lids: List<(Name, Name)> = [("L1", "P1"), ("L2", "P2"), ("L3", "P3")]
+    for (lid, unit) in lids {
+      if listed.has(lid) { continue }
+      expect move(lead(), lid, at(unit, "lid"), bin("bench")).status() == 201
+    }
+
+    slots = ["a", "b", "c"].map(name => `{"name":"` + name + `","kind":"lid","revisions":["A"]}`)
+    expect lead().post("/designs", `{"name":"rack","slots":[` + slots.join(",") + "]}").status()
+      == 201
+    expect lead().post("/units", `{"name":"R","design":"rack"}`).status() == 201
+    reserve_for_the_20th(["P1", "P2", "P3"])
+    expect plan_for(["R"]).body.count("no_part") == listed.size
   })
 }
