@@ -101,7 +101,7 @@ fn wait_for_turn(edit tx: Tx, account: Str, is_shared: Bool) {
 }
 
 // Like `check_token`, for a write. Whatever would end the token waits for the commit.
-fn hold_token(edit tx: Tx, take caller: SignedIn<Login>) -> Reader {
+fn lock_token(edit tx: Tx, take caller: SignedIn<Login>) -> Reader {
   hash = caller.id.token_hash else return Reader { signed_in: caller }
   wait_for_turn(edit tx, caller.id.account, is_shared: true)
 
@@ -121,7 +121,7 @@ pub Writer is verbs.Caller<Login> {
   checks = ["token"]
 
   fn admit(take by: MaybeStaff<Login>, _: (), edit tx: Tx) -> Writer {
-    Writer { is_lead: by.staff is not none, caller: hold_token(edit tx, by.caller) }
+    Writer { is_lead: by.staff is not none, caller: lock_token(edit tx, by.caller) }
   }
 }
 
@@ -132,13 +132,13 @@ pub Lead is verbs.Caller<Login> {
   checks = ["token"]
 
   fn admit(take by: Staff<Login>, _: (), edit tx: Tx) -> Lead {
-    Lead { caller: hold_token(edit tx, http.caller_of_staff(by)), staff: by }
+    Lead { caller: lock_token(edit tx, http.caller_of_staff(by)), staff: by }
   }
 }
 
 // For a route that's admitted in a snapshot first, where no lock can be taken.
 pub fn LeadReader.to_lead(self, edit tx: Tx) -> Lead {
-  Lead { caller: hold_token(edit tx, @signed_in()), staff: @staff }
+  Lead { caller: lock_token(edit tx, @signed_in()), staff: @staff }
 }
 
 // ## Tables

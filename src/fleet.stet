@@ -45,10 +45,12 @@ pub data Unit {
 }
 
 // A unit is reserved until its last test is over, even if that test hasn't begun.
-pub fn Unit.is_reserved(self, day: Date) -> Bool { @reservations.any(held => day <= held.last_day) }
+pub fn Unit.is_reserved(self, day: Date) -> Bool {
+  @reservations.any(reservation => day <= reservation.last_day)
+}
 
 pub fn Unit.is_under_test(self, day: Date) -> Bool {
-  @reservations.any(held => held.first_day <= day <= held.last_day)
+  @reservations.any(reservation => reservation.first_day <= day <= reservation.last_day)
 }
 
 pub fn Unit.held_by(self) -> List<Int> { @holds.map(hold => hold.job) }
@@ -58,8 +60,9 @@ pub fn Unit.is_kept(self, day: Date) -> Bool {
   @is_reserved(day) or @holds.any(hold => hold.is_done and day <= hold.last_day)
 }
 
-// Whether an open or stuck job holds it. No plan touches such a unit, or waits for it.
-pub fn Unit.is_busy(self) -> Bool { @holds.any(hold => not hold.is_done) }
+// Whether an unfinished job holds it, which is an open or stuck one. No plan touches such a unit,
+// or waits for it.
+pub fn Unit.has_unfinished_job(self) -> Bool { @holds.any(hold => not hold.is_done) }
 
 // A removal, an installation, both at once, or a trip between bins or to scrap.
 pub data Move is Json { part: Name, from: Place, to: Place }
@@ -129,11 +132,11 @@ fn Fleet.holders_at(self, place: Place) -> List<Int> {
   @units[position.unit].held_by()
 }
 
-// Whether an open or stuck job holds the move's part, or a unit at either end.
-pub fn Fleet.is_taken(self, move: Move) -> Bool {
+// Whether an unfinished job holds the move's part, or a unit at either end.
+pub fn Fleet.touches_unfinished_job(self, move: Move) -> Bool {
   not @parts[move.part].held_by.is_empty()
-    or (move.from is :unit(from) and @units[from.unit].is_busy())
-    or (move.to is :unit(to) and @units[to.unit].is_busy())
+    or (move.from is :unit(from) and @units[from.unit].has_unfinished_job())
+    or (move.to is :unit(to) and @units[to.unit].has_unfinished_job())
 }
 
 pub spec fn has_room(fleet: Fleet, kind: Name, place: Place) -> Bool {
@@ -219,7 +222,7 @@ fn Fleet.check_move(self, move: Move) {
 // Whether a part that an ended job left off can now be put back by this move.
 pub fn Fleet.is_loose_end(self, move: Move) -> Bool {
   @check_move(move) catch _ { return false }
-  not @is_taken(move)
+  not @touches_unfinished_job(move)
 }
 
 // Refuses only what can't have happened. Limits and reservations are for plans to keep.

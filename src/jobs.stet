@@ -162,17 +162,17 @@ fn list_jobs(caller: Reader, edit tx: Tx, paging: Paging) -> Page<Summary> {
 
   // Many done jobs may hold the same units, so those are read once.
   done = page.items.filter(job => job.is_done() and job.ending(today) is none)
-  held =
+  on_show =
     stored.load_units(edit tx, caller, Set.of(done.flat_map(job => copy job.units)).keys(), today)
 
   var items = List<Summary>()
   for job in page.items {
     state = job.ending(today)
       else if job.is_done() {
-        job.state([], held, today)
+        job.state([], on_show, today)
       } else {
         steps = stored_jobs.steps(edit tx, caller, job)
-        job.state(steps, stored_jobs.load_fleet(edit tx, caller, job, steps, today), today)
+        job.state(steps, stored_jobs.load_units_of(edit tx, caller, job, steps, today), today)
       }
 
     items.push(Summary.of(job, state))
@@ -188,7 +188,7 @@ fn show_job(caller: Reader, edit tx: Tx, id: Int) -> JobView {
 }
 
 fn load_view(edit tx: Tx, caller: Reader, job: Job, steps: [Step], today: Date) -> JobView {
-  now = stored_jobs.load_fleet(edit tx, caller, job, steps, today)
+  now = stored_jobs.load_units_of(edit tx, caller, job, steps, today)
   view(job, steps, stored_jobs.holes(edit tx, caller, job), now, today)
 }
 
@@ -255,7 +255,7 @@ fn do_step(
 
   today = calendar.today()
   steps = stored_jobs.steps(edit tx, user.caller, job)
-  now = stored_jobs.load_fleet(edit tx, user.caller, job, steps, today)
+  now = stored_jobs.load_units_of(edit tx, user.caller, job, steps, today)
   turn = job.turn(number, steps, now, today) catch e { fail refused(e) }
 
   Move { part, from, to } = turn.move

@@ -8,7 +8,7 @@ import ./plan { Hole, Plan, Request }
 import ./planner { Answer, Obstacle, UnderTest }
 import ./rehearsal { Step }
 import ./sample { Sample, march }
-import ./survey { Held, Stuck }
+import ./survey { Held, WornOut }
 
 // Returns how many more steps the answer has than the shortest plan that does no more harm.
 pub fn expect_best(world: Sample, request: Request, answer: Answer) -> Int {
@@ -87,13 +87,13 @@ fn fits_of(world: Sample, done: Sample) -> List<Fit> {
 // ## Obstacles
 
 fn expect_true_obstacles(world: Sample, request: Request, obstacles: [Obstacle]) {
-  taken = request.units.flat_map(unit => {
+  on_hold = request.units.flat_map(unit => {
     unfinished = world.units[unit].holds.filter(hold => not hold.is_done)
     unfinished.map(hold => Obstacle.held(Held { unit, job: hold.job }))
   })
 
-  if not taken.is_empty() {
-    expect obstacles == taken
+  if not on_hold.is_empty() {
+    expect obstacles == on_hold
     return
   }
 
@@ -107,7 +107,7 @@ fn expect_true_obstacles(world: Sample, request: Request, obstacles: [Obstacle])
     Position { unit, slot } = need
     match model.fixed_parts(world, need).first() {
       some(part) if model.is_worn(part) =>
-        expected.push(:worn_out(Stuck { unit, slot, part: part.serial }))
+        expected.push(:worn_out(WornOut { unit, slot, part: part.serial }))
       some(part) => {
         _ = expected.push_unique(:held(Held { unit, job: part.held_by[0], part: part.serial }))
       }
@@ -134,17 +134,19 @@ fn expect_true_obstacles(world: Sample, request: Request, obstacles: [Obstacle])
 }
 
 fn has_test(world: Sample, unit: Name, day: Date) -> Bool {
-  world.units[unit].reservations.any(held => held.first_day <= day <= held.last_day)
+  world.units[unit].reservations.any(
+    reservation => reservation.first_day <= day <= reservation.last_day
+  )
 }
 
 // The chosen units are free on the date, but are still reserved.
 fn with_tests_put_off(world: Sample, request: Request) -> Sample {
   var later = copy world
   for unit in request.units {
-    for edit held in later.units[unit].reservations {
-      if held.last_day < request.by { continue }
-      held.first_day = march(31)
-      held.last_day = march(31)
+    for edit reservation in later.units[unit].reservations {
+      if reservation.last_day < request.by { continue }
+      reservation.first_day = march(31)
+      reservation.last_day = march(31)
     }
   }
 

@@ -12,8 +12,8 @@ pub data Matching { fits: Fits, unfilled: List<Position>, donors: Set<Name>, wor
 type Matcher {
   survey: read Survey,
   spared: read Set<Name>,
-  held: List<Int?>,  // Each socket's offer.
-  holders: List<List<Int>>,  // For each class, the sockets that hold one and may give it up.
+  assigned: List<Int?>,  // Each socket's offer.
+  assignees: List<List<Int>>,  // For each class, the sockets that have one and may give it up.
   used: List<Int>,  // For each class, how many of its ranked offers are gone.
   floor: List<Int>,  // For each class, the best Source that a chain through it could still reach.
   work: Int = 0,
@@ -28,14 +28,14 @@ pub fn match_up(survey: Survey, spared: Set<Name>) -> Matching {
   var matcher = Matcher {
     survey,
     spared,
-    held: survey.sockets.map(socket => socket.own),
-    holders: List.filled(survey.ranked.size, List<Int>()),
+    assigned: survey.sockets.map(socket => socket.own),
+    assignees: List.filled(survey.ranked.size, List<Int>()),
     used: List.filled(survey.ranked.size, 0),
     floor: List.filled(survey.ranked.size, Int(Source.spare)),
   }
 
   for at, socket in survey.sockets {
-    if socket.own is some(own) and matcher.may_take(own) { matcher.hold(at, own) }
+    if socket.own is some(own) and matcher.may_take(own) { matcher.assign(at, own) }
   }
 
   for at, socket in survey.sockets {
@@ -51,14 +51,14 @@ fn Matcher.may_take(self, offer: Int) -> Bool {
   not @spared.has(donor)
 }
 
-fn Matcher.hold(edit self, socket: Int, offer: Int) {
-  @held[socket] = offer
-  @holders[@survey.offers[offer].class].push(socket)
+fn Matcher.assign(edit self, socket: Int, offer: Int) {
+  @assigned[socket] = offer
+  @assignees[@survey.offers[offer].class].push(socket)
 }
 
-fn Matcher.release(edit self, socket: Int) -> Int? {
-  offer = try @held[socket].take()
-  @holders[@survey.offers[offer].class].retain(holder => holder != socket)
+fn Matcher.unassign(edit self, socket: Int) -> Int? {
+  offer = try @assigned[socket].take()
+  @assignees[@survey.offers[offer].class].retain(assignee => assignee != socket)
   offer
 }
 
@@ -100,10 +100,10 @@ fn Matcher.fill(edit self, empty: Int) {
 
     for class in classes {
       if @floor[class] >= source_rank(best) { continue }
-      for holder in @holders[class] {
-        @work += @survey.sockets[holder].classes.size
-        if @survey.sockets[holder].classes.all(other => wanted_by.has(other)) { continue }
-        queue.push((chain_steps + @steps_to_give_up(holder), holder), (a, b) => a < b)
+      for assignee in @assignees[class] {
+        @work += @survey.sockets[assignee].classes.size
+        if @survey.sockets[assignee].classes.all(other => wanted_by.has(other)) { continue }
+        queue.push((chain_steps + @steps_to_give_up(assignee), assignee), (a, b) => a < b)
       }
     }
   }
@@ -118,7 +118,7 @@ fn Matcher.fill(edit self, empty: Int) {
 // It costs nothing to change one's mind about a part that hasn't been fitted yet.
 fn Matcher.steps_to_give_up(self, socket: Int) -> Int {
   own = @survey.sockets[socket].own else return 0
-  if @held[socket] == own { @survey.offers[own].steps } else { 0 }
+  if @assigned[socket] == own { @survey.offers[own].steps } else { 0 }
 }
 
 // Gives an offer to the socket that wants it, and that one's to the next, up to the empty one.
@@ -126,8 +126,8 @@ fn Matcher.pass_along(edit self, first: Int, wanted_by: Map<Int, Int>) {
   var offer = first
   loop {
     socket = wanted_by[@survey.offers[offer].class]
-    given_up = @release(socket)
-    @hold(socket, offer)
+    given_up = @unassign(socket)
+    @assign(socket, offer)
     offer = given_up else return
   }
 }
@@ -137,14 +137,14 @@ fn Matcher.pass_along(edit self, first: Int, wanted_by: Map<Int, Int>) {
 fn Matcher.undo_idle_trades(edit self) {
   for at, socket in @survey.sockets {
     own = socket.own else continue
-    now = @held[at] else panic("a socket only gives up a part for another")
+    now = @assigned[at] else panic("a socket only gives up a part for another")
     if now == own { continue }
 
-    taker = @held.find(own) else panic("a part is only given up to another socket")
+    taker = @assigned.find(own) else panic("a part is only given up to another socket")
     wanted_by = @chain_to(@survey.offers[now].class, taker) else continue
-    _ = @release(at)
-    _ = @release(taker)
-    @hold(at, own)
+    _ = @unassign(at)
+    _ = @unassign(taker)
+    @assign(at, own)
     @pass_along(now, wanted_by)
   }
 }
@@ -160,8 +160,8 @@ fn Matcher.chain_to(edit self, goal: Int, empty: Int) -> Map<Int, Int>? {
       if wanted_by.has(class) { continue }
       wanted_by[class] = socket
       if class == goal { return wanted_by }
-      for holder in @holders[class] {
-        if @held[holder] != @survey.sockets[holder].own { waiting.push(holder) }
+      for assignee in @assignees[class] {
+        if @assigned[assignee] != @survey.sockets[assignee].own { waiting.push(assignee) }
       }
     }
   }
@@ -174,11 +174,11 @@ fn Matcher.outcome(self) -> Matching {
     fits: Map(),
     unfilled: [],
     donors: Set(),
-    work: @work + @held.size + @used.size,
+    work: @work + @assigned.size + @used.size,
   }
 
   for at, socket in @survey.sockets {
-    match @held[at] {
+    match @assigned[at] {
       none if socket.own is not none => panic("a socket only gives up a part for another")
       none => found.unfilled.push(socket.position)
       some(offer) => if socket.own != offer {

@@ -173,9 +173,9 @@ pub fn works(world: Sample, unit: Name) -> Bool {
 // Whether the slot can be emptied on that day, without losing anything that a test or a job needs.
 fn can_empty(world: Sample, request: Request, day: Date, position: Position) -> Bool {
   Position { unit, slot } = position
-  for held in world.units[unit].reservations {
-    if held.last_day < day { continue }
-    if not request.units.has(unit) or held.first_day <= day { return false }
+  for reservation in world.units[unit].reservations {
+    if reservation.last_day < day { continue }
+    if not request.units.has(unit) or reservation.first_day <= day { return false }
     if occupant(world, unit, slot) is some(part) and is_good(world, part, position) { return false }
   }
 
@@ -296,12 +296,14 @@ pub fn can_go_on(world: Sample, chosen: [Name], day: Date, steps: [Step]) -> Boo
 }
 
 fn is_spoken_for(world: Sample, unit: Name, day: Date) -> Bool {
-  world.units[unit].reservations.any(held => held.last_day >= day)
+  world.units[unit].reservations.any(reservation => reservation.last_day >= day)
     or world.units[unit].holds.any(hold => hold.is_done and hold.last_day >= day)
 }
 
 fn may_touch(world: Sample, chosen: [Name], day: Date, place: Place) -> Bool {
   :unit(Position { unit, .. }) = place else return true
   if not chosen.has(unit) { return not is_spoken_for(world, unit, day) }
-  world.units[unit].reservations.all(held => day < held.first_day or held.last_day < day)
+  world.units[unit].reservations.all(
+    reservation => day < reservation.first_day or reservation.last_day < day
+  )
 }

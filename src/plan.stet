@@ -50,8 +50,8 @@ pub spec fn is_right_for(start: Fleet, part: Part, position: Position) -> Bool {
 pub spec fn disturbs_no_test(start: Fleet, request: Request, day: Date, place: Place) -> Bool {
   :unit(position) = place else return true
   unit = start.units.get(position.unit) else return false
-  every held in unit.reservations {
-    held.last_day < day or (request.units.has(position.unit) and day < held.first_day)
+  every reservation in unit.reservations {
+    reservation.last_day < day or (request.units.has(position.unit) and day < reservation.first_day)
   }
 }
 
@@ -86,7 +86,7 @@ pub spec fn robs_no_kept_unit(start: Fleet, day: Date, steps: [Step]) -> Bool {
     if part.place is :unit(position)
         and is_right_for(start, part, position)
         and start.units.get(position.unit) is some(unit)
-        and ((any held in unit.reservations { day <= held.last_day })
+        and ((any reservation in unit.reservations { day <= reservation.last_day })
           or any hold in unit.holds { hold.is_done and day <= hold.last_day }) {
       end_of(start, steps, serial) == some(part.place)
     }
@@ -101,10 +101,10 @@ spec fn is_owed(start: Fleet, request: Request, move: Move) -> Bool {
     and part.held_by.is_empty()
     and move.from is :bin(_)
     and move.to is :unit(home)
-    and has_only_done_jobs(start, home.unit)
+    and has_no_unfinished_job(start, home.unit)
     and not request.units.has(home.unit)
     and start.units.get(home.unit) is some(unit)
-    and ((any held in unit.reservations { request.today <= held.last_day })
+    and ((any reservation in unit.reservations { request.today <= reservation.last_day })
       or any hold in unit.holds { request.today <= hold.last_day })
 }
 
@@ -117,7 +117,7 @@ pub spec fn stays_within_limits(start: Fleet, steps: [Step]) -> Bool {
   }
 }
 
-spec fn has_only_done_jobs(start: Fleet, name: Name) -> Bool {
+spec fn has_no_unfinished_job(start: Fleet, name: Name) -> Bool {
   start.units.get(name) is some(unit) and every hold in unit.holds { hold.is_done }
 }
 
@@ -175,14 +175,14 @@ pub fn check(start: Fleet, request: Request, day: Date, take steps: List<Step>) 
 
   // Nothing that an open or stuck job holds is chosen, opened or moved, on any day.
   claim if succeeds {
-    every name in request.units { has_only_done_jobs(start, name) }
+    every name in request.units { has_no_unfinished_job(start, name) }
   }
 
   claim if succeeds {
     every step in result.steps {
       (if start.parts.get(step.move.part) is some(part) { part.held_by.is_empty() })
-        and (if step.move.from is :unit(from) { has_only_done_jobs(start, from.unit) })
-        and (if step.move.to is :unit(to) { has_only_done_jobs(start, to.unit) })
+        and (if step.move.from is :unit(from) { has_no_unfinished_job(start, from.unit) })
+        and (if step.move.to is :unit(to) { has_no_unfinished_job(start, to.unit) })
     }
   }
 
@@ -253,7 +253,7 @@ pub fn check(start: Fleet, request: Request, day: Date, take steps: List<Step>) 
     part = after.parts[step.move.part]
     if not may_open(start, request, day, step.move.from) { fail Flaw.reserved_unit }
     if not may_open(start, request, day, step.move.to) { fail Flaw.reserved_unit }
-    if start.is_taken(step.move) { fail Flaw.held }
+    if start.touches_unfinished_job(step.move) { fail Flaw.held }
     if not part.can_unplug(0) { fail Flaw.over_limit }
     if step.reason == :reach and part.place != step.move.from { fail Flaw.stray_part }
   }
@@ -273,7 +273,7 @@ pub fn check(start: Fleet, request: Request, day: Date, take steps: List<Step>) 
     working_unit_ends_whole(start, steps, after, name)
   }
 
-  if request.units.any(unit => start.units[unit].is_busy()) { fail Flaw.held }
+  if request.units.any(unit => start.units[unit].has_unfinished_job()) { fail Flaw.held }
 
   owed = owed_parts(start, request)
   if steps.any(step => owed.has(step.move.part)) { fail Flaw.loose_end }

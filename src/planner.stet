@@ -6,14 +6,14 @@ import ./matching { Matching }
 import ./name { Name }
 import ./plan { Plan, Request, is_whole }
 import ./rehearsal { Step }
-import ./survey { Held, Stuck, Survey, is_held, is_stuck, needs_work }
+import ./survey { Held, Survey, WornOut, is_held, is_worn_out, needs_work }
 import ./swaps
 
 pub data UnderTest is Json { unit: Name }
 
 pub type Obstacle =
   | no_part(Position)  // There aren't enough parts that suit the slot and may be taken.
-  | worn_out(Stuck)
+  | worn_out(WornOut)
   | under_test(UnderTest)  // It needs work, and tests leave no day for all of the work.
   | held(Held)
 
@@ -27,13 +27,13 @@ pub Answer is Json { tag = :member("outcome") }
 spec fn is_true_of(start: Fleet, request: Request, obstacle: Obstacle) -> Bool {
   match obstacle {
     :no_part(position) => needs_work(start, request.units, position)
-    :worn_out(stuck) => is_stuck(start, request.units, stuck)
+    :worn_out(worn) => is_worn_out(start, request.units, worn)
     :held(held) => is_held(start, request.units, held)
     :under_test(named) => request.units.has(named.unit)
       and not is_whole(start, named.unit)
       and start.units.get(named.unit) is some(unit)
-      and any held in unit.reservations {
-        held.first_day <= request.by and request.today <= held.last_day
+      and any reservation in unit.reservations {
+        reservation.first_day <= request.by and request.today <= reservation.last_day
       }
   }
 }
@@ -54,8 +54,8 @@ pub fn propose(start: Fleet, request: Request, effort: Int = default_effort) -> 
       and every obstacle in found.obstacles { is_true_of(start, request, obstacle) }
   }
 
-  taken = held_among(start, request)
-  if not taken.is_empty() { return :impossible(Obstacles { obstacles: taken }) }
+  on_hold = held_among(start, request)
+  if not on_hold.is_empty() { return :impossible(Obstacles { obstacles: on_hold }) }
 
   survey = Survey(start, request.units, plan.owed_parts(start, request))
   needy = request.units.filter(unit => not start.works(unit))
@@ -63,14 +63,16 @@ pub fn propose(start: Fleet, request: Request, effort: Int = default_effort) -> 
 
   // Units only come free as the days pass, so what can't be had on the last day can't be had at
   // all.
-  var obstacles = survey.stuck.map(stuck => Obstacle.worn_out(stuck))
+  var obstacles = survey.worn_out.map(worn => Obstacle.worn_out(worn))
   for held in survey.held { obstacles.push(:held(held)) }
   last_chance = matching.match_up(survey, kept_on(start, days.last() else request.by))
   for position in last_chance.unfilled { obstacles.push(:no_part(position)) }
   if days.is_empty() {
     for unit in needy {
       tests = start.units[unit].reservations
-      if tests.any(held => held.first_day <= request.by and request.today <= held.last_day) {
+      if tests.any(
+        reservation => reservation.first_day <= request.by and request.today <= reservation.last_day
+      ) {
         obstacles.push(:under_test(UnderTest { unit }))
       }
     }
@@ -120,7 +122,7 @@ fn days_to_try(start: Fleet, request: Request, needy: [Name]) -> List<Date> {
   var days: List<Date> = [request.today]
   for _, unit in start.units {
     demonstrations = unit.holds.filter(hold => hold.is_done).map(hold => hold.last_day)
-    for last_day in unit.reservations.map(held => held.last_day) + demonstrations {
+    for last_day in unit.reservations.map(reservation => reservation.last_day) + demonstrations {
       if request.today <= last_day < request.by {
         days.push(last_day.plus_days(1) else panic("it's before another day"))
       }

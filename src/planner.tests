@@ -67,7 +67,7 @@ test "every obstacle is reported at once" {
   var units = lacking(["P1-fan", "P2-fan", "P1-camera"])
   units.parts["P1-board"].unplugs = 3
   expect obstacles_to(units, ["P1", "P2"]) == [
-    :worn_out(Stuck { unit: "P1", slot: "camera", part: "P1-board" }),
+    :worn_out(WornOut { unit: "P1", slot: "camera", part: "P1-board" }),
     :no_part(Position { unit: "P2", slot: "fan" }),
   ]
 }

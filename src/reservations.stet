@@ -40,10 +40,10 @@ fn reserve(user: Writer, edit tx: Tx, new: NewReservation) -> Created<Added> {
     fail catalog.unknown("unit")
   }
 
-  held = tx.one<Int>(
+  booked = tx.one<Int>(
     "select count(*) from {stored.open_reservations(caller, today)} where unit = {new.unit}"
   )
-  if row.required(held) >= max_for_a_unit {
+  if row.required(booked) >= max_for_a_unit {
     fail error.conflict("a unit can have at most {max_for_a_unit} reservations", code: "over_quota")
   }
 

@@ -116,7 +116,7 @@ pub fn holes(edit tx: Tx, caller: Reader, job: Job) -> List<Hole> {
 
 // The job's units, and the parts of these steps. A part that's now in another unit is left out, so
 // its move is refused, as it would be in the whole fleet.
-pub fn load_fleet(edit tx: Tx, caller: Reader, job: Job, steps: [Step], today: Date) -> Fleet {
+pub fn load_units_of(edit tx: Tx, caller: Reader, job: Job, steps: [Step], today: Date) -> Fleet {
   var loaded = stored.load_units(edit tx, caller, job.units + job.donors, today)
   serials = steps.map(step => copy step.move.part)
   loose = tx.all<stored.PartRow>("""
@@ -139,7 +139,7 @@ pub fn turn_for(edit tx: Tx, caller: Reader, move: Move, today: Date) -> Turn? {
     all = steps(edit tx, caller, job)
     if all[job.steps_done].move != move { continue }
 
-    now = load_fleet(edit tx, caller, job, all, today)
+    now = load_units_of(edit tx, caller, job, all, today)
     return job.turn(job.steps_done + 1, all, now, today) catch _ { continue }
   }
 

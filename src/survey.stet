@@ -28,7 +28,7 @@ pub fn Offer.rank(self) -> (Int, Int, Int) { (Int(@source), @steps, @unplugs) }
 pub data Socket { position: Position, classes: List<Int>, own: Int? }
 
 // A slot that needs work, but `part` would have to come out, and its connector can't take that.
-pub data Stuck is Json { unit: Name, slot: Name, part: Name }
+pub data WornOut is Json { unit: Name, slot: Name, part: Name }
 
 // An open or stuck job holds a chosen unit. If there's a `part`, it holds just that, which has been
 // put in the unit by hand and would have to come out.
@@ -37,7 +37,7 @@ pub data Held is Json { unit: Name, job: Int, part: Name? = none }
 pub data Survey {
   offers: List<Offer> = [],
   sockets: List<Socket> = [],
-  stuck: List<Stuck> = [],
+  worn_out: List<WornOut> = [],
   held: List<Held> = [],
   classes: Map<(Name, Name), Int> = Map(),
   ranked: List<List<Int>> = [],  // Each class's offers from the best on, apart from sockets' own.
@@ -60,11 +60,11 @@ spec fn is_worn_in_way(start: Fleet, serial: Name, unit: Name, slot: Slot) -> Bo
     and part.unplugs >= limit
 }
 
-pub spec fn is_stuck(start: Fleet, chosen: [Name], stuck: Stuck) -> Bool {
-  position = Position { unit: stuck.unit, slot: stuck.slot }
+pub spec fn is_worn_out(start: Fleet, chosen: [Name], worn: WornOut) -> Bool {
+  position = Position { unit: worn.unit, slot: worn.slot }
   needs_work(start, chosen, position)
     and start.slot_at(position) is some(slot)
-    and is_worn_in_way(start, stuck.part, stuck.unit, slot)
+    and is_worn_in_way(start, worn.part, worn.unit, slot)
 }
 
 pub spec fn is_held(start: Fleet, chosen: [Name], held: Held) -> Bool {
@@ -83,7 +83,7 @@ spec fn holds_part_in(start: Fleet, job: Int, serial: Name, unit: Name) -> Bool 
 }
 
 spec fn Survey.is_true(self, start: Fleet, chosen: [Name]) -> Bool {
-  (every stuck in @stuck { is_stuck(start, chosen, stuck) })
+  (every worn in @worn_out { is_worn_out(start, chosen, worn) })
     and (every held in @held { is_held(start, chosen, held) })
     and every socket in @sockets {
       socket.own is not none or needs_work(start, chosen, socket.position)
@@ -97,7 +97,7 @@ pub fn Survey.new(start: Fleet, chosen: [Name], owed: Set<Name>) -> Survey {
   var survey = Survey {}
   for unit in chosen { survey.add_chosen(start, unit) }
   for name, unit in start.units {
-    if not chosen.has(name) and not unit.is_busy() { survey.add_donor(start, name) }
+    if not chosen.has(name) and not unit.has_unfinished_job() { survey.add_donor(start, name) }
   }
 
   for _, part in start.parts {
@@ -170,7 +170,7 @@ fn Survey.add_chosen(edit self, start: Fleet, unit: Name) {
     count = match access_to(start, unit, slot) {
       :removals(needed) => needed
       :worn(serial) => {
-        if not is_good { @stuck.push(Stuck { unit, slot: name, part: serial }) }
+        if not is_good { @worn_out.push(WornOut { unit, slot: name, part: serial }) }
         continue
       }
       :held(serial, job) => {

@@ -24,10 +24,10 @@ test "a part isn't offered if it's faulty, scrapped, worn out or behind one that
   expect cameras(units).is_empty()
 }
 
-test "a slot is stuck only if it needs work behind a worn part" {
+test "a slot is worn out only if it needs work behind a worn part" {
   var units = Sample(["P1"])
   units.parts["P1-lid"].unplugs = 3
   units.lose(["P1-camera", "P1-fan"])
-  expect Survey(units.fleet(), ["P1"], Set()).stuck
-    == [Stuck { unit: "P1", slot: "camera", part: "P1-lid" }]
+  expect Survey(units.fleet(), ["P1"], Set()).worn_out
+    == [WornOut { unit: "P1", slot: "camera", part: "P1-lid" }]
 }

@@ -130,7 +130,7 @@ fn Week.is_held(self, move: Move) -> Bool {
 }
 
 // The same, by an open or stuck job.
-fn Week.is_taken(self, move: Move) -> Bool {
+fn Week.touches_unfinished_job(self, move: Move) -> Bool {
   @world.parts[move.part].held_by != []
     or @world.units.any(
       (name, unit) => is_at(move, name) and unit.holds.any(hold => not hold.is_done)
@@ -150,7 +150,10 @@ fn Week.loose_ends(self, job: Job) -> List<Move> {
     was_reached = job.plan.steps[..job.done].any(
       earlier => earlier.reason == :reach and earlier.move.from == step.move.to
     )
-    if not was_reached or @is_taken(step.move) or not is_possible(after, step.move) { continue }
+    if not was_reached or @touches_unfinished_job(step.move) or not is_possible(after, step.move) {
+      continue
+    }
+
     after = judge.after(after, [step])
     listed.push(step.move)
   }

@@ -27,8 +27,10 @@ pub fn enter(world: Sample) {
     slots = unit.slots.map((_, slot) => with_nearest_covers(slot, unit.slots))
     add("/designs", json.object().put("name", name).put("slots", slots).finish())
     add("/units", json.object().put("name", name).put("design", name).finish())
-    for held in unit.reservations {
-      expect scene.reserve(lead(), name, "{held.first_day}", "{held.last_day}").status() == 201
+    for reservation in unit.reservations {
+      expect scene.reserve(lead(), name, "{reservation.first_day}", "{reservation.last_day}")
+          .status()
+        == 201
     }
   }
 
@@ -56,7 +58,7 @@ data UnitState { name: Name, is_working: Bool, is_reserved: Bool, held_by: List<
 data Units is Json { items: List<UnitState> }
 
 fn is_reserved(world: Sample, unit: Name, today: Date) -> Bool {
-  world.units[unit].reservations.any(held => held.last_day >= today)
+  world.units[unit].reservations.any(reservation => reservation.last_day >= today)
 }
 
 pub fn expect_stored(world: Sample, today: Date) {

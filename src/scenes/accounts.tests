@@ -76,7 +76,7 @@ test "closing an account loses no record and frees no reserved unit" {
     bo = add_engineer("Bo")
     keyed = bo.with_header("idempotency-key", "k")
     expect move(keyed, "L1", at("P1", "lid"), bin("bench")).status() == 201
-    held = reserve(bo, "P2", "2027-03-01", "2027-03-02").int_at("id")
+    reservation = reserve(bo, "P2", "2027-03-01", "2027-03-02").int_at("id")
 
     paths: List<Text> = ["/parts", "/parts/L1/history", "/reservations", "/units"]
     before = paths.map(path => lead().get(path).body)
@@ -87,7 +87,7 @@ test "closing an account loses no record and frees no reserved unit" {
     expect lead().get("/units/P2").json_at("is_reserved") == "true"
     expect ask_for_plan(lead(), ["P1"], "2027-03-02").body == no_camera
 
-    expect lead().delete("/reservations/{held}").status() == 204
+    expect lead().delete("/reservations/{reservation}").status() == 204
     expect lead().get("/units/P2").json_at("is_reserved") == "false"
   })
 }

@@ -52,19 +52,20 @@ fn expect_day_to_end(last_day: Date, midnight: Moment) {
   next_day = days_after(last_day, 1)
   for (now, today) in [(midnight - 1s, last_day), (midnight, next_day)] {
     set_clock(now)
-    holds = today == last_day
+    is_last_day = today == last_day
     expect reserve(lead(), "P2", "{last_day}", "{last_day}").status()
-      == if holds { 201 } else { 400 }
-    expect lead().get("/reservations").int_at("items.size") == if holds { 1 } else { 0 }
-    expect lead().get("/units/P2").json_at("is_reserved") == "{holds}"
-    expect lead().get("/units").json_at("items.1.is_reserved") == "{holds}"
+      == if is_last_day { 201 } else { 400 }
+    expect lead().get("/reservations").int_at("items.size") == if is_last_day { 1 } else { 0 }
+    expect lead().get("/units/P2").json_at("is_reserved") == "{is_last_day}"
+    expect lead().get("/units").json_at("items.1.is_reserved") == "{is_last_day}"
 
     by_then = ask_for_plan(lead(), ["P1"], "{last_day}")
-    expect if holds { by_then.body == no_camera } else { by_then.status() == 400 }
+    expect if is_last_day { by_then.body == no_camera } else { by_then.status() == 400 }
     expect ask_for_plan(lead(), ["P1"], "{next_day}").text_at("day") == "{next_day}"
     expect ask_for_plan(lead(), ["P2"], "{next_day}").text_at("day") == "{today}"
 
-    expect move(lead(), "L2", at("P2", "lid"), bin("bench")).contains("reserved_unit") == holds
+    expect move(lead(), "L2", at("P2", "lid"), bin("bench")).contains("reserved_unit")
+      == is_last_day
     expect move(lead(), "L2", bin("bench"), at("P2", "lid")).status() == 201
   }
 }
