@@ -161,19 +161,15 @@ fn list_jobs(caller: Reader, edit tx: Tx, paging: Paging) -> Page<Summary> {
   today = calendar.today()
 
   // Many done jobs may hold the same units, so those are read once.
-  done = page.items.filter(job => job.is_done() and job.ending(today) is none)
-  on_show =
-    stored.load_units(edit tx, caller, Set.of(done.flat_map(job => copy job.units)).keys(), today)
+  names = Set.of(page.items.flat_map(job => copy job.units_on_show(today))).keys()
+  on_show = stored.load_units(edit tx, caller, names, today)
 
   var items = List<Summary>()
   for job in page.items {
-    state = job.ending(today)
-      else if job.is_done() {
-        job.state([], on_show, today)
-      } else {
-        steps = stored_jobs.steps(edit tx, caller, job)
-        job.state(steps, stored_jobs.load_units_of(edit tx, caller, job, steps, today), today)
-      }
+    state = job.ending(on_show, today) else {
+      steps = stored_jobs.steps(edit tx, caller, job)
+      job.state(steps, stored_jobs.load_units_of(edit tx, caller, job, steps, today), today)
+    }
 
     items.push(Summary.of(job, state))
   }

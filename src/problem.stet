@@ -1,9 +1,8 @@
-// What can be wrong with a job, now that the fleet may have changed.
-import time { Date }
-import ./fleet { Fleet, Move, Place, Position, Refusal }
+// What can be wrong with a job, now that the fleet may have changed, and how to say it.
+import ./fleet { Fleet, Place, Position, Refusal }
 import ./name { Name }
-import ./plan { Request, disturbs_no_demonstration, disturbs_no_test, ends_whole, is_whole }
-import ./rehearsal { Refused, Step, can_be_done, is_outcome }
+import ./plan { is_whole }
+import ./rehearsal { Refused }
 
 // A slot that's empty, or has a part that doesn't suit it.
 pub data Fault { unit: Name, slot: Name, part: Name? }
@@ -50,92 +49,6 @@ table refusal_in_words(why: Refusal) -> Str {
   else        => "it's somewhere else"
 }
 
-// What a plan promises, as far as that's still up to the remaining steps, apart from reservations.
-pub spec fn does_the_work(now: Fleet, request: Request, steps: [Step]) -> Bool {
-  (every at in 0..steps.size { can_be_done(now, steps, at) })
-    and plan.stays_within_limits(now, steps)
-    and every name in request.units { ends_whole(now, steps, name) }
-}
-
-// As for a plan, except that a cover may always go back.
-spec fn disturbs_no_kept_unit(now: Fleet, request: Request, day: Date, steps: [Step]) -> Bool {
-  every step in steps {
-    disturbs_no_test(now, request, day, step.move.from)
-      and disturbs_no_demonstration(now, request, day, step.move.from)
-      and (step.reason == :put_back
-        or (disturbs_no_test(now, request, day, step.move.to)
-          and disturbs_no_demonstration(now, request, day, step.move.to)))
-  }
-}
-
-pub spec fn is_sound(now: Fleet, request: Request, day: Date, steps: [Step]) -> Bool {
-  does_the_work(now, request, steps)
-    and disturbs_no_kept_unit(now, request, day, steps)
-    and plan.robs_no_kept_unit(now, day, steps)
-}
-
-pub fn check_steps(now: Fleet, request: Request, day: Date, steps: [Step]) {
-  claim if succeeds { is_sound(now, request, day, steps) }
-
-  after = rehearsal.rehearse(now, steps) catch refused { fail Problem.refused(refused) }
-  check_limits(now, steps, after)
-  check_reservations(now, request, day, steps)
-  check_kept_parts(now, day, steps, after)
-  check_units_work(now, request, steps, after)
-}
-
-// The same, as if nothing were reserved.
-pub fn check_work(now: Fleet, request: Request, steps: [Step]) {
-  claim if succeeds { does_the_work(now, request, steps) }
-
-  after = rehearsal.rehearse(now, steps) catch refused { fail Problem.refused(refused) }
-  check_limits(now, steps, after)
-  check_units_work(now, request, steps, after)
-}
-
-fn check_units_work(now: Fleet, request: Request, steps: [Step], after: Fleet) {
-  proved require is_outcome(now, steps, steps.size, after)
-  claim if succeeds {
-    every name in request.units { ends_whole(now, steps, name) }
-  }
-
-  if first_fault(after, request.units) is some(fault) { fail Problem.not_working(fault) }
-  prove every name in request.units { ends_whole(now, steps, name) } by {
-    plan.working_unit_ends_whole(now, steps, after, name)
-  }
-}
-
-fn check_limits(now: Fleet, steps: [Step], after: Fleet) {
-  proved require is_outcome(now, steps, steps.size, after)
-  claim if succeeds { plan.stays_within_limits(now, steps) }
-
-  for step in steps {
-    if not after.parts[step.move.part].can_unplug(0) { fail Problem.over_limit(step.move.part) }
-  }
-}
-
-fn check_reservations(now: Fleet, request: Request, day: Date, steps: [Step]) {
-  claim if succeeds { disturbs_no_kept_unit(now, request, day, steps) }
-
-  for step in steps {
-    Move { from, to, .. } = step.move
-    if not plan.may_open(now, request, day, from) { fail Problem.reserved(from) }
-    if step.reason == :put_back { continue }
-    if not plan.may_open(now, request, day, to) { fail Problem.reserved(to) }
-  }
-}
-
-fn check_kept_parts(now: Fleet, day: Date, steps: [Step], after: Fleet) {
-  proved require is_outcome(now, steps, steps.size, after)
-  claim if succeeds { plan.robs_no_kept_unit(now, day, steps) }
-
-  for serial, part in now.parts {
-    if after.parts[serial].place != part.place and plan.has_to_stay(now, day, part) {
-      fail Problem.reserved(part.place)
-    }
-  }
-}
-
 pub spec fn is_first_broken(now: Fleet, units: [Name], name: Name) -> Bool {
   not is_whole(now, name) and any at, unit in units {
     unit == name and every earlier in 0..at { is_whole(now, units[earlier]) }
@@ -156,22 +69,4 @@ pub fn first_fault(now: Fleet, units: [Name]) -> Fault? {
   }
 
   panic("a unit that doesn't work has a slot that needs work")
-}
-
-// A later job can only have taken this one's things while it had lapsed, and a change of date
-// doesn't get them back. So this only fails if today's date has gone back, as when two copies of
-// the service disagree about midnight.
-pub fn check_not_taken(now: Fleet, job: Int, by: Date, steps: [Step]) {
-  // If `by` has been put off to a done job's day or past it, that one's hold is just a reservation.
-  var reserving = Set<Int>()
-  for _, unit in now.units {
-    reserving.extend(
-      unit.holds.filter(hold => hold.is_done and hold.day <= by).map(hold => hold.job)
-    )
-  }
-
-  for step in steps {
-    holders = now.holders_of(step.move).filter(holder => not reserving.has(holder))
-    if holders.max() is some(latest) and latest > job { fail Problem.taken(step.move.part, latest) }
-  }
 }
