@@ -80,13 +80,10 @@ pub type Refusal =
   | scrapped
   | covered
 
-// `left_off` has the moves that would put back what cancelled and lapsed jobs took off just to
-// reach something, whether or not they can still be made. Only a plan needs those.
 pub type Fleet {
   pub readonly units: Map<Name, Unit>,
   pub readonly parts: Map<Name, Part>,
   pub readonly occupants: Map<Position, Name>,
-  pub left_off: List<Move> = [],
 }
   claim every serial, part in @parts { part.serial == serial }
 
@@ -219,7 +216,7 @@ fn Fleet.check_move(self, move: Move) {
   }
 }
 
-// Whether a part that an ended job left off can now be put back by this move.
+// Whether a cover that a cancelled or lapsed job left off can now be put back by this move.
 pub fn Fleet.is_loose_end(self, move: Move) -> Bool {
   @check_move(move) catch _ { return false }
   not @touches_unfinished_job(move)

@@ -119,20 +119,6 @@ pub fn Job.turn(self, number: Int, steps: [Step], now: Fleet, today: Date) -> Tu
   Turn { job: @id, number, move: steps[number - 1].move }
 }
 
-// The covers that a cancelled or lapsed job took off, and that can now be put back.
-pub fn Job.loose_ends(self, steps: [Step], now: Fleet, today: Date) -> List<Move> {
-  if @stage(today) is not :cancelled | :lapsed { return [] }
-
-  reaches = steps[..@steps_done].filter(step => step.reason == :reach)
-  taken_off = Set.of(reaches.map(step => copy step.move.part))
-
-  // They go back from the inside out, so none is in the way of a later one.
-  steps[@steps_done..]
-    .filter(step => step.reason == :put_back and taken_off.has(step.move.part))
-    .map(step => copy step.move)
-    .filter(move => now.is_loose_end(move))
-}
-
 // ## Whether the remaining steps can be done
 
 // What a plan promises, as far as that's still up to the remaining steps, apart from reservations.

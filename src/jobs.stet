@@ -15,9 +15,10 @@ import ./clash { Work }
 import ./fleet { Fleet, Move }
 import ./history { Note }
 import ./job { Job, OutOfTurn, State }
+import ./loose_ends
 import ./name { Name }
 import ./parts { NewMove, Recorded }
-import ./plan { Hole, Plan, Request }
+import ./plan { Hole, Inventory, Plan, Request }
 import ./planner { Answer }
 import ./plans
 import ./rehearsal { Reason, Step }
@@ -98,7 +99,7 @@ fn view(job: Job, steps: [Step], holes: [Hole], now: Fleet, today: Date) -> JobV
       is_done: at < job.steps_done,
     }),
     holes,
-    loose_ends: job.loose_ends(steps, now, today),
+    loose_ends: loose_ends.of_job(job, steps, now, today),
   }
 }
 
@@ -128,7 +129,7 @@ fn propose_job(
 fn accept_job(reader: LeadReader, edit tx: Tx, proposal: Proposal) -> Created<JobView> {
   // What's saved has passed the check against the fleet and the holds that this transaction read.
   claim before stored_jobs.add(_, _, wanted, saved) {
-    any stored.load_fleet(_, _, _) returned loaded {
+    any plans.load_inventory(_, _, _) returned loaded {
       plan.check(loaded, wanted, saved.day, saved.steps) returns checked and checked == saved
     }
   }
@@ -138,14 +139,14 @@ fn accept_job(reader: LeadReader, edit tx: Tx, proposal: Proposal) -> Created<Jo
   holding = tx.one<Int>("select count(*) from {stored.holding_jobs(lead.caller, request.today)}")
   check_quota(row.required(holding))
 
-  now = stored.load_fleet(edit tx, lead.caller, request.today)
+  now = plans.load_inventory(edit tx, lead.caller, request.today)
   accepted = up_to_date(edit tx, now, proposal)
   added = stored_jobs.add(edit tx, lead, request, accepted)
-  Created(view(added, accepted.steps, accepted.holes, now, request.today))
+  Created(view(added, accepted.steps, accepted.holes, now.fleet, request.today))
 }
 
 // Plans again if another job or a move has spoiled the proposal since it was made.
-fn up_to_date(edit tx: Tx, now: Fleet, proposal: Proposal) -> Plan {
+fn up_to_date(edit tx: Tx, now: Inventory, proposal: Proposal) -> Plan {
   Proposal { request, plan: proposed } = proposal
   if (plan.check(now, request, proposed.day, proposed.steps) == proposed) catch _ { false } {
     return proposed

@@ -7,6 +7,10 @@ import ./name { Name }
 import ./reasons { has_true_reason, hides_work }
 import ./rehearsal { Step, can_be_done, place_after, removals }
 
+// All that a plan starts from. `left_off` has the moves that would put back the covers that
+// cancelled and lapsed jobs left off, whether or not they can still be made.
+pub data Inventory { fleet: Fleet, left_off: List<Move> }
+
 // `units` are the chosen ones. Parts wait in `bin` between steps, and replaced ones stay there.
 pub data Request { units: List<Name>, today: Date, by: Date, bin: Name }
 
@@ -160,36 +164,39 @@ spec fn describes(holes: [Hole], start: Fleet) -> Bool {
 
 // ## The check
 
-pub fn check(start: Fleet, request: Request, day: Date, take steps: List<Step>) -> Plan {
+pub fn check(inventory: Inventory, request: Request, day: Date, take steps: List<Step>) -> Plan {
   claim if succeeds {
     result.day == day and request.today <= day <= request.by and result.steps == old steps
   }
 
   claim if succeeds {
-    every at in 0..result.steps.size { can_be_done(start, result.steps, at) }
+    every at in 0..result.steps.size { can_be_done(inventory.fleet, result.steps, at) }
   }
 
-  claim if succeeds { respects_reservations(start, request, day, result.steps) }
-  claim if succeeds { robs_no_kept_unit(start, day, result.steps) }
-  claim if succeeds { stays_within_limits(start, result.steps) }
+  claim if succeeds {
+    respects_reservations(inventory.fleet, request, day, result.steps)
+  }
+
+  claim if succeeds { robs_no_kept_unit(inventory.fleet, day, result.steps) }
+  claim if succeeds { stays_within_limits(inventory.fleet, result.steps) }
 
   // Nothing that an open or stuck job holds is chosen, opened or moved, on any day.
   claim if succeeds {
-    every name in request.units { has_no_unfinished_job(start, name) }
+    every name in request.units { has_no_unfinished_job(inventory.fleet, name) }
   }
 
   claim if succeeds {
     every step in result.steps {
-      (if start.parts.get(step.move.part) is some(part) { part.held_by.is_empty() })
-        and (if step.move.from is :unit(from) { has_no_unfinished_job(start, from.unit) })
-        and (if step.move.to is :unit(to) { has_no_unfinished_job(start, to.unit) })
+      (if inventory.fleet.parts.get(step.move.part) is some(part) { part.held_by.is_empty() })
+        and (if step.move.from is :unit(from) { has_no_unfinished_job(inventory.fleet, from.unit) })
+        and (if step.move.to is :unit(to) { has_no_unfinished_job(inventory.fleet, to.unit) })
     }
   }
 
   // No step moves the part in a reserved or held unit's loose end, whatever day the plan is for.
   claim if succeeds {
-    every move in start.left_off {
-      if is_owed(start, request, move) {
+    every move in inventory.left_off {
+      if is_owed(inventory.fleet, request, move) {
         every step in result.steps { step.move.part != move.part }
       }
     }
@@ -197,15 +204,15 @@ pub fn check(start: Fleet, request: Request, day: Date, take steps: List<Step>) 
 
   // Each part ends where it began, or in a chosen unit, or in the bin if it was replaced in one.
   claim if succeeds {
-    every serial, part in start.parts {
-      end_of(start, result.steps, serial) is some(end)
+    every serial, part in inventory.fleet.parts {
+      end_of(inventory.fleet, result.steps, serial) is some(end)
         and (end == part.place
           or (end is :unit(to) and request.units.has(to.unit))
           or (end is :bin(to)
             and to.bin == request.bin
             and part.place is :unit(from)
             and request.units.has(from.unit)
-            and not is_right_for(start, part, from)))
+            and not is_right_for(inventory.fleet, part, from)))
     }
   }
 
@@ -213,39 +220,43 @@ pub fn check(start: Fleet, request: Request, day: Date, take steps: List<Step>) 
   claim if succeeds {
     every step in result.steps {
       if step.reason == :reach {
-        end_of(start, result.steps, step.move.part) == some(step.move.from)
+        end_of(inventory.fleet, result.steps, step.move.part) == some(step.move.from)
       }
     }
   }
 
   claim if succeeds {
-    every step in result.steps { has_true_reason(start, request, result.steps, step) }
+    every step in result.steps {
+      has_true_reason(inventory.fleet, request, result.steps, step)
+    }
   }
 
   // No part is unplugged twice, and no cover comes off for nothing.
   claim if succeeds {
     every step in result.steps {
       removals(result.steps, step.move.part) <= 1
-        and (step.reason != :reach or hides_work(start, result.steps, step.move.from))
+        and (step.reason != :reach or hides_work(inventory.fleet, result.steps, step.move.from))
     }
   }
 
   // Each slot of each chosen unit ends with a good part.
   claim if succeeds {
-    every name in request.units { ends_whole(start, result.steps, name) }
+    every name in request.units { ends_whole(inventory.fleet, result.steps, name) }
   }
 
   // The holes are the slots that had a part and end with none.
   claim if succeeds {
     every position: Position {
       has_hole(result.holes, position)
-        == (start.occupants.has(position) and ends_empty(start, result.steps, position))
+        == (inventory.fleet.occupants.has(position)
+          and ends_empty(inventory.fleet, result.steps, position))
     }
   }
 
   // Each is listed once, with the part that it had, and whether its unit worked.
-  claim if succeeds { describes(result.holes, start) }
+  claim if succeeds { describes(result.holes, inventory.fleet) }
 
+  start = inventory.fleet
   if not request.today <= day <= request.by { fail Flaw.wrong_day }
   after = rehearsal.rehearse(start, steps) catch _ { fail Flaw.impossible_step }
 
@@ -275,7 +286,7 @@ pub fn check(start: Fleet, request: Request, day: Date, take steps: List<Step>) 
 
   if request.units.any(unit => start.units[unit].has_unfinished_job()) { fail Flaw.held }
 
-  owed = owed_parts(start, request)
+  owed = owed_parts(inventory, request)
   if steps.any(step => owed.has(step.move.part)) { fail Flaw.loose_end }
 
   if not steps.all(step => reasons.is_truthful(start, request, after, step)) {
@@ -308,13 +319,14 @@ pub fn has_to_stay(start: Fleet, day: Date, part: Part) -> Bool {
 }
 
 // The parts in the loose ends of units that are reserved or held today, and aren't chosen.
-pub fn owed_parts(start: Fleet, request: Request) -> Set<Name> {
-  claim every move in start.left_off {
-    if is_owed(start, request, move) { result.has(move.part) }
+pub fn owed_parts(inventory: Inventory, request: Request) -> Set<Name> {
+  claim every move in inventory.left_off {
+    if is_owed(inventory.fleet, request, move) { result.has(move.part) }
   }
 
+  start = inventory.fleet
   var owed = Set<Name>()
-  for move in start.left_off {
+  for move in inventory.left_off {
     :unit(home) = move.to else continue
     if request.units.has(home.unit) or not start.is_loose_end(move) { continue }
     if start.units[home.unit].is_kept(request.today) { owed.add(move.part) }

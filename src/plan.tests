@@ -16,7 +16,7 @@ fn fan_swap() -> List<Step> { [step(:borrow, "P2-fan", at("P2", "fan"), at("P1",
 
 fn try_on(units: Sample, day: Int, steps: List<Step>) -> Plan {
   check(
-    units.fleet(),
+    units.inventory(),
     Request { units: ["P1"], today: march(2), by: march(9), bin: "bench" },
     march(day),
     steps,

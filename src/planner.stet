@@ -4,7 +4,7 @@ import time { Date }
 import ./fleet { Fleet, Position }
 import ./matching { Matching }
 import ./name { Name }
-import ./plan { Plan, Request, is_whole }
+import ./plan { Inventory, Plan, Request, is_whole }
 import ./rehearsal { Step }
 import ./survey { Held, Survey, WornOut, is_held, is_worn_out, needs_work }
 import ./swaps
@@ -43,21 +43,23 @@ spec fn is_true_of(start: Fleet, request: Request, obstacle: Obstacle) -> Bool {
 const default_effort = 30_000_000
 
 // The chosen units have to be in the fleet, and listed once each.
-pub fn propose(start: Fleet, request: Request, effort: Int = default_effort) -> Answer {
+pub fn propose(inventory: Inventory, request: Request, effort: Int = default_effort) -> Answer {
   require request.today <= request.by
   claim if result is :possible(proposed) {
-    plan.check(start, request, proposed.day, proposed.steps) returns checked and checked == proposed
+    plan.check(inventory, request, proposed.day, proposed.steps) returns checked
+      and checked == proposed
   }
 
   claim if result is :impossible(found) {
     found.obstacles.size > 0
-      and every obstacle in found.obstacles { is_true_of(start, request, obstacle) }
+      and every obstacle in found.obstacles { is_true_of(inventory.fleet, request, obstacle) }
   }
 
+  start = inventory.fleet
   on_hold = held_among(start, request)
   if not on_hold.is_empty() { return :impossible(Obstacles { obstacles: on_hold }) }
 
-  survey = Survey(start, request.units, plan.owed_parts(start, request))
+  survey = Survey(start, request.units, plan.owed_parts(inventory, request))
   needy = request.units.filter(unit => not start.works(unit))
   days = days_to_try(start, request, needy)
 
@@ -95,7 +97,7 @@ pub fn propose(start: Fleet, request: Request, effort: Int = default_effort) -> 
     }
   }
 
-  :possible(plan.check(start, request, days[last], best.steps) catch flaw {
+  :possible(plan.check(inventory, request, days[last], best.steps) catch flaw {
     panic("the planner proposed steps with the flaw {flaw}")
   })
 }

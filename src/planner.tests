@@ -4,12 +4,13 @@ import ./model
 import ./sample { Sample, bin, march, outline, part, request }
 
 fn plan_for(units: Sample, chosen: List<Name>, by: Int = 9) -> Plan {
-  :possible(proposed) = propose(units.fleet(), request(chosen, by)) else panic("there's no plan")
+  :possible(proposed) =
+    propose(units.inventory(), request(chosen, by)) else panic("there's no plan")
   proposed
 }
 
 fn obstacles_to(units: Sample, chosen: List<Name>, by: Int = 9) -> List<Obstacle> {
-  :impossible(found) = propose(units.fleet(), request(chosen, by)) else return []
+  :impossible(found) = propose(units.inventory(), request(chosen, by)) else return []
   found.obstacles
 }
 
@@ -79,7 +80,7 @@ test "one working unit is broken and not two, if one has all the parts" {
   expect taken(plan_for(units, ["P1"])) == ["P2-fan", "P2-lid"]
 
   // With no effort to spare, each part is the least worn.
-  expect propose(units.fleet(), request(["P1"]), effort: 0) is :possible(hasty)
+  expect propose(units.inventory(), request(["P1"]), effort: 0) is :possible(hasty)
     and taken(hasty) == ["P2-lid", "P3-fan"]
 }
 
@@ -114,7 +115,7 @@ test "among twelve units, the only pair that has all the parts is found" {
 
 test "a plan is found whenever there is one, and none does less harm" (seed: u64) {
   (world, wanted) = drawn.case(each(Shape.all), seed)
-  _ = judge.expect_best(world, wanted, propose(world.fleet(), wanted))
+  _ = judge.expect_best(world, wanted, propose(world.inventory(), wanted))
 }
 
 test "the planner agrees with the model on fleets of every sort" {
@@ -123,7 +124,7 @@ test "the planner agrees with the model on fleets of every sort" {
   var sorts = Set<Text>(), extra_steps = List<Int>()
   for seed in 0..1_000 {
     (world, wanted) = drawn.case(shape, u64(seed))
-    answer = propose(world.fleet(), wanted)
+    answer = propose(world.inventory(), wanted)
     extra_steps.push(judge.expect_best(world, wanted, answer))
     sorts.add(judge.sort_of(world, wanted, answer))
   }
@@ -141,7 +142,7 @@ test "even with no effort to spare, no plan is missed and no working unit is bro
   seed: u64,
 ) {
   (world, wanted) = drawn.case(each(Shape.all), seed)
-  hasty = score_of(world, propose(world.fleet(), wanted, effort: 0))
+  hasty = score_of(world, propose(world.inventory(), wanted, effort: 0))
   expect hasty.map(score => score.0 == 0)
     == model.best(world, wanted).map(best => best.score.0 == 0)
 }
@@ -182,7 +183,7 @@ test "among what's free, a plan is found whenever there is one, and none does le
   seed: u64,
 ) {
   (world, wanted) = drawn.case_with_holds(each(Shape.all), seed)
-  _ = judge.expect_best(world, wanted, propose(world.fleet(), wanted))
+  _ = judge.expect_best(world, wanted, propose(world.inventory(), wanted))
 }
 
 test "the planner agrees with the model on held fleets of every sort" {
@@ -190,7 +191,7 @@ test "the planner agrees with the model on held fleets of every sort" {
   var sorts = Set<Text>()
   for seed in 0..1_000 {
     (world, wanted) = drawn.case_with_holds(Shape.all[seed % 2], u64(seed))
-    answer = propose(world.fleet(), wanted)
+    answer = propose(world.inventory(), wanted)
     _ = judge.expect_best(world, wanted, answer)
     sorts.add(judge.sort_of(world, wanted, answer))
   }
@@ -205,9 +206,9 @@ test "a plan does as well as it can without the parts in reserved and held units
   var changed = 0
   for seed in 0..600 {
     (world, wanted) = drawn.case_with_loose_ends(Shape.all[seed % 2], u64(seed))
-    answer = propose(world.fleet(), wanted)
+    answer = propose(world.inventory(), wanted)
     _ = judge.expect_best(world, wanted, answer)
-    if answer != propose(Sample { ..world, left_off: [] }.fleet(), wanted) { changed += 1 }
+    if answer != propose(Sample { ..world, left_off: [] }.inventory(), wanted) { changed += 1 }
   }
 
   expect changed >= 50

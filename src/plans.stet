@@ -1,14 +1,15 @@
 // The route that asks for a plan. It changes nothing, and holds nothing.
 import error
 import time { Date }
-import server/db
+import server/db { Tx }
 import server/http { SignedIn }
 import server/verbs { Verbs }
-import ./access { Login }
+import ./access { Login, Reader }
 import ./calendar
 import ./catalog
+import ./loose_ends
 import ./name { Name }
-import ./plan { Request }
+import ./plan { Inventory, Request }
 import ./planner { Answer }
 import ./stored
 import ./units
@@ -43,15 +44,22 @@ pub fn answer(
 
   check_date(request.by, request.today)
 
-  start = db.snapshot(tx => {
+  inventory = db.snapshot(tx => {
     caller = access.check_token(edit tx, signed_in)
     catalog.check_bin(edit tx, caller, request.bin, "bin")
-    stored.load_fleet(edit tx, caller, request.today)
+    load_inventory(edit tx, caller, request.today)
   })
 
-  if not request.units.all(unit => start.units.has(unit)) { fail catalog.unknown(field) }
+  if not request.units.all(unit => inventory.fleet.units.has(unit)) { fail catalog.unknown(field) }
 
-  (request, call.compute(() => planner.propose(start, request)))
+  (request, call.compute(() => planner.propose(inventory, request)))
+}
+
+pub fn load_inventory(edit tx: Tx, caller: Reader, today: Date) -> Inventory {
+  Inventory {
+    fleet: stored.load_fleet(edit tx, caller, today),
+    left_off: loose_ends.left_off_by_all(edit tx, caller, today),
+  }
 }
 
 pub fn check_date(by: Date, today: Date) {

@@ -4,7 +4,7 @@ import time { Date }
 import ./design { Slot }
 import ./fleet { Fleet, Hold, InBin, Move, Part, Place, Position, Reservation, Unit }
 import ./name { Name }
-import ./plan { Request }
+import ./plan { Inventory, Request }
 import ./rehearsal { Step }
 
 pub const slots: List<Slot> = [
@@ -65,13 +65,14 @@ pub fn Sample.leave_off(edit self, serial: Name) {
 
 pub fn Sample.fleet(self) -> Fleet {
   var built = Fleet(@units)
-  built.left_off = @left_off
   for _, each in @parts {
     built.add(each) catch e { panic("the sample is impossible: {e}") }
   }
 
   built
 }
+
+pub fn Sample.inventory(self) -> Inventory { Inventory { fleet: @fleet(), left_off: @left_off } }
 
 pub fn request(units: List<Name>, by: Int = 9) -> Request {
   Request { units, today: march(1), by: march(by), bin: "bench" }

@@ -6,7 +6,6 @@ import ./access { Reader }
 import ./design { Slot }
 import ./fleet { Fleet, Hold, InBin, Part, Place, Position, Reservation, Unit }
 import ./name { Name }
-import ./stored_jobs
 
 pub data PlaceRow is Row {
   unit: Name? = none,
@@ -143,7 +142,6 @@ pub fn load_fleet(edit tx: Tx, caller: Reader, today: Date) -> Fleet {
   spares =
     tx.all<PartRow>("select * from {parts(caller, today)} where bin is not null order by serial")
   add_parts(edit loaded, spares.map(row => row.part()))
-  loaded.left_off = stored_jobs.left_off(edit tx, caller, today)
   loaded
 }
 

@@ -90,26 +90,6 @@ pub fn steps(edit tx: Tx, caller: Reader, job: Job) -> List<Step> {
     .map(each => each.step())
 }
 
-// The moves that would undo each `reach` that's the last thing a cancelled or lapsed job did to its
-// part. Each is listed once, however many jobs there have been.
-pub fn left_off(edit tx: Tx, caller: Reader, today: Date) -> List<Move> {
-  given_up =
-    access.jobs(caller).where("(is_cancelled or last_day < {today}) and steps_done < step_count")
-  reaches = tx.all<StepRow>("""
-    select distinct on (part, from_unit, from_slot, to_bin) * from (
-      select distinct on (job.id, job_step.part) job_step.*
-      from {given_up} join {access.job_steps(caller)}
-        on job_step.job = job.id and job_step.number <= job.steps_done
-      order by job.id, job_step.part, job_step.number desc) latest
-    where reason = 'reach'
-    """)
-
-  reaches.map(each => {
-    Move { part, from, to } = each.step().move
-    Move { part, from: to, to: from }
-  })
-}
-
 pub fn holes(edit tx: Tx, caller: Reader, job: Job) -> List<Hole> {
   tx.all<Hole>("select * from {access.job_holes(caller)} where job = {job.id} order by number")
 }

@@ -3,8 +3,8 @@ import ./sample { Sample, bin, march, outline, part }
 // Also puts the steps through the check.
 fn steps_to_fit(units: Sample, chosen: List<Name>, fits: [(Name, Name, Name)]) -> List<Step> {
   wanted = Map.of(fits, ((unit, slot, serial)) => (Position { unit, slot }, copy serial))
-  (start, request) = (units.fleet(), sample.request(chosen))
-  plan.check(start, request, march(1), steps_for(start, request, wanted)).steps
+  (inventory, request) = (units.inventory(), sample.request(chosen))
+  plan.check(inventory, request, march(1), steps_for(inventory.fleet, request, wanted)).steps
 }
 
 test "covers come off from the outside in, and go back from the inside out" {

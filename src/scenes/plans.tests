@@ -70,7 +70,7 @@ test "every sort of answer is the same through the routes as the model's" {
   var sorts = Set<Text>()
   for seed in 0..1_000 {
     (world, wanted) = drawn.case(:deep, u64(seed))
-    sort = judge.sort_of(world, wanted, planner.propose(world.fleet(), wanted))
+    sort = judge.sort_of(world, wanted, planner.propose(world.inventory(), wanted))
     if sorts.has(sort) { continue }
     sorts.add(sort)
     with_server(() => workshop.ask_and_follow(world, wanted))
