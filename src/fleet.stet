@@ -242,14 +242,8 @@ pub fn Fleet.apply(edit self, move: Move) {
     other == move.part or @parts.get(other) == (old @parts).get(other)
   }
 
-  // Nothing passes through a cover, or comes back from scrap.
-  claim if succeeds {
-    is_uncovered(old self, move.part, move.from)
-      and is_uncovered(old self, move.part, move.to)
-      and move.from != :scrap
-  }
-
-  // Every move that could have happened is accepted, and no other.
+  // Every move that could have happened is accepted, and no other. So nothing passes through a
+  // cover, or comes back from scrap.
   claim succeeds == could_happen(old self, move)
 
   @check_move(move)

@@ -147,6 +147,11 @@ fn accept_job(reader: LeadReader, edit tx: Tx, proposal: Proposal) -> Created<Jo
 
 // Plans again if another job or a move has spoiled the proposal since it was made.
 fn up_to_date(edit tx: Tx, now: Inventory, proposal: Proposal) -> Plan {
+  claim if succeeds {
+    plan.check(now, proposal.request, result.day, result.steps) returns checked
+      and checked == result
+  }
+
   Proposal { request, plan: proposed } = proposal
   if (plan.check(now, request, proposed.day, proposed.steps) == proposed) catch _ { false } {
     return proposed
