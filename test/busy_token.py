@@ -1,18 +1,8 @@
 #!/usr/bin/env python3
 """Ends tokens whose holders keep writing, on two copies of the built server."""
-import contextlib, itertools, json, os, re, socket, subprocess, threading, time
+import contextlib, itertools, json, re, socket, threading, time
 
-ADMIN = "a token for this script alone"
-PORTS = [int(os.environ["PORT"]) + n for n in range(2)]
-BENCH = {"type": "bin", "bin": "bench"}
-
-
-def slot(unit, name):
-    return {"type": "unit", "unit": unit, "slot": name}
-
-
-def connect(copy):
-    return socket.create_connection(("127.0.0.1", PORTS[copy]), timeout=60)
+from helpers.service import ADMIN, BENCH, PORTS, SCRAP, call, slot, two_copies
 
 
 def encode(token, method, path, body=None):
@@ -23,8 +13,8 @@ def encode(token, method, path, body=None):
     ).encode()
 
 
-def send(connection, request):
-    """Python's own client is too slow to keep the server's writes overlapping."""
+def send_raw(connection, request):
+    """Returns the status. Python's own client is too slow to keep the server's writes overlapping."""
     connection.sendall(request)
     reply = b""
     while more := connection.recv(65_536):
@@ -32,15 +22,8 @@ def send(connection, request):
         head, gap, body = reply.partition(b"\r\n\r\n")
         length = re.search(rb"content-length: (\d+)", head, re.IGNORECASE)
         if gap and len(body) == (int(length[1]) if length else 0):
-            return int(head[9:12]), body
+            return int(head[9:12])
     raise ConnectionError("the server hung up")
-
-
-def call(status, method, path, body=None, token=ADMIN, copy=0):
-    with connect(copy) as connection:
-        answered, reply = send(connection, encode(token, method, path, body))
-    assert answered == status, (method, path, answered, reply)
-    return json.loads(reply) if reply else None
 
 
 def add_account(role):
@@ -76,9 +59,9 @@ def kept_busy(token, request, connections, copy):
     encoded = encode(token, *request)
 
     def keep_sending():
-        with connect(copy) as connection:
+        with socket.create_connection(("127.0.0.1", PORTS[copy]), timeout=60) as connection:
             while not stop.is_set() and time.monotonic() < deadline:
-                statuses.add(send(connection, encoded)[0])
+                statuses.add(send_raw(connection, encoded))
 
     threads = [threading.Thread(target=keep_sending) for _ in range(connections)]
     for thread in threads:
@@ -100,18 +83,16 @@ def end(account, token, ending, by=ADMIN):
         call(204, "DELETE", f"/accounts/{account}", token=by)
     else:
         call(201, "POST", f"/accounts/{account}/token", token=by)
-    took = time.monotonic() - began
-    print(f"{took:6.2f}s to {ending}", flush=True)
-    assert took < 5
+    assert time.monotonic() - began < 5
 
     for copy in range(2):
-        call(401, "POST", "/moves", {"part": "C3", "from": BENCH, "to": {"type": "scrap"}}, token, copy)
+        call(401, "POST", "/moves", {"part": "C3", "from": BENCH, "to": SCRAP}, token, copy)
     assert call(200, "GET", "/parts/C3")["place"] == BENCH
 
 
 def an_engineer_keeps_being_refused(request):
     for ending, (connections, copy) in itertools.product(["close", "replace"], [(16, 0), (32, 0), (16, 1)]):
-        print(f"{request[1]} on {connections} connections to copy {copy}:", end="")
+        print(f"{request[1]} on {connections} connections to copy {copy}:")
         account, token = add_account("engineer")
         with kept_busy(token, request, connections, copy) as statuses:
             time.sleep(1)
@@ -133,39 +114,17 @@ def a_lead_keeps_writing():
         ("GET", "/units"),
     ]
     for request, (ending, connections, copy) in itertools.product(requests, [("close", 128, 0), ("replace", 32, 1)]):
-        print(f"{request[0]} {request[1]} on {connections} connections to copy {copy}:", end="")
+        print(f"{request[0]} {request[1]} on {connections} connections to copy {copy}:")
         account, token = add_account("lead")
         with kept_busy(token, request, connections, copy):
             time.sleep(0.5)
             end(account, token, ending, by=other_lead)
 
 
-def wait_for(copy):
-    for _ in range(300):
-        with contextlib.suppress(OSError):
-            return connect(copy).close()
-        time.sleep(0.1)
-
-
-servers = [
-    subprocess.Popen(
-        [os.environ["PROGRAM"]],
-        env={**os.environ, "ADMIN_TOKEN": ADMIN, "PORT": str(port)},
-        stderr=open(f"copy-{port}.log", "w"),  # It has a line for each refusal.
-    )
-    for port in PORTS
-]
-try:
-    for copy in range(2):
-        wait_for(copy)
-
+with two_copies():
     add_workshop()
     an_engineer_keeps_being_refused(("POST", "/moves", {"part": "C2", "from": slot("P2", "camera"), "to": BENCH}))
     call(201, "POST", "/jobs", {"units": ["P1"], "by": "9999-12-31", "bin": "bench"})
     an_engineer_keeps_being_refused(("POST", "/jobs/1/steps/2"))
     call(204, "DELETE", "/jobs/1")
     a_lead_keeps_writing()
-finally:
-    for server in servers:
-        server.terminate()
-        server.wait()
