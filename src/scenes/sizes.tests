@@ -1,4 +1,4 @@
-// The largest note, count, list and body that a request may have. test/largest.py has the quotas
+// The largest note, count, list and body that a request may have. test/quotas.py has the quotas
 // that take a large fleet.
 import json
 import keys
